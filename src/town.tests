@@ -1,0 +1,24 @@
+import ./grid { Direction }
+
+test "every street and every shop's mat can be reached from home" {
+  var reached: List<Spot> = [home], done = 0
+  while done < reached.size {
+    for direction in Direction.all {
+      if reached[done].next(direction) is some(next) and dry.at(next).is_walkable() {
+        reached.push_unique(next)
+      }
+    }
+
+    done += 1
+  }
+
+  expect grid.spots.filter(spot => dry.at(spot) is :street | :mat).all(spot => reached.has(spot))
+}
+
+test "rain leaves puddles on the streets, and changes nothing else" (seed: u64) {
+  var rng = random.new(seed)
+  wet = after_rain(12, edit rng)
+  changed = grid.spots.filter(spot => wet.at(spot) != dry.at(spot))
+  expect changed.size == 12
+  expect changed.all(spot => dry.at(spot) is :street and wet.at(spot) is :puddle(_))
+}
