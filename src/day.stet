@@ -1,6 +1,7 @@
 // One day in town: what the basilisk can do, and what follows from it.
 import random { Rng }
 import ./grid { Direction, Grid, Pose }
+import ./memory { Memory }
 import ./sight { Scene }
 import ./town { Tile }
 
@@ -15,37 +16,49 @@ pub fn clock_time(beat: Size) -> Text {
   "{first_hour + beat / beats_per_hour}:{minutes.zero_pad(2)}"
 }
 
-pub type Action = step(Direction) | face(Direction) | wait
+pub type Action = step(Direction) | face(Direction) | toggle_eyes | wait
 
 // What a day has in store.
 pub data Plan { puddles: Size = 0 }
 
+// The town as it really is stays private, so that the screen can't show more than she has seen.
 pub type Day {
   pub readonly basilisk: Pose,
+  pub readonly has_eyes_open: Bool = true,
+  pub readonly memory: Memory,
   pub readonly beat: Size = 0,
   pub readonly is_over: Bool = false,
-  pub readonly tiles: Grid<Tile>,
+  tiles: Grid<Tile>,
   rng: Rng,
 }
 
-pub fn Day.new(plan: Plan, take rng: Rng) -> Day {
+pub fn Day.new(plan: Plan, take memory: Memory, take rng: Rng) -> Day {
   tiles = town.after_rain(plan.puddles, edit rng)
-  Day { basilisk: Pose { at: town.home, facing: :north }, tiles, rng }
+  var today = Day { basilisk: Pose { at: town.home, facing: :north }, memory, tiles, rng }
+  today.look()
+  today
 }
 
 fn Day.scene(self) -> Scene { Scene { tiles: @tiles, bodies: [@basilisk.at], mirrors: [] } }
 
-pub fn Day.gaze(self) -> List<Pose> { @scene().gaze(@basilisk) }
+pub fn Day.gaze(self) -> List<Pose> {
+  if @has_eyes_open { @scene().gaze(@basilisk) } else { [] }
+}
 
 pub fn Day.play(edit self, action: Action) {
+  // From the moment that she shuts her eyes, her picture of the town doesn't change.
+  claim if not @has_eyes_open { identical(@memory, old @memory) }
+
   if @is_over { return }
 
   match action {
     :step(direction) => @step(direction)
     :face(direction) => @basilisk.facing = direction
+    :toggle_eyes => @has_eyes_open = not @has_eyes_open
     :wait => @pass_beat()
   }
 
+  if @has_eyes_open { @look() }
   if @beat >= evening { @is_over = true }
 }
 
@@ -55,6 +68,11 @@ fn Day.step(edit self, direction: Direction) {
 
   @basilisk.at = to
   @pass_beat()
+
+  // Feeling her way is slow. Otherwise she'd never need to open her eyes in the street.
+  if not @has_eyes_open and @beat < evening { @pass_beat() }
 }
 
 fn Day.pass_beat(edit self) { @beat += 1 }
+
+fn Day.look(edit self) { @memory.look(@scene(), @basilisk) }

@@ -3,7 +3,7 @@ import ./grid { Column, Row, Spot }
 fn pose(x: Column, y: Row, facing: Direction) -> Pose { Pose { at: Spot { x, y }, facing } }
 
 // A dry day with nobody about.
-fn quiet_day() -> Day { Day.new(Plan {}, random.new(1)) }
+fn quiet_day() -> Day { Day.new(Plan {}, Memory(), random.new(1)) }
 
 fn Day.play_all(edit self, actions: [Action]) {
   for action in actions { @play(action) }
@@ -29,4 +29,21 @@ test "the day runs from ten until six, and then nothing more can be done" {
   while not today.is_over { today.play(:wait) }
   today.play(:step(:north))
   expect clock_time(today.beat) == "18:00" and today.basilisk.at == town.home
+}
+
+test "with her eyes shut she walks at half speed, and learns nothing until she opens them" {
+  var today = quiet_day()
+  last_seen = today.memory
+  today.play_all([:toggle_eyes, :step(:north), :step(:west), :face(:south)])
+  expect today.basilisk == pose(13, 13, :south) and today.beat == 4
+  expect today.memory == last_seen and today.gaze().is_empty()
+  today.play(:toggle_eyes)
+  expect today.memory != last_seen and today.beat == 4
+}
+
+test "a slow step doesn't run past evening" {
+  var today = quiet_day()
+  today.beat = evening - 1
+  today.play_all([:toggle_eyes, :step(:north)])
+  expect today.is_over and today.beat == evening
 }

@@ -1,6 +1,7 @@
 // Draws the map. A square is two columns wide, so that it looks square.
 import extra/tui { Color, Frame, Run, Style }
 import ./grid { Direction, Grid, Pose, Slant, Spot }
+import ./memory { Memory }
 import ./town { Tile }
 
 pub const columns = grid.width * 2
@@ -43,17 +44,39 @@ pub fn tile_glyph(tile: Tile) -> Run {
   }
 }
 
-pub fn basilisk_glyph(facing: Direction) -> Run { glyph("@{arrow(facing)}", 16, 118, bold: true) }
+pub fn basilisk_glyph(facing: Direction, has_eyes_open: Bool) -> Run {
+  glyph("@{arrow(facing)}", 16, if has_eyes_open { 118 } else { 147 }, bold: true)
+}
 
-pub fn draw(edit frame: Frame, tiles: Grid<Tile>, basilisk: Pose, gaze: [Pose]) {
-  var glyphs = Grid.new(spot => tile_glyph(tiles.at(spot)))
-  for ray in gaze {
-    is_bent = tiles.at(ray.at).optic() is :reflecting(_)
-    glyphs.set(ray.at, under_gaze(glyphs.at(ray.at), ray.at, gaze, is_bent))
+// `gaze` is empty while her eyes are shut.
+pub fn draw(edit frame: Frame, memory: Memory, basilisk: Pose, gaze: [Pose]) {
+  var glyphs = Grid.new(spot => ground_glyph(memory, spot))
+  for i in 1..gaze.size {
+    at = gaze[i].at
+    glyphs.set(at, under_gaze(glyphs.at(at), at, gaze, gaze[i].facing != gaze[i - 1].facing))
   }
 
-  glyphs.set(basilisk.at, basilisk_glyph(basilisk.facing))
-  for spot in grid.spots { frame.put_row(spot.x * 2, spot.y, [glyphs.at(spot)]) }
+  for spot in grid.spots {
+    seen = glyphs.at(spot)
+    put(edit frame, spot, if memory.in_view.at(spot) { seen } else { faded(seen) })
+  }
+
+  put(edit frame, basilisk.at, basilisk_glyph(basilisk.facing, not gaze.is_empty()))
+}
+
+fn put(edit frame: Frame, spot: Spot, run: Run) {
+  frame.put(spot.x * 2, spot.y, run.text, run.style)
+}
+
+fn ground_glyph(memory: Memory, spot: Spot) -> Run {
+  tile = memory.tiles.at(spot) else return glyph("  ", 16, 16)
+  tile_glyph(tile)
+}
+
+// What she only remembers has lost its color.
+fn faded(run: Run) -> Run {
+  is_solid = run.style.color == run.style.background
+  glyph(run.text, if is_solid { 238 } else if run.style.bold { 248 } else { 240 }, 16)
 }
 
 // Her gaze is a line across open ground, and gilds whatever bends it.

@@ -21,6 +21,7 @@ const action_keys: List<(Key, Action)> = [
   (:char('j'), :face(:west)),
   (:char('k'), :face(:south)),
   (:char('l'), :face(:east)),
+  (:char('e'), :toggle_eyes),
   (:char(' '), :wait),
 ]
 
@@ -29,7 +30,7 @@ pub fn show(edit today: Day) {
   ui.column(height: :fill, style: page, () => {
     ui.label(day.clock_time(today.beat))
     ui.canvas(:fixed(map_view.columns), :fixed(grid.height), (edit frame) => {
-      map_view.draw(edit frame, today.tiles, today.basilisk, today.gaze())
+      map_view.draw(edit frame, today.memory, today.basilisk, today.gaze())
     })
   })
 
