@@ -1,7 +1,8 @@
 // One day in town: what the basilisk can do, and what follows from it.
 import random { Rng }
-import ./grid { Direction, Grid, Pose }
+import ./grid { Direction, Grid, Pose, Spot }
 import ./memory { Memory }
+import ./people { Person, WalkerCount }
 import ./sight { Scene }
 import ./town { Tile }
 
@@ -19,7 +20,11 @@ pub fn clock_time(beat: Size) -> Text {
 pub type Action = step(Direction) | face(Direction) | toggle_eyes | wait
 
 // What a day has in store.
-pub data Plan { puddles: Size = 0 }
+pub data Plan {
+  walkers: WalkerCount = 0,
+  porters: Size = 0,  // how many of the walkers carry mirrors
+  puddles: Size = 0,
+}
 
 // The town as it really is stays private, so that the screen can't show more than she has seen.
 pub type Day {
@@ -29,17 +34,33 @@ pub type Day {
   pub readonly beat: Size = 0,
   pub readonly is_over: Bool = false,
   tiles: Grid<Tile>,
+  crowd: List<Person> = [],
   rng: Rng,
 }
 
 pub fn Day.new(plan: Plan, take memory: Memory, take rng: Rng) -> Day {
   tiles = town.after_rain(plan.puddles, edit rng)
   var today = Day { basilisk: Pose { at: town.home, facing: :north }, memory, tiles, rng }
+
+  // Nobody starts in her gaze, since the player could have done nothing about it.
+  in_gaze = today.gaze().map(ray => ray.at)
+  today.crowd += people.scatter(plan.walkers, plan.porters, in_gaze, edit today.rng)
   today.look()
   today
 }
 
-fn Day.scene(self) -> Scene { Scene { tiles: @tiles, bodies: [@basilisk.at], mirrors: [] } }
+fn Day.scene(self) -> Scene {
+  Scene {
+    tiles: @tiles,
+    bodies: @crowd.map(person => person.pose.at) + [@basilisk.at],
+    mirrors: @crowd.filter_map(person => person.mirror),
+  }
+}
+
+fn Day.taken_squares(self) -> List<Spot> {
+  scene = @scene()
+  scene.bodies + scene.mirrors.map(mirror => mirror.at)
+}
 
 pub fn Day.gaze(self) -> List<Pose> {
   if @has_eyes_open { @scene().gaze(@basilisk) } else { [] }
@@ -66,13 +87,19 @@ fn Day.step(edit self, direction: Direction) {
   to = @basilisk.at.next(direction) else return
   if not @tiles.at(to).is_walkable() { return }
 
-  @basilisk.at = to
+  if not @crowd.any(person => person.takes_up(to)) { @basilisk.at = to }
   @pass_beat()
 
   // Feeling her way is slow. Otherwise she'd never need to open her eyes in the street.
   if not @has_eyes_open and @beat < evening { @pass_beat() }
 }
 
-fn Day.pass_beat(edit self) { @beat += 1 }
+fn Day.pass_beat(edit self) {
+  @beat += 1
+  for i in 0..@crowd.size {
+    taken = @taken_squares()
+    @crowd[i].stroll(taken, edit @rng)
+  }
+}
 
-fn Day.look(edit self) { @memory.look(@scene(), @basilisk) }
+fn Day.look(edit self) { @memory.look(@scene(), @crowd, @basilisk) }

@@ -1,9 +1,16 @@
-import ./grid { Column, Row, Spot }
+import ./grid { Column, Row }
 
 fn pose(x: Column, y: Row, facing: Direction) -> Pose { Pose { at: Spot { x, y }, facing } }
 
 // A dry day with nobody about.
 fn quiet_day() -> Day { Day.new(Plan {}, Memory(), random.new(1)) }
+
+// A crowded day, with her out in the square.
+fn busy_day(seed: i128) -> Day {
+  var today = Day.new(Plan { walkers: 18, porters: 6, puddles: 20 }, Memory(), random.new(seed))
+  today.play_all([:step(:north), :step(:north)])
+  today
+}
 
 fn Day.play_all(edit self, actions: [Action]) {
   for action in actions { @play(action) }
@@ -46,4 +53,33 @@ test "a slow step doesn't run past evening" {
   today.beat = evening - 1
   today.play_all([:toggle_eyes, :step(:north)])
   expect today.is_over and today.beat == evening
+}
+
+test "walkers keep to the streets, and no two things share a square" (
+  seed: u64,
+  actions: List<Action>,
+) {
+  var today = busy_day(seed)
+  for action in actions {
+    today.play(action)
+    taken = today.taken_squares()
+    expect Set.of(taken).size == taken.size
+    expect taken.all(spot => spot == today.basilisk.at or today.tiles.at(spot).is_street())
+  }
+}
+
+test "the townspeople go on moving while her eyes are shut, and her memory doesn't" {
+  var today = busy_day(each(0..10))
+  (before, last_seen) = (today.crowd, today.memory)
+  var moved = Set<Char>()
+  today.play(:toggle_eyes)
+  for _ in 0..20 {
+    today.play(:wait)
+    for i, person in today.crowd {
+      if person.pose.at != before[i].pose.at { moved.add(person.initial) }
+    }
+  }
+
+  expect today.crowd.all(person => moved.has(person.initial))
+  expect today.memory == last_seen
 }

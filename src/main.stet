@@ -39,7 +39,7 @@ fn run_on_screen(edit today: Day) -> ui.Ending {
 fn main() -> u8 {
   options = cli.read<Options>("basilisk") catch e { return cli.report(e) }
   seed = options.seed else u32(Random.below(1_000_000))
-  var today = Day.new(day.Plan { puddles: 8 }, Memory(), random.new(seed))
+  var today = Day.new(day.Plan { walkers: 10, porters: 2, puddles: 8 }, Memory(), random.new(seed))
   ending = run_on_screen(edit today) catch e {
     return io.report(1, "basilisk: can't use the terminal: {e}")
   }

@@ -1,7 +1,7 @@
 // Draws the map. A square is two columns wide, so that it looks square.
 import extra/tui { Color, Frame, Run, Style }
 import ./grid { Direction, Grid, Pose, Slant, Spot }
-import ./memory { Memory }
+import ./memory { Memory, Shape }
 import ./town { Tile }
 
 pub const columns = grid.width * 2
@@ -44,6 +44,13 @@ pub fn tile_glyph(tile: Tile) -> Run {
   }
 }
 
+pub fn figure_glyph(initial: Char, shape: Shape) -> Run {
+  match shape {
+    :person(facing) => glyph("{initial}{arrow(facing)}", 16, 224, bold: true)
+    :mirror(slant) => glyph("{stroke(slant)}*", 231, 127, bold: true)
+  }
+}
+
 pub fn basilisk_glyph(facing: Direction, has_eyes_open: Bool) -> Run {
   glyph("@{arrow(facing)}", 16, if has_eyes_open { 118 } else { 147 }, bold: true)
 }
@@ -51,6 +58,10 @@ pub fn basilisk_glyph(facing: Direction, has_eyes_open: Bool) -> Run {
 // `gaze` is empty while her eyes are shut.
 pub fn draw(edit frame: Frame, memory: Memory, basilisk: Pose, gaze: [Pose]) {
   var glyphs = Grid.new(spot => ground_glyph(memory, spot))
+  for figure in memory.figures {
+    glyphs.set(figure.at, figure_glyph(figure.initial, figure.shape))
+  }
+
   for i in 1..gaze.size {
     at = gaze[i].at
     glyphs.set(at, under_gaze(glyphs.at(at), at, gaze, gaze[i].facing != gaze[i - 1].facing))

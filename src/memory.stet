@@ -1,24 +1,45 @@
 // What the basilisk can see, and what she remembers of it. The map is drawn from this alone.
-import ./grid { Direction, Grid, Pose, Spot }
+import ./grid { Direction, Grid, Pose, Slant, Spot }
+import ./people { Person }
 import ./sight { Scene }
 import ./town { Tile }
+
+pub type Shape = person(Direction) | mirror(Slant)
+
+// A person or their mirror, where she saw it.
+pub data Figure { initial: Char, at: Spot, shape: Shape }
 
 pub type Memory {
   pub readonly tiles: Grid<Tile?>,   // each square as she last saw it, if she ever has
   pub readonly in_view: Grid<Bool>,  // the squares that her last look took in
+  pub readonly figures: List<Figure> = [],
 }
 
 pub fn Memory.new() -> Memory {
   Memory { tiles: Grid.new<Tile?>(_ => none), in_view: Grid.new(_ => false) }
 }
 
-pub fn Memory.look(edit self, scene: Scene, viewer: Pose) {
+pub fn Memory.look(edit self, scene: Scene, crowd: [Person], viewer: Pose) {
   require scene.bodies.has(viewer.at)
 
   @in_view = field_of_view(scene, viewer)
   for spot in grid.spots {
     if @in_view.at(spot) { @tiles.set(spot, scene.tiles.at(spot)) }
   }
+
+  // She forgets a figure once she sees that it has gone, or sees the same person somewhere else.
+  seen = crowd.flat_map(figures_of).filter(figure => @in_view.at(figure.at))
+  @figures.retain(earlier => {
+    not @in_view.at(earlier.at) and not seen.any(figure => figure.initial == earlier.initial)
+  })
+
+  @figures.append(seen)
+}
+
+fn figures_of(person: Person) -> List<Figure> {
+  body = Figure { initial: person.initial, at: person.pose.at, shape: :person(person.pose.facing) }
+  mirror = person.mirror else return [body]
+  [body, Figure { initial: person.initial, at: mirror.at, shape: :mirror(mirror.slant) }]
 }
 
 // She sees much more than she gazes at: all that's ahead of her or level with her, and whatever is

@@ -2,7 +2,7 @@ import ./grid { Column, Row }
 
 fn Memory.look_from(edit self, x: Column, y: Row, facing: Direction, tiles: Grid<Tile> = town.dry) {
   at = Spot { x, y }
-  @look(Scene { tiles, bodies: [at], mirrors: [] }, Pose { at, facing })
+  @look(Scene { tiles, bodies: [at], mirrors: [] }, [], Pose { at, facing })
 }
 
 fn Memory.recalls(self, x: Column, y: Row) -> Tile? { @tiles.at(Spot { x, y }) }
@@ -30,4 +30,22 @@ test "she remembers a square as it was, until she sees it again" {
   expect memory.recalls(11, 9) == :puddle(:rising)
   memory.look_from(10, 12, :north)
   expect memory.recalls(11, 9) == :street
+}
+
+// Looks from the south street while Gus is at (x, y), and returns where she then believes him to
+// be.
+fn Memory.look_for_gus(edit self, facing: Direction, x: Column, y: Row) -> List<Spot> {
+  viewer = Pose { at: Spot { x: 10, y: 12 }, facing }
+  gus = Person { name: "Gus", initial: 'G', pose: Pose { at: Spot { x, y }, facing: :east } }
+  @look(Scene { tiles: town.dry, bodies: [viewer.at, gus.pose.at], mirrors: [] }, [gus], viewer)
+  @figures.map(figure => figure.at)
+}
+
+test "she remembers a person where she last saw them, until she knows better" {
+  var memory = Memory()
+  expect memory.look_for_gus(:south, 11, 9).is_empty()
+  expect memory.look_for_gus(:north, 11, 9) == [Spot { x: 11, y: 9 }]
+  expect memory.look_for_gus(:south, 11, 10) == [Spot { x: 11, y: 9 }]
+  expect memory.look_for_gus(:south, 11, 13) == [Spot { x: 11, y: 13 }]
+  expect memory.look_for_gus(:south, 11, 9).is_empty()
 }

@@ -1,0 +1,90 @@
+// The townspeople, and how they wander.
+import random { Rng }
+import ./grid { Direction, Pose, Slant, Spot }
+import ./sight { Mirror }
+import ./town
+
+pub data Person {
+  name: Text,
+  initial: Char,  // their mark on the map, which nobody else has
+  pose: Pose,
+  mirror: Mirror? = none,  // carried behind them
+  pause: Size = 0,         // beats until they walk on
+}
+
+const walker_names = [
+  "Agnes", "Dora", "Edwin", "Fern", "Gus", "Ida", "Jonah", "Kit", "Lottie",
+  "Milo", "Nell", "Otto", "Rosa", "Silas", "Una", "Vera", "Wilf", "Zara",
+]
+
+pub type WalkerCount = Int where 0 <= it <= walker_names.size
+
+pub fn Person.takes_up(self, spot: Spot) -> Bool { @pose.at == spot or @mirror?.at == spot }
+
+// Sets walkers down on the streets, away from `kept_clear`. The first `porters` carry mirrors.
+pub fn scatter(
+  walkers: WalkerCount,
+  porters: Size,
+  kept_clear: [Spot],
+  edit rng: Rng,
+) -> List<Person> {
+  var free = grid.spots.filter(spot => town.dry.at(spot).is_street() and not kept_clear.has(spot))
+  var crowd = List<Person>()
+  while crowd.size < walkers {
+    at = rng.choice(free) else panic("the streets have room for every walker")
+    facing = Direction.all[rng.below(4)]
+    behind = at.next(facing.opposite()) else continue
+    if not free.has(behind) { continue }
+
+    name = walker_names[crowd.size]
+    var person = Person { name, initial: Char(name[0]), pose: Pose { at, facing } }
+    if crowd.size < porters {
+      person.mirror = Mirror { at: behind, slant: Slant.all[rng.below(2)] }
+    }
+
+    free.retain(spot => not person.takes_up(spot))
+    crowd.push(person)
+  }
+
+  crowd
+}
+
+// One beat of a walk. They either step forward or turn, so a player can read where they're going.
+pub fn Person.stroll(edit self, taken: [Spot], edit rng: Rng) {
+  if @pause > 0 {
+    @pause -= 1
+  } else if rng.below(24) == 0 {
+    @pause = 2
+  } else if rng.below(7) > 0 and @free_square(@pose.at, @pose.facing, taken) is some(ahead) {
+    if edit @mirror is some(mirror) { mirror.at = @pose.at }
+    @pose.at = ahead
+  } else {
+    @choose_way(taken, edit rng)
+  }
+}
+
+// They prefer a long clear street, and seldom double back. Someone who's boxed in stays as they
+// are.
+fn Person.choose_way(edit self, taken: [Spot], edit rng: Rng) {
+  appeal = Direction.all.map(way => {
+    F64(@room(way, taken)) * if way == @pose.facing.opposite() { 0.1 } else { 1.0 }
+  })
+
+  if rng.weighted(appeal) is some(chosen) { @pose.facing = Direction.all[chosen] }
+}
+
+fn Person.room(self, way: Direction, taken: [Spot]) -> Int {
+  var squares = 0, at = @pose.at
+  while @free_square(at, way, taken) is some(next) {
+    at = next
+    squares += 1
+  }
+
+  squares
+}
+
+fn Person.free_square(self, from: Spot, way: Direction, taken: [Spot]) -> Spot? {
+  next = try from.next(way)
+  is_free = @takes_up(next) or not taken.has(next)
+  if is_free and town.dry.at(next).is_street() { next } else { none }
+}
