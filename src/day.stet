@@ -19,6 +19,13 @@ pub fn clock_time(beat: Size) -> Text {
 
 pub type Action = step(Direction) | face(Direction) | toggle_eyes | wait
 
+// Something to tell the player. Each Text is a person's name.
+pub type Event =
+  | petrified(Text, by_reflection: Bool)
+  | bumped(Text)
+  | moved_statue(Text)
+  | felt_wall
+
 // What a day has in store.
 pub data Plan {
   walkers: WalkerCount = 0,
@@ -33,6 +40,8 @@ pub type Day {
   pub readonly memory: Memory,
   pub readonly beat: Size = 0,
   pub readonly is_over: Bool = false,
+  pub readonly news: List<Event> = [],    // what came of her last action
+  pub readonly victims: List<Text> = [],  // filled in at evening, as they wake
   tiles: Grid<Tile>,
   crowd: List<Person> = [],
   rng: Rng,
@@ -66,32 +75,81 @@ pub fn Day.gaze(self) -> List<Pose> {
   if @has_eyes_open { @scene().gaze(@basilisk) } else { [] }
 }
 
+spec fn Day.meets_her_eye(self, person: Person) -> Bool {
+  @has_eyes_open and any squares: Int {
+    sight.face_along_path(@scene(), @basilisk, person.pose, squares)
+  }
+}
+
 pub fn Day.play(edit self, action: Action) {
-  // From the moment that she shuts her eyes, her picture of the town doesn't change.
+  // Until evening, the statues are those who were stone already and those who now meet her eye.
+  claim @crowd.size == (old @crowd).size
+  claim if not @is_over {
+    every i in 0..@crowd.size {
+      @crowd[i].is_stone == ((old @crowd)[i].is_stone or @meets_her_eye(@crowd[i]))
+    }
+  }
+
+  // Evening ends the day, and everybody wakes.
+  claim if @beat >= evening { @is_over }
+  claim if @is_over and not old @is_over {
+    every person in @crowd { not person.is_stone }
+  }
+
+  // With her eyes shut she harms nobody, and her picture of the town doesn't change.
+  claim if not @has_eyes_open {
+    every i in 0..@crowd.size {
+      if @crowd[i].is_stone { (old @crowd)[i].is_stone }
+    }
+  }
+
   claim if not @has_eyes_open { identical(@memory, old @memory) }
 
   if @is_over { return }
 
+  @news.clear()
+  @act(action)
+  if @has_eyes_open {
+    @petrify()
+    @look()
+  }
+
+  if @beat >= evening { @end() }
+}
+
+fn Day.act(edit self, action: Action) {
   match action {
     :step(direction) => @step(direction)
     :face(direction) => @basilisk.facing = direction
     :toggle_eyes => @has_eyes_open = not @has_eyes_open
     :wait => @pass_beat()
   }
-
-  if @has_eyes_open { @look() }
-  if @beat >= evening { @is_over = true }
 }
 
 fn Day.step(edit self, direction: Direction) {
   to = @basilisk.at.next(direction) else return
-  if not @tiles.at(to).is_walkable() { return }
+  if not @tiles.at(to).is_walkable() {
+    if not @has_eyes_open { @news.push(:felt_wall) }
+    return
+  }
 
-  if not @crowd.any(person => person.takes_up(to)) { @basilisk.at = to }
+  @move_to(to)
   @pass_beat()
 
   // Feeling her way is slow. Otherwise she'd never need to open her eyes in the street.
   if not @has_eyes_open and @beat < evening { @pass_beat() }
+}
+
+// She changes places with a statue, so that one can never shut her into a shop or out of it.
+fn Day.move_to(edit self, to: Spot) {
+  if edit @crowd.first_where(person => person.takes_up(to)) is some(in_the_way) {
+    if not in_the_way.is_stone { return @news.push(:bumped(in_the_way.name)) }
+
+    in_the_way.shift(to, @basilisk.at)
+    @news.push(:moved_statue(in_the_way.name))
+  }
+
+  @basilisk.at = to
 }
 
 fn Day.pass_beat(edit self) {
@@ -102,4 +160,23 @@ fn Day.pass_beat(edit self) {
   }
 }
 
+fn Day.petrify(edit self) {
+  scene = @scene()
+  is_bent = scene.gaze(@basilisk).any(ray => ray.facing != @basilisk.facing)
+  for edit person in @crowd {
+    if not person.is_stone and scene.eyes_meet(@basilisk, person.pose) {
+      person.is_stone = true
+      @news.push(:petrified(person.name, is_bent))
+    }
+  }
+}
+
 fn Day.look(edit self) { @memory.look(@scene(), @crowd, @basilisk) }
+
+fn Day.end(edit self) {
+  @is_over = true
+  for edit person in @crowd {
+    if person.is_stone { @victims.push(person.name) }
+    person.is_stone = false
+  }
+}

@@ -5,10 +5,10 @@ fn pose(x: Column, y: Row, facing: Direction) -> Pose { Pose { at: Spot { x, y }
 // A dry day with nobody about.
 fn quiet_day() -> Day { Day.new(Plan {}, Memory(), random.new(1)) }
 
-// A crowded day, with her out in the square.
+// A crowded day, with her out in the square. She got there with her eyes shut, so nobody is stone.
 fn busy_day(seed: i128) -> Day {
   var today = Day.new(Plan { walkers: 18, porters: 6, puddles: 20 }, Memory(), random.new(seed))
-  today.play_all([:step(:north), :step(:north)])
+  today.play_all([:toggle_eyes, :step(:north), :step(:north)])
   today
 }
 
@@ -64,7 +64,12 @@ test "walkers keep to the streets, and no two things share a square" (
     today.play(action)
     taken = today.taken_squares()
     expect Set.of(taken).size == taken.size
-    expect taken.all(spot => spot == today.basilisk.at or today.tiles.at(spot).is_street())
+
+    // She can shuffle a statue into a doorway.
+    for person in today.crowd {
+      if person.is_stone or today.victims.has(person.name) { continue }
+      expect taken.all(spot => not person.takes_up(spot) or today.tiles.at(spot).is_street())
+    }
   }
 }
 
@@ -72,7 +77,6 @@ test "the townspeople go on moving while her eyes are shut, and her memory doesn
   var today = busy_day(each(0..10))
   (before, last_seen) = (today.crowd, today.memory)
   var moved = Set<Char>()
-  today.play(:toggle_eyes)
   for _ in 0..20 {
     today.play(:wait)
     for i, person in today.crowd {
@@ -82,4 +86,59 @@ test "the townspeople go on moving while her eyes are shut, and her memory doesn
 
   expect today.crowd.all(person => moved.has(person.initial))
   expect today.memory == last_seen
+}
+
+// She has her eyes shut, and Gus is standing still.
+fn day_with_gus(hers: Pose, his: Pose) -> Day {
+  var today = quiet_day()
+  today.play(:toggle_eyes)
+  today.basilisk = hers
+  today.crowd.push(Person { name: "Gus", initial: 'G', pose: his, pause: evening })
+  today
+}
+
+fn Day.gus(self) -> Person { @crowd[@crowd.size - 1] }
+
+test "eyes that meet in a window turn him to stone, whichever end she's at" {
+  ends = [pose(1, 9, :north), pose(7, 5, :west)]
+  hers = each(0, 1)
+  var today = day_with_gus(ends[hers], ends[1 - hers])
+  today.play(:wait)
+  expect not today.gus().is_stone
+  today.play(:toggle_eyes)
+  expect today.gus().is_stone and today.news == [:petrified("Gus", true)]
+}
+
+test "she can look at him, or he at her, so long as they don't both" {
+  (hers, his) = (each(Direction.all), each(Direction.all))
+  var today = day_with_gus(pose(5, 12, hers), pose(9, 12, his))
+  today.play(:toggle_eyes)
+  expect today.gus().is_stone == (hers is :east and his is :west)
+}
+
+test "a mirror that's being carried past can catch a bystander" {
+  var today = day_with_gus(pose(5, 12, :east), pose(10, 8, :south))
+  mirror = sight.Mirror { at: Spot { x: 10, y: 12 }, slant: :rising }
+  porter = Person { name: "Ida", initial: 'I', pose: pose(10, 13, :west), mirror }
+  today.crowd.insert(today.crowd.size - 1, porter)
+  today.play(:toggle_eyes)
+  expect today.news == [:petrified("Gus", true)]
+}
+
+test "a statue stands until evening, and then wakes" {
+  var today = day_with_gus(pose(5, 12, :east), pose(9, 12, :west))
+  today.crowd[today.crowd.size - 1].pause = 0
+  today.play_all([:toggle_eyes, :face(:south)])
+  while not today.is_over {
+    expect today.gus().is_stone and today.gus().pose == pose(9, 12, :west)
+    today.play(:wait)
+  }
+
+  expect today.beat == evening and not today.gus().is_stone and today.victims == ["Gus"]
+}
+
+test "a statue on a doorstep doesn't shut her in" {
+  var today = day_with_gus(pose(3, 4, :south), pose(3, 5, :north))
+  today.play_all([:toggle_eyes, :step(:south)])
+  expect today.basilisk == pose(3, 5, :south) and today.gus().pose == pose(3, 4, :north)
 }

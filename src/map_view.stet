@@ -47,6 +47,7 @@ pub fn tile_glyph(tile: Tile) -> Run {
 pub fn figure_glyph(initial: Char, shape: Shape) -> Run {
   match shape {
     :person(facing) => glyph("{initial}{arrow(facing)}", 16, 224, bold: true)
+    :statue => glyph("{initial}▒", 231, 244, bold: true)
     :mirror(slant) => glyph("{stroke(slant)}*", 231, 127, bold: true)
   }
 }

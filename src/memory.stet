@@ -4,7 +4,7 @@ import ./people { Person }
 import ./sight { Scene }
 import ./town { Tile }
 
-pub type Shape = person(Direction) | mirror(Slant)
+pub type Shape = person(Direction) | statue | mirror(Slant)
 
 // A person or their mirror, where she saw it.
 pub data Figure { initial: Char, at: Spot, shape: Shape }
@@ -37,7 +37,8 @@ pub fn Memory.look(edit self, scene: Scene, crowd: [Person], viewer: Pose) {
 }
 
 fn figures_of(person: Person) -> List<Figure> {
-  body = Figure { initial: person.initial, at: person.pose.at, shape: :person(person.pose.facing) }
+  shape: Shape = if person.is_stone { :statue } else { :person(person.pose.facing) }
+  body = Figure { initial: person.initial, at: person.pose.at, shape }
   mirror = person.mirror else return [body]
   [body, Figure { initial: person.initial, at: mirror.at, shape: :mirror(mirror.slant) }]
 }

@@ -9,7 +9,8 @@ pub data Person {
   initial: Char,  // their mark on the map, which nobody else has
   pose: Pose,
   mirror: Mirror? = none,  // carried behind them
-  pause: Size = 0,         // beats until they walk on
+  is_stone: Bool = false,
+  pause: Size = 0,  // beats until they walk on
 }
 
 const walker_names = [
@@ -20,6 +21,12 @@ const walker_names = [
 pub type WalkerCount = Int where 0 <= it <= walker_names.size
 
 pub fn Person.takes_up(self, spot: Spot) -> Bool { @pose.at == spot or @mirror?.at == spot }
+
+// Moves whichever of their body and their mirror is on `from`.
+pub fn Person.shift(edit self, from: Spot, to: Spot) {
+  if @pose.at == from { @pose.at = to }
+  if edit @mirror is some(mirror) and mirror.at == from { mirror.at = to }
+}
 
 // Sets walkers down on the streets, away from `kept_clear`. The first `porters` carry mirrors.
 pub fn scatter(
@@ -51,6 +58,10 @@ pub fn scatter(
 
 // One beat of a walk. They either step forward or turn, so a player can read where they're going.
 pub fn Person.stroll(edit self, taken: [Spot], edit rng: Rng) {
+  claim if old @is_stone { self == old self }
+
+  if @is_stone { return }
+
   if @pause > 0 {
     @pause -= 1
   } else if rng.below(24) == 0 {
