@@ -2,6 +2,7 @@
 import random { Rng }
 import ./grid { Direction, Grid, Pose, Spot }
 import ./memory { Memory }
+import ./noise { Noise }
 import ./people { Person, WalkerCount }
 import ./sight { Scene }
 import ./town { Tile }
@@ -25,6 +26,8 @@ pub type Event =
   | bumped(Text)
   | moved_statue(Text)
   | felt_wall
+  | heard(Noise)
+  | bell_creaked
 
 // What a day has in store.
 pub data Plan {
@@ -122,7 +125,7 @@ fn Day.act(edit self, action: Action) {
     :step(direction) => @step(direction)
     :face(direction) => @basilisk.facing = direction
     :toggle_eyes => @has_eyes_open = not @has_eyes_open
-    :wait => @pass_beat()
+    :wait => @pass_beat(none)
   }
 }
 
@@ -133,31 +136,76 @@ fn Day.step(edit self, direction: Direction) {
     return
   }
 
-  @move_to(to)
-  @pass_beat()
+  her_noise = @move_to(to)
+  @pass_beat(her_noise)
 
   // Feeling her way is slow. Otherwise she'd never need to open her eyes in the street.
-  if not @has_eyes_open and @beat < evening { @pass_beat() }
+  if not @has_eyes_open and @beat < evening { @pass_beat(none) }
 }
 
-// She changes places with a statue, so that one can never shut her into a shop or out of it.
-fn Day.move_to(edit self, to: Spot) {
+// Returns the noise that she causes, if any.
+fn Day.move_to(edit self, to: Spot) -> Noise? {
   if edit @crowd.first_where(person => person.takes_up(to)) is some(in_the_way) {
-    if not in_the_way.is_stone { return @news.push(:bumped(in_the_way.name)) }
+    if not in_the_way.is_stone {
+      @news.push(:bumped(in_the_way.name))
+      return Noise { sound: :yelp, at: @basilisk.at }  // It's her that everyone looks at.
+    }
 
+    // She changes places with a statue, so that one can never shut her into a shop or out of it.
     in_the_way.shift(to, @basilisk.at)
     @news.push(:moved_statue(in_the_way.name))
   }
 
   @basilisk.at = to
+  if @tiles.at(to) is :puddle(_) { Noise { sound: :splash, at: to } } else { none }
 }
 
-fn Day.pass_beat(edit self) {
+fn Day.pass_beat(edit self, her_noise: Noise?) {
   @beat += 1
+  var noises = chimes(@beat) + @chance_noises()
+  if her_noise is some(made) { noises.push(made) }
+  for made in noises { @news.push(:heard(made)) }
+  if is_on_the_hour(@beat + 1) { @news.push(:bell_creaked) }
+
   for i in 0..@crowd.size {
-    taken = @taken_squares()
-    @crowd[i].stroll(taken, edit @rng)
+    if noise.turn_toward(noises, @crowd[i].pose.at) is some(way) {
+      @crowd[i].startle(way)
+    } else {
+      taken = @taken_squares()
+      @crowd[i].stroll(taken, edit @rng)
+    }
   }
+}
+
+fn is_on_the_hour(beat: Int) -> Bool { beat % beats_per_hour == 0 }
+
+// The noises that keep to the clock.
+fn chimes(beat: Int) -> List<Noise> {
+  if is_on_the_hour(beat) { [Noise { sound: :bell, at: town.belfry }] } else { [] }
+}
+
+// The dog may bark while she's near enough to smell, and now and then somebody sneezes.
+fn Day.chance_noises(edit self) -> List<Noise> {
+  var noises = List<Noise>()
+  if @basilisk.at.distance(town.kennel) <= 4 and @rng.below(4) == 0 {
+    noises.push(Noise { sound: :bark, at: town.kennel })
+  }
+
+  if @rng.below(14) == 0 and @rng.choice(@walker_spots()) is some(at) {
+    noises.push(Noise { sound: :sneeze, at })
+  }
+
+  noises
+}
+
+fn Day.walker_spots(self) -> List<Spot> {
+  @crowd.filter(person => not person.is_stone).map(person => person.pose.at)
+}
+
+// The directions in which she hears people close by, which tell her when to open her eyes.
+pub fn Day.footsteps(self) -> List<Direction> {
+  near = @walker_spots().filter(at => @basilisk.at.distance(at) <= 4)
+  Direction.all.filter(way => near.any(at => @basilisk.at.direction_to(at) == way))
 }
 
 fn Day.petrify(edit self) {

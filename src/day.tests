@@ -142,3 +142,38 @@ test "a statue on a doorstep doesn't shut her in" {
   today.play_all([:toggle_eyes, :step(:south)])
   expect today.basilisk == pose(3, 5, :south) and today.gus().pose == pose(3, 4, :north)
 }
+
+test "a splash turns him round, into her gaze" {
+  var today = day_with_gus(pose(5, 12, :east), pose(9, 12, :east))
+  today.tiles.set(Spot { x: 7, y: 12 }, :puddle(:rising))
+  today.play_all([:toggle_eyes, :step(:east)])
+  expect not today.gus().is_stone
+  today.play(:step(:east))
+  expect today.gus().is_stone and today.news.has(:petrified("Gus", false))
+}
+
+test "someone that she bumps into turns to look at her, and she can hear where he is" {
+  var today = day_with_gus(pose(8, 12, :east), pose(9, 12, :east))
+  today.play(:step(:east))
+  expect today.news.has(:bumped("Gus")) and today.basilisk == pose(8, 12, :east)
+  expect today.gus().pose == pose(9, 12, :west) and today.footsteps() == [:east]
+}
+
+test "the bell creaks, and a beat later the whole town turns to it" {
+  var today = busy_day(1)
+  while not today.news.has(:bell_creaked) { today.play(:wait) }
+  today.play(:wait)
+  expect clock_time(today.beat) == "11:00"
+  expect today.crowd.all(person => person.pose.facing == person.pose.at.direction_to(town.belfry))
+}
+
+test "the dog barks only when she's near" {
+  x = each<Column>(5, 23)
+  var today = day_with_gus(pose(x, 12, :north), pose(9, 1, :north)), has_barked = false
+  while not today.is_over {
+    today.play(:wait)
+    if today.news.has(:heard(Noise { sound: :bark, at: town.kennel })) { has_barked = true }
+  }
+
+  expect has_barked == (x == 23)
+}

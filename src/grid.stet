@@ -50,6 +50,18 @@ pub fn spot_at(x: Int, y: Int) -> Spot? { Spot { x: try Column.of(x), y: try Row
 
 pub fn Spot.next(self, toward: Direction) -> Spot? { spot_at(@x + toward.dx, @y + toward.dy) }
 
+pub fn Spot.distance(self, other: Spot) -> Int { (other.x - @x).abs() + (other.y - @y).abs() }
+
+// The nearest of the four directions. On a diagonal, it's east or west.
+pub fn Spot.direction_to(self, other: Spot) -> Direction {
+  (dx, dy) = (other.x - @x, other.y - @y)
+  if dx.abs() >= dy.abs() {
+    return if dx > 0 { :east } else { :west }
+  }
+
+  if dy > 0 { :south } else { :north }
+}
+
 // Every square, in reading order.
 pub const spots: List<Spot> =
   List.filled_by(width * height, i => Spot { x: i % width, y: i / width })

@@ -74,6 +74,16 @@ pub fn Person.stroll(edit self, taken: [Spot], edit rng: Rng) {
   }
 }
 
+// They spin round, and stare for a moment.
+pub fn Person.startle(edit self, toward: Direction) {
+  claim if old @is_stone { self == old self }
+
+  if @is_stone { return }
+
+  @pose.facing = toward
+  @pause = 1
+}
+
 // They prefer a long clear street, and seldom double back. Someone who's boxed in stays as they
 // are.
 fn Person.choose_way(edit self, taken: [Spot], edit rng: Rng) {
