@@ -4,6 +4,7 @@ import ./grid { Direction, Grid, Pose, Spot }
 import ./memory { Memory }
 import ./noise { Noise }
 import ./people { Person, WalkerCount }
+import ./shops { Shop }
 import ./sight { Scene }
 import ./town { Tile }
 
@@ -53,6 +54,7 @@ pub type Day {
 pub fn Day.new(plan: Plan, take memory: Memory, take rng: Rng) -> Day {
   tiles = town.after_rain(plan.puddles, edit rng)
   var today = Day { basilisk: Pose { at: town.home, facing: :north }, memory, tiles, rng }
+  today.crowd = Shop.all.map(people.keeper_of)
 
   // Nobody starts in her gaze, since the player could have done nothing about it.
   in_gaze = today.gaze().map(ray => ray.at)
@@ -164,12 +166,19 @@ fn Day.pass_beat(edit self, her_noise: Noise?) {
   @beat += 1
   var noises = chimes(@beat) + @chance_noises()
   if her_noise is some(made) { noises.push(made) }
-  for made in noises { @news.push(:heard(made)) }
+
+  // She hears twice as far as a human does.
+  for made in noises {
+    if @basilisk.at.distance(made.at) <= 2 * made.sound.earshot { @news.push(:heard(made)) }
+  }
+
   if is_on_the_hour(@beat + 1) { @news.push(:bell_creaked) }
 
   for i in 0..@crowd.size {
-    if noise.turn_toward(noises, @crowd[i].pose.at) is some(way) {
-      @crowd[i].startle(way)
+    if @crowd[i].shop is some(shop) {
+      @crowd[i].turn(keeper_facing(shop, @beat))
+    } else if noise.turn_toward(noises, @crowd[i].pose.at) is some(way) {
+      @crowd[i].turn(way)
     } else {
       taken = @taken_squares()
       @crowd[i].stroll(taken, edit @rng)
@@ -181,7 +190,15 @@ fn is_on_the_hour(beat: Int) -> Bool { beat % beats_per_hour == 0 }
 
 // The noises that keep to the clock.
 fn chimes(beat: Int) -> List<Noise> {
-  if is_on_the_hour(beat) { [Noise { sound: :bell, at: town.belfry }] } else { [] }
+  var noises = List<Noise>()
+  if is_on_the_hour(beat) { noises.push(Noise { sound: :bell, at: town.belfry }) }
+  if beat % 5 == 3 { noises.push(Noise { sound: :cuckoo, at: town.cuckoo_clock }) }
+  noises
+}
+
+// Keepers are used to the street, and turn only for chimes. So their next glance can be foretold.
+pub fn keeper_facing(shop: Shop, beat: Size) -> Direction {
+  noise.turn_toward(chimes(beat), shop.keeper_at) else shop.glance(beat)
 }
 
 // The dog may bark while she's near enough to smell, and now and then somebody sneezes.

@@ -2,7 +2,7 @@ import ./grid { Column, Row }
 
 fn pose(x: Column, y: Row, facing: Direction) -> Pose { Pose { at: Spot { x, y }, facing } }
 
-// A dry day with nobody about.
+// A dry day with nobody in the streets.
 fn quiet_day() -> Day { Day.new(Plan {}, Memory(), random.new(1)) }
 
 // A crowded day, with her out in the square. She got there with her eyes shut, so nobody is stone.
@@ -67,7 +67,7 @@ test "walkers keep to the streets, and no two things share a square" (
 
     // She can shuffle a statue into a doorway.
     for person in today.crowd {
-      if person.is_stone or today.victims.has(person.name) { continue }
+      if not person.is_walking() or today.victims.has(person.name) { continue }
       expect taken.all(spot => not person.takes_up(spot) or today.tiles.at(spot).is_street())
     }
   }
@@ -84,7 +84,7 @@ test "the townspeople go on moving while her eyes are shut, and her memory doesn
     }
   }
 
-  expect today.crowd.all(person => moved.has(person.initial))
+  expect today.crowd.all(person => moved.has(person.initial) == (person.shop is none))
   expect today.memory == last_seen
 }
 
@@ -176,4 +176,36 @@ test "the dog barks only when she's near" {
   }
 
   expect has_barked == (x == 23)
+}
+
+table paths_to_keeper(shop: Shop) -> Int {
+  :bakery or :hats => 3
+  :tea or :clocks  => 2
+  :post            => 1
+}
+
+test "staring at a keeper by any path turns them to stone before long" {
+  shop = each(Shop.all)
+  expect town.dry.at(shop.mat) is :mat and town.dry.at(shop.keeper_at) is :floor
+
+  fatal_ways = Direction.all.count(facing => {
+    var today = quiet_day()
+    today.basilisk = Pose { at: shop.mat, facing }
+    for _ in 0..8 { today.play(:wait) }
+    today.crowd[Int(shop)].is_stone
+  })
+
+  expect fatal_ways == paths_to_keeper(shop)
+}
+
+test "a keeper's glance is always as foretold" (seed: u64, actions: List<Action>) {
+  var today = busy_day(seed)
+  for action in actions {
+    today.play(action)
+    for person in today.crowd {
+      if person.shop is some(shop) and not person.is_stone and not today.is_over {
+        expect person.pose == Pose { at: shop.keeper_at, facing: keeper_facing(shop, today.beat) }
+      }
+    }
+  }
 }

@@ -2,6 +2,7 @@
 import extra/tui { Color, Frame, Run, Style }
 import ./grid { Direction, Grid, Pose, Slant, Spot }
 import ./memory { Memory, Shape }
+import ./shops { Shop }
 import ./town { Tile }
 
 pub const columns = grid.width * 2
@@ -82,6 +83,13 @@ fn put(edit frame: Frame, spot: Spot, run: Run) {
 
 fn ground_glyph(memory: Memory, spot: Spot) -> Run {
   tile = memory.tiles.at(spot) else return glyph("  ", 16, 16)
+  for shop in Shop.all {
+    start = (spot.x - shop.sign_at.x) * 2
+    if spot.y == shop.sign_at.y and shop.sign.slice(start, start + 2) is some(letters) {
+      return glyph(letters, 16, 137, bold: true)
+    }
+  }
+
   tile_glyph(tile)
 }
 

@@ -7,6 +7,7 @@ pub table Sound | earshot: Int {
   yelp          | 5
   sneeze        | 4
   bark          | 8
+  cuckoo        | 3
   bell          | grid.width + grid.height
 }
 

@@ -1,6 +1,7 @@
 // The townspeople, and how they wander.
 import random { Rng }
 import ./grid { Direction, Pose, Slant, Spot }
+import ./shops { Shop }
 import ./sight { Mirror }
 import ./town
 
@@ -8,6 +9,7 @@ pub data Person {
   name: Text,
   initial: Char,  // their mark on the map, which nobody else has
   pose: Pose,
+  shop: Shop? = none,      // the one that they keep
   mirror: Mirror? = none,  // carried behind them
   is_stone: Bool = false,
   pause: Size = 0,  // beats until they walk on
@@ -27,6 +29,13 @@ pub fn Person.shift(edit self, from: Spot, to: Spot) {
   if @pose.at == from { @pose.at = to }
   if edit @mirror is some(mirror) and mirror.at == from { mirror.at = to }
 }
+
+pub fn keeper_of(shop: Shop) -> Person {
+  pose = Pose { at: shop.keeper_at, facing: shop.glance(0) }
+  Person { name: shop.keeper, initial: Char(shop.sign[0]), pose, shop }
+}
+
+pub fn Person.is_walking(self) -> Bool { @shop is none and not @is_stone }
 
 // Sets walkers down on the streets, away from `kept_clear`. The first `porters` carry mirrors.
 pub fn scatter(
@@ -74,8 +83,8 @@ pub fn Person.stroll(edit self, taken: [Spot], edit rng: Rng) {
   }
 }
 
-// They spin round, and stare for a moment.
-pub fn Person.startle(edit self, toward: Direction) {
+// They turn, and a walker stops for a moment to stare.
+pub fn Person.turn(edit self, toward: Direction) {
   claim if old @is_stone { self == old self }
 
   if @is_stone { return }

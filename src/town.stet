@@ -86,6 +86,7 @@ fn landmark(tile: Tile) -> Spot {
 pub const home = landmark(:home)
 pub const belfry = landmark(:belfry)
 pub const kennel = landmark(:kennel)
+pub const cuckoo_clock = landmark(:cuckoo_clock)
 
 // The town with this many puddles scattered over its streets.
 pub fn after_rain(puddles: Size, edit rng: Rng) -> Grid<Tile> {
