@@ -1,5 +1,6 @@
 // One day in town: what the basilisk can do, and what follows from it.
 import random { Rng }
+import ./errands { Errand }
 import ./grid { Direction, Grid, Pose, Spot }
 import ./memory { Memory }
 import ./noise { Noise }
@@ -21,17 +22,22 @@ pub fn clock_time(beat: Size) -> Text {
 
 pub type Action = step(Direction) | face(Direction) | toggle_eyes | wait
 
-// Something to tell the player. Each Text is a person's name.
+// Something to tell the player.
 pub type Event =
-  | petrified(Text, by_reflection: Bool)
-  | bumped(Text)
-  | moved_statue(Text)
+  | petrified(name: Text, by_reflection: Bool)
+  | bumped(name: Text)
+  | moved_statue(name: Text)
   | felt_wall
   | heard(Noise)
   | bell_creaked
+  | said(Shop, line: Text)
+  | received(item: Text)
+  | lost_thread(Shop)
+  | home_too_soon
 
 // What a day has in store.
 pub data Plan {
+  errands: List<Errand> = [],
   walkers: WalkerCount = 0,
   porters: Size = 0,  // how many of the walkers carry mirrors
   puddles: Size = 0,
@@ -42,19 +48,22 @@ pub type Day {
   pub readonly basilisk: Pose,
   pub readonly has_eyes_open: Bool = true,
   pub readonly memory: Memory,
+  pub readonly errands: List<Errand>,
   pub readonly beat: Size = 0,
   pub readonly is_over: Bool = false,
   pub readonly news: List<Event> = [],    // what came of her last action
   pub readonly victims: List<Text> = [],  // filled in at evening, as they wake
+  pub readonly was_home_in_time: Bool = false,
   tiles: Grid<Tile>,
-  crowd: List<Person> = [],
+  crowd: List<Person>,
   rng: Rng,
 }
 
 pub fn Day.new(plan: Plan, take memory: Memory, take rng: Rng) -> Day {
   tiles = town.after_rain(plan.puddles, edit rng)
-  var today = Day { basilisk: Pose { at: town.home, facing: :north }, memory, tiles, rng }
-  today.crowd = Shop.all.map(people.keeper_of)
+  basilisk = Pose { at: town.home, facing: :north }
+  crowd = Shop.all.map(people.keeper_of)
+  var today = Day { basilisk, memory, errands: plan.errands, tiles, crowd, rng }
 
   // Nobody starts in her gaze, since the player could have done nothing about it.
   in_gaze = today.gaze().map(ray => ray.at)
@@ -110,8 +119,28 @@ pub fn Day.play(edit self, action: Action) {
 
   claim if not @has_eyes_open { identical(@memory, old @memory) }
 
+  // An errand moves on by one line at a time, while she stands open-eyed before a keeper who
+  // isn't stone. Once it's done, it stays done.
+  claim @errands.size == (old @errands).size
+  claim every i, before in old @errands {
+    @errands[i].shop == before.shop
+      and @errands[i].lines == before.lines
+      and (if before.is_done() { @errands[i].is_done() })
+  }
+
+  claim every i, before in old @errands {
+    if @errands[i].lines_heard > before.lines_heard {
+      @errands[i].lines_heard == before.lines_heard + 1
+        and @has_eyes_open
+        and @basilisk.at == before.shop.mat
+        and not (old self).is_keeper_stone(before.shop)
+        and not @is_keeper_stone(before.shop)
+    }
+  }
+
   if @is_over { return }
 
+  (started_at, was_out) = (@beat, @basilisk.at != town.home)
   @news.clear()
   @act(action)
   if @has_eyes_open {
@@ -119,7 +148,13 @@ pub fn Day.play(edit self, action: Action) {
     @look()
   }
 
-  if @beat >= evening { @end() }
+  @converse(action is :wait, @beat - started_at)
+  has_come_home = was_out and @basilisk.at == town.home
+  if @beat >= evening or (has_come_home and @has_nothing_left_to_do()) {
+    @end()
+  } else if has_come_home {
+    @news.push(:home_too_soon)
+  }
 }
 
 fn Day.act(edit self, action: Action) {
@@ -238,7 +273,38 @@ fn Day.petrify(edit self) {
 
 fn Day.look(edit self) { @memory.look(@scene(), @crowd, @basilisk) }
 
+pub fn Day.is_keeper_stone(self, shop: Shop) -> Bool {
+  @crowd.any(person => person.shop == shop and person.is_stone)
+}
+
+// If her gaze rests on this shop's keeper, returns the way that they'd have to face to meet it.
+pub fn Day.fatal_glance(self, shop: Shop) -> Direction? {
+  target = try @scene().target(@basilisk)
+  if @has_eyes_open and target.at == shop.keeper_at { target.facing } else { none }
+}
+
+fn Day.converse(edit self, is_listening: Bool, beats: Size) {
+  for i in 0..@errands.size {
+    shop = @errands[i].shop
+    if @errands[i].is_done() or @is_keeper_stone(shop) { continue }
+
+    is_attentive = is_listening and @basilisk.at == shop.mat and @fatal_glance(shop) is not none
+    edit errand = @errands[i]
+    if is_attentive {
+      @news.push(:said(shop, errand.hear_line()))
+      if errand.is_done() { @news.push(:received(errand.item)) }
+    } else if errand.neglect(beats) {
+      @news.push(:lost_thread(shop))
+    }
+  }
+}
+
+pub fn Day.has_nothing_left_to_do(self) -> Bool {
+  @errands.all(errand => errand.is_done() or @is_keeper_stone(errand.shop))
+}
+
 fn Day.end(edit self) {
+  @was_home_in_time = @basilisk.at == town.home and @has_nothing_left_to_do()
   @is_over = true
   for edit person in @crowd {
     if person.is_stone { @victims.push(person.name) }

@@ -209,3 +209,58 @@ test "a keeper's glance is always as foretold" (seed: u64, actions: List<Action>
     }
   }
 }
+
+// She's on the mat, and Mrs Bloomer will look north, south, west, west, south, east and east.
+fn day_at_bakery(facing: Direction) -> Day {
+  buns = Errand(:bakery, "buns", "One.\nTwo.\nThree.")
+  var today = Day.new(Plan { errands: [buns] }, Memory(), random.new(1))
+  today.basilisk = Pose { at: Shop.bakery.mat, facing }
+  today
+}
+
+test "she hears a keeper out by changing mirrors as the keeper turns" {
+  var today = day_at_bakery(:north)
+  today.play(:wait)
+  expect today.news == [:said(:bakery, "One.")]
+  today.play_all([:face(:west), :wait, :face(:east), :wait])
+  expect today.news == [:said(:bakery, "Three."), :received("buns")]
+  expect today.errands[0].is_done()
+}
+
+test "a keeper won't talk to her back, to her eyelids or across the shop" {
+  var today = day_at_bakery(:north)
+  today.play_all([each<Action>(:face(:south), :toggle_eyes, :step(:west)), :wait])
+  expect today.errands[0].lines_heard == 0
+}
+
+test "a keeper waits four beats for her, and no more" {
+  var today = day_at_bakery(:north)
+  today.play_all([:wait, :toggle_eyes, :wait, :wait, :wait, :wait])
+  expect today.errands[0].lines_heard == 1
+  today.play(:wait)
+  expect today.errands[0].lines_heard == 0 and today.news == [:lost_thread(:bakery)]
+}
+
+test "a keeper who turns to stone says no more" {
+  var today = day_at_bakery(:north)
+  today.play_all([:wait, :wait])
+  expect today.news == [:petrified("Mrs Bloomer", false)]
+  while not today.is_over { today.play(:wait) }
+  expect today.errands[0].lines_heard == 1 and not today.was_home_in_time
+}
+
+test "a keeper who turns to stone on the stroke of six doesn't get a last word in" {
+  var today = day_at_bakery(:east)
+  today.beat = evening - 1
+  today.play(:wait)
+  expect today.victims == ["Mrs Bloomer"] and today.errands[0].lines_heard == 0
+}
+
+test "coming home ends the day only if there's nothing left to do" {
+  var today = day_at_bakery(:east)
+  has_shopped = each(true, false)
+  if has_shopped { today.play_all([:wait, :wait, :wait]) }
+  today.basilisk = pose(14, 13, :south)
+  today.play(:step(:south))
+  expect today.is_over == has_shopped and today.was_home_in_time == has_shopped
+}
