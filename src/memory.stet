@@ -36,6 +36,8 @@ pub fn Memory.look(edit self, scene: Scene, crowd: [Person], viewer: Pose) {
   @figures.append(seen)
 }
 
+pub fn Memory.forget_people(edit self) { @figures.clear() }
+
 fn figures_of(person: Person) -> List<Figure> {
   shape: Shape = if person.is_stone { :statue } else { :person(person.pose.facing) }
   body = Figure { initial: person.initial, at: person.pose.at, shape }

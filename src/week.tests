@@ -1,0 +1,40 @@
+import ./careful_player
+import ./shops
+
+fn Week.play_carefully(edit self) {
+  for action in careful_player.next_actions(@today) { @play(action) }
+}
+
+test "a careful player can earn every star" {
+  var week = Week(u32(each(0..10)), each(Weekday.all))
+  while not week.today.is_over { week.play_carefully() }
+  expect week.stars.get(week.weekday) == stars_per_day
+}
+
+test "nobody is in her gaze when the day begins" (seed: u32, weekday: Weekday) {
+  var week = Week(seed, weekday)
+  week.play(:face(:north))
+  expect week.today.news.is_empty()
+}
+
+test "a day spent at home earns nothing, and one errand done harmlessly earns a star" {
+  var week = Week(1, :monday)
+  goes_out = each(false, true)
+  while goes_out and not week.today.errands.any(errand => errand.is_done()) {
+    week.play_carefully()
+  }
+
+  week.play(:toggle_eyes)
+  while not week.today.is_over { week.play(:wait) }
+  expect week.stars.get(:monday) == if goes_out { 1 } else { 0 }
+}
+
+test "on a new morning she remembers the streets, but not where people were" {
+  var week = Week(1, :monday)
+  for _ in 0..30 { week.play_carefully() }
+  week.begin(:tuesday)
+  newcomer = Week(1, :tuesday)
+  expect week.today.memory.figures == newcomer.today.memory.figures
+  expect week.today.memory.tiles.at(shops.Shop.post.mat) == :mat
+  expect newcomer.today.memory.tiles.at(shops.Shop.post.mat) is none
+}
