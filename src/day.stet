@@ -273,8 +273,12 @@ fn Day.petrify(edit self) {
 
 fn Day.look(edit self) { @memory.look(@scene(), @crowd, @basilisk) }
 
-pub fn Day.is_keeper_stone(self, shop: Shop) -> Bool {
+fn Day.is_keeper_stone(self, shop: Shop) -> Bool {
   @crowd.any(person => person.shop == shop and person.is_stone)
+}
+
+pub fn Day.can_still_do(self, errand: Errand) -> Bool {
+  not errand.is_done() and not @is_keeper_stone(errand.shop)
 }
 
 // If her gaze rests on this shop's keeper, returns the way that they'd have to face to meet it.
@@ -286,7 +290,7 @@ pub fn Day.fatal_glance(self, shop: Shop) -> Direction? {
 fn Day.converse(edit self, is_listening: Bool, beats: Size) {
   for i in 0..@errands.size {
     shop = @errands[i].shop
-    if @errands[i].is_done() or @is_keeper_stone(shop) { continue }
+    if not @can_still_do(@errands[i]) { continue }
 
     is_attentive = is_listening and @basilisk.at == shop.mat and @fatal_glance(shop) is not none
     edit errand = @errands[i]
@@ -300,7 +304,7 @@ fn Day.converse(edit self, is_listening: Bool, beats: Size) {
 }
 
 pub fn Day.has_nothing_left_to_do(self) -> Bool {
-  @errands.all(errand => errand.is_done() or @is_keeper_stone(errand.shop))
+  not @errands.any(errand => @can_still_do(errand))
 }
 
 fn Day.end(edit self) {

@@ -3,29 +3,29 @@
 // The Considerate Basilisk: a game of running errands without meeting anyone's eye.
 import cli
 import io
-import random
 import screen_io { ScreenIo }
 import terminal
 import extra/term_ui as ui
-import ./day { Day }
-import ./memory { Memory }
+import ./story { Weekday }
 import ./view
+import ./week { Week }
 
 // Run errands through town without meeting anyone's eye.
 data Options {
-  seed: u32?,  // play the same game again
+  seed: u32?,              // play the same game again
+  day: Weekday = :monday,  // the day to start on
 }
 
-Options is cli.Cli
+Options is cli.Cli { day as "--day" }
 
 // How long the program has to finish after a signal such as SIGTERM.
 const time_to_stop = 5s
 
 // Takes over the terminal, runs the view until it ends, and then puts the terminal back.
-fn run_on_screen(edit today: Day) -> ui.Ending {
+fn run_on_screen(edit game: Week) -> ui.Ending {
   (ending, received) = terminal.full_screen(time_to_stop, screen => with ScreenIo = screen.io() {
     ui.run(
-      edit today,
+      edit game,
       ui.Options { uses_mouse: false, uses_alt: false },
       (edit draft, edit provider) => with ui.View = edit provider { view.show(edit draft) },
     )
@@ -39,8 +39,8 @@ fn run_on_screen(edit today: Day) -> ui.Ending {
 fn main() -> u8 {
   options = cli.read<Options>("basilisk") catch e { return cli.report(e) }
   seed = options.seed else u32(Random.below(1_000_000))
-  var today = Day.new(day.Plan { walkers: 10, porters: 2, puddles: 8 }, Memory(), random.new(seed))
-  ending = run_on_screen(edit today) catch e {
+  var game = Week(seed, options.day)
+  ending = run_on_screen(edit game) catch e {
     return io.report(1, "basilisk: can't use the terminal: {e}")
   }
 

@@ -1,0 +1,84 @@
+// The column beside the map: her list, the conversation in hand or a legend, and what she hears.
+import extra/term_ui as ui
+import extra/tui { Run, Style }
+import ./day { Day }
+import ./errands { Errand }
+import ./map_view { arrow, figure_glyph, tile_glyph }
+
+pub const heading = Style { color: :numbered(180), bold: true }
+pub const quiet = Style { color: :numbered(245) }
+pub const good = Style { color: :numbered(114) }
+pub const alarm = Style { color: :numbered(203), bold: true }
+
+pub fn show(today: Day) {
+  ui.label("Errands", heading)
+  for errand in today.errands { errand_line(today, errand) }
+  if today.has_nothing_left_to_do() { ui.label("  Now go home ⌂", heading) }
+  ui.label("")
+
+  if today.errands.first_where(errand => errand.shop.mat == today.basilisk.at) is some(here)
+      and today.can_still_do(here) {
+    conversation(today, here)
+  } else {
+    legend()
+  }
+
+  ui.spacer()
+  footsteps = today.footsteps()
+  if not footsteps.is_empty() {
+    ui.label("Footsteps near: {footsteps.map(arrow).join("")}", heading)
+  }
+}
+
+fn errand_line(today: Day, errand: Errand) {
+  if errand.is_done() {
+    ui.label("✓ {errand.item}", good)
+  } else if today.can_still_do(errand) {
+    ui.label("· {errand.shop.sign.pad_end(7)}{errand.shop.quarter}")
+  } else {
+    ui.label("✗ no {errand.item}", alarm)
+  }
+}
+
+// She can tell from a keeper's voice which way they're turning, even with her eyes shut.
+fn conversation(today: Day, errand: Errand) {
+  next_glance = day.keeper_facing(errand.shop, today.beat + 1)
+  ui.label(errand.shop.keeper, heading)
+  ui.label("Chat      {meter(errand.lines_heard, errand.lines.size)}")
+  ui.label("Patience  {meter(errands.patience - errand.silence, errands.patience)}")
+  ui.label("Facing {arrow(day.keeper_facing(errand.shop, today.beat))}  next {arrow(next_glance)}")
+  ui.label("")
+  match today.fatal_glance(errand.shop) {
+    none => ui.text("Rest your gaze on them, but not on their face.", quiet)
+    some(fatal) if fatal == next_glance =>
+      ui.text("About to catch your eye! Look elsewhere.", alarm)
+    some(_) => ui.text("Space to listen.", good)
+  }
+}
+
+fn meter(filled: Size, total: Size) -> Text { "●".repeat(filled) + "○".repeat(total - filled) }
+
+fn legend() {
+  entries: List<(Run, Str)> = [
+    (map_view.basilisk_glyph(:north, true), "you"),
+    (tile_glyph(:home), "home"),
+    (figure_glyph('A', :person(:east)), "person"),
+    (figure_glyph('A', :statue), "statue"),
+    (tile_glyph(:window(:rising)), "window"),
+    (tile_glyph(:puddle(:rising)), "puddle"),
+    (figure_glyph('A', :mirror(:rising)), "mirror"),
+    (tile_glyph(:pond), "pond"),
+    (tile_glyph(:door), "door"),
+    (tile_glyph(:mat), "shop mat"),
+    (tile_glyph(:belfry), "belfry"),
+    (tile_glyph(:kennel), "dog"),
+  ]
+  for row in entries.chunks(2) {
+    var runs = List<Run>()
+    for (glyph, meaning) in row {
+      runs.extend([glyph, Run { text: " {meaning.pad_end(8)}", style: quiet }])
+    }
+
+    ui.styled_text(runs, wraps: false)
+  }
+}

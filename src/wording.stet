@@ -1,0 +1,49 @@
+// Puts what happens into words.
+import ./day { Event }
+import ./grid { Spot }
+import ./noise { Noise }
+import ./story { Weekday }
+import ./week
+
+pub fn event_text(event: Event, listener: Spot) -> Text {
+  match event {
+    :petrified(name, false) => "Oh dear. You meet {name}'s eye. Stone until evening."
+    :petrified(name, true) => "Oh dear. You meet {name}'s eye in a reflection. Stone until evening."
+    :bumped(name) => "You bump into {name}, and apologize."
+    :moved_statue(name) => "You shuffle {name} aside, minding the paintwork."
+    :felt_wall => "You feel something solid in the way."
+    :heard(made) => noise_text(made, listener)
+    :bell_creaked => "The belfry creaks. Everyone is about to look at it!"
+    :said(shop, line) => "{shop.keeper}: \"{line}\""
+    :received(item) => "Into the basket: {item}."
+    :lost_thread(shop) => "{shop.keeper}: \"You weren't attending. Where was I? I'll start again.\""
+    :home_too_soon => "Home already? There's still shopping on your list."
+  }
+}
+
+fn noise_text(made: Noise, listener: Spot) -> Text {
+  way = listener.direction_to(made.at)
+  match made.sound {
+    :splash => "SPLASH! Anyone nearby turns to look at you."
+    :yelp => "\"Oof!\" Anyone nearby turns to look at you."
+    :sneeze => "ATCHOO! Somebody sneezes, to the {way}."
+    :bark => "WOOF! The dog barks, to the {way}."
+    :cuckoo => "CUCKOO! goes Mr Cogg's clock."
+    :bell => "BONG! The whole town turns to the belfry."
+  }
+}
+
+pub fn stars_text(stars: Size) -> Text {
+  "★".repeat(stars) + "☆".repeat(week.stars_per_day - stars)
+}
+
+pub fn verdict(stars: Map<Weekday, Size>) -> Str {
+  (earned, possible) = (stars.values().sum(), stars.size * week.stars_per_day)
+  if earned == possible {
+    "The whole town comes to your party, and nobody so much as stiffens. You are home."
+  } else if earned * 3 >= possible * 2 {
+    "Nearly everyone comes to your party. What's a little petrifaction between neighbors?"
+  } else {
+    "Only Miss Tansy comes to your party. You both face the wall, and have a lovely time."
+  }
+}
