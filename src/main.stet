@@ -7,7 +7,7 @@ import screen_io { ScreenIo }
 import terminal
 import extra/term_ui as ui
 import ./story { Weekday }
-import ./view
+import ./view { App }
 import ./week { Week }
 
 // Run errands through town without meeting anyone's eye.
@@ -22,10 +22,10 @@ Options is cli.Cli { day as "--day" }
 const time_to_stop = 5s
 
 // Takes over the terminal, runs the view until it ends, and then puts the terminal back.
-fn run_on_screen(edit game: Week) -> ui.Ending {
+fn run_on_screen(edit app: App) -> ui.Ending {
   (ending, received) = terminal.full_screen(time_to_stop, screen => with ScreenIo = screen.io() {
     ui.run(
-      edit game,
+      edit app,
       ui.Options { uses_mouse: false, uses_alt: false },
       (edit draft, edit provider) => with ui.View = edit provider { view.show(edit draft) },
     )
@@ -39,8 +39,8 @@ fn run_on_screen(edit game: Week) -> ui.Ending {
 fn main() -> u8 {
   options = cli.read<Options>("basilisk") catch e { return cli.report(e) }
   seed = options.seed else u32(Random.below(1_000_000))
-  var game = Week(seed, options.day)
-  ending = run_on_screen(edit game) catch e {
+  var app = App(Week(seed, options.day))
+  ending = run_on_screen(edit app) catch e {
     return io.report(1, "basilisk: can't use the terminal: {e}")
   }
 

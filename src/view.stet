@@ -4,7 +4,9 @@ import extra/tui { Key, Run, Style }
 import ./day { Action, Day, Event }
 import ./grid
 import ./map_view
+import ./pages
 import ./sidebar { alarm, good, heading, quiet }
+import ./story { Weekday }
 import ./week { Week }
 import ./wording
 
@@ -12,7 +14,7 @@ const min_columns = 80
 const min_rows = 24
 const news_rows = 3
 
-const page = Style { color: :numbered(252), background: :numbered(16) }
+const plain = Style { color: :numbered(252), background: :numbered(16) }
 
 // One hand walks and the other looks.
 const action_keys: List<(Key, Action)> = [
@@ -32,23 +34,101 @@ const action_keys: List<(Key, Action)> = [
   (:char(' '), :wait),
 ]
 
+pub type App {
+  game: Week,
+  is_morning: Bool = true,
+  is_reading_help: Bool,
+  is_leaving: Bool = false,
+}
+
+// On the first day, the help follows the morning's note.
+pub fn App.new(take game: Week) -> App { App { is_reading_help: game.weekday is :monday, game } }
+
 // This runs several times for each key, so it changes the state only inside a handler.
-pub fn show(edit game: Week) {
-  ui.column(height: :fill, style: page, () => ui.with_size((columns, rows) => {
+pub fn show(edit app: App) {
+  ui.column(height: :fill, style: plain, () => ui.with_size((columns, rows) => {
     if columns < min_columns or rows < min_rows {
-      ui.text(
-        "The town needs a terminal of {min_columns} by {min_rows}. Enlarge it, or press q to quit."
-      )
+      ui.text("The town needs a terminal of {min_columns} by {min_rows}. Enlarge it, or press q.")
+      if ui.is_pressed(:char('q')) { ui.quit() }
     } else {
       margins = ((columns - min_columns) / 2, (rows - min_rows) / 2)
-      ui.column(padding: margins, () => board(game))
-      for (key, action) in action_keys {
-        if ui.is_pressed(key) { game.play(action) }
-      }
+      ui.column(padding: margins, () => board(app.game))
+      controls(edit app)
     }
   }))
+}
 
-  if ui.is_pressed(:char('q')) { ui.quit() }
+fn controls(edit app: App) {
+  if app.is_leaving {
+    leaving_dialog(edit app)
+  } else if app.is_morning {
+    box(app.game.weekday.title, "Enter set out", () => {
+      pages.morning(app.game)
+      if is_dismissed() { app.is_morning = false }
+      if ui.is_pressed(:char('q')) { app.is_leaving = true }
+    })
+  } else if app.is_reading_help {
+    box("How to be considerate", "Enter play      (This game's seed is {app.game.seed}.)", () => {
+      pages.help()
+      if is_dismissed() or ui.is_pressed(:char('?')) { app.is_reading_help = false }
+      if ui.is_pressed(:char('q')) { app.is_leaving = true }
+    })
+  } else if app.game.today.is_over {
+    evening_dialog(edit app)
+  } else {
+    for (key, action) in action_keys {
+      if ui.is_pressed(key) { app.game.play(action) }
+    }
+
+    if ui.is_pressed(:char('?')) { app.is_reading_help = true }
+    if ui.is_pressed(:char('q')) { app.is_leaving = true }
+  }
+}
+
+fn is_dismissed() -> Bool {
+  ui.is_pressed(:enter) or ui.is_pressed(:escape) or ui.is_pressed(:char(' '))
+}
+
+fn App.begin(edit self, weekday: Weekday) {
+  @game.begin(weekday)
+  (@is_morning, @is_leaving) = (true, false)
+}
+
+// Space doesn't close this one, since the player may be holding it down as evening falls.
+fn evening_dialog(edit app: App) {
+  tomorrow = app.game.tomorrow()
+  keys = "Enter {if tomorrow is none { "finish" } else { "sleep" }}   r try the day again"
+  box("{app.game.weekday.title} evening", keys, () => {
+    pages.evening(app.game)
+    if ui.is_pressed(:enter) {
+      if tomorrow is some(weekday) { app.begin(weekday) } else { ui.quit() }
+    }
+
+    if ui.is_pressed(:char('r')) { app.begin(app.game.weekday) }
+    if ui.is_pressed(:char('q')) { app.is_leaving = true }
+  })
+}
+
+// q is next to the keys for walking, so it asks first.
+fn leaving_dialog(edit app: App) {
+  box("Leave town?", "y quit   n stay   r try the day again", () => {
+    ui.text("Nothing is saved, but --day {app.game.weekday.name} brings you back to this day.")
+    if ui.is_pressed(:char('y')) { ui.quit() }
+    if ui.is_pressed(:char('n')) or is_dismissed() { app.is_leaving = false }
+    if ui.is_pressed(:char('r')) { app.begin(app.game.weekday) }
+  })
+}
+
+fn box(title: Str, keys: Str, contents: fn()) {
+  ui.dialog(
+    title,
+    title,
+    width: :fixed(76),
+    () => ui.column(gap: 1, padding: (1, 0), style: plain, () => {
+      contents()
+      ui.label(keys, quiet)
+    }),
+  )
 }
 
 fn board(game: Week) {
@@ -74,10 +154,10 @@ fn board(game: Week) {
 // If there's more news than room, what has the lowest rank is shown.
 table emphasis(event: Event) -> (Int, Style) {
   :petrified(_, _) or :lost_thread(_) => (0, alarm)
-  :said(_, _)                         => (1, page)
+  :said(_, _)                         => (1, plain)
   :bell_creaked                       => (2, alarm)
   :received(_)                        => (3, good)
-  :bumped(_) or :moved_statue(_) or :felt_wall or :home_too_soon => (4, page)
+  :bumped(_) or :moved_statue(_) or :felt_wall or :home_too_soon => (4, plain)
   :heard(_)                           => (5, heading)
 }
 

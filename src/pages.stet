@@ -1,0 +1,68 @@
+// What the boxes over the map say.
+import extra/term_ui as ui
+import extra/tui { Run }
+import ./sidebar { alarm, good, heading }
+import ./story
+import ./week { Week }
+import ./wording
+
+pub fn morning(game: Week) {
+  ui.text(story.morning_note(game.weekday))
+  items = game.today.errands.map(errand => errand.item)
+  ui.text("On your list: {items.join(", ")}. Be home by six.", heading)
+}
+
+pub fn evening(game: Week) {
+  today = game.today
+  missed = today.errands.filter(errand => not errand.is_done()).map(errand => errand.item)
+  ui.column(() => {
+    outcome(missed.is_empty(), "You got everything.", "You went without: {missed.join(", ")}.")
+    outcome(
+      today.victims.is_empty(),
+      "Nobody was turned to stone.",
+      "Waking up stiff, and a little cross: {today.victims.join(", ")}.",
+    )
+    outcome(
+      today.was_home_in_time,
+      "You were home by six.",
+      "Six o'clock came before you were done.",
+    )
+  })
+
+  ui.column(() => {
+    for weekday, stars in game.stars {
+      ui.label("{weekday.title.pad_end(11)}{wording.stars_text(stars)}", heading)
+    }
+  })
+
+  if game.tomorrow() is none { ui.text(wording.verdict(game.stars)) }
+}
+
+fn outcome(went_well: Bool, praise: Str, regret: Str) {
+  if went_well { ui.text(praise, good) } else { ui.text(regret, alarm) }
+}
+
+pub fn help() {
+  topic(
+    "Your gaze",
+    "is the gold line. Anyone who faces back along it turns to stone. Windows, puddles and "
+      + "mirrors bend it, and people turn toward noises.",
+  )
+  topic("w a s d", "take a step, without turning you. The town moves when you do.")
+  topic("Arrows", "or i j k l turn you, and take no time. What's dim on the map is only a memory.")
+  topic(
+    "e",
+    "shuts or opens your eyes. With them shut you're harmless, but you walk at half speed, "
+      + "and the map stays as you last saw it. The town doesn't.",
+  )
+  topic(
+    "Space",
+    "waits, or on a shop's red mat, listens. Keepers talk only while your gaze rests on them, "
+      + "directly or in a mirror. Watch where they'll face next, and change mirrors or shut your "
+      + "eyes in time.",
+  )
+}
+
+fn topic(subject: Str, explanation: Str) {
+  ui.styled_text([Run { text: subject, style: heading }, Run { text: " {explanation}" }])
+}
