@@ -51,8 +51,8 @@ pub type Day {
   pub readonly errands: List<Errand>,
   pub readonly beat: Size = 0,
   pub readonly is_over: Bool = false,
-  pub readonly news: List<Event> = [],    // what came of her last action
-  pub readonly victims: List<Text> = [],  // filled in at evening, as they wake
+  pub readonly news: List<Event> = [],    // all that has happened since her last step or wait began
+  pub readonly victims: List<Text> = [],  // who has been turned to stone today
   pub readonly was_home_in_time: Bool = false,
   tiles: Grid<Tile>,
   crowd: List<Person>,
@@ -141,7 +141,6 @@ pub fn Day.play(edit self, action: Action) {
   if @is_over { return }
 
   (started_at, was_out) = (@beat, @basilisk.at != town.home)
-  @news.clear()
   @act(action)
   if @has_eyes_open {
     @petrify()
@@ -162,17 +161,21 @@ fn Day.act(edit self, action: Action) {
     :step(direction) => @step(direction)
     :face(direction) => @basilisk.facing = direction
     :toggle_eyes => @has_eyes_open = not @has_eyes_open
-    :wait => @pass_beat(none)
+    :wait => {
+      @news.clear()
+      @pass_beat(none)
+    }
   }
 }
 
 fn Day.step(edit self, direction: Direction) {
   to = @basilisk.at.next(direction) else return
   if not @tiles.at(to).is_walkable() {
-    if not @has_eyes_open { @news.push(:felt_wall) }
+    if not @has_eyes_open { @news.push_unique(:felt_wall) }
     return
   }
 
+  @news.clear()
   her_noise = @move_to(to)
   @pass_beat(her_noise)
 
@@ -266,6 +269,7 @@ fn Day.petrify(edit self) {
   for edit person in @crowd {
     if not person.is_stone and scene.eyes_meet(@basilisk, person.pose) {
       person.is_stone = true
+      @victims.push(person.name)
       @news.push(:petrified(person.name, is_bent))
     }
   }
@@ -310,8 +314,5 @@ pub fn Day.has_nothing_left_to_do(self) -> Bool {
 fn Day.end(edit self) {
   @was_home_in_time = @basilisk.at == town.home and @has_nothing_left_to_do()
   @is_over = true
-  for edit person in @crowd {
-    if person.is_stone { @victims.push(person.name) }
-    person.is_stone = false
-  }
+  for edit person in @crowd { person.is_stone = false }
 }

@@ -264,3 +264,11 @@ test "coming home ends the day only if there's nothing left to do" {
   today.play(:step(:south))
   expect today.is_over == has_shopped and today.was_home_in_time == has_shopped
 }
+
+test "the news stays up while she turns, and goes when time passes" {
+  var today = day_at_bakery(:north)
+  today.play_all([:wait, :face(:south), :toggle_eyes])
+  expect today.news == [:said(:bakery, "One.")]
+  today.play(:wait)
+  expect today.news.is_empty()
+}

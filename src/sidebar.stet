@@ -24,6 +24,7 @@ pub fn show(today: Day) {
   }
 
   ui.spacer()
+  if not today.victims.is_empty() { ui.label("Turned to stone: {today.victims.size}", alarm) }
   footsteps = today.footsteps()
   if not footsteps.is_empty() {
     ui.label("Footsteps near: {footsteps.map(arrow).join("")}", heading)

@@ -112,6 +112,7 @@ test "a careless day ends with its victims' names, and can be tried again" {
   player.wait_for("About to catch")
   screen = player.press(" ").text()
   expect screen.contains("You meet Mr Penny's eye") and screen.contains("no stamps")
+  expect screen.contains("Turned to stone: 1")
 
   evening = player.press(" ".repeat(day.evening)).text()
   expect evening.contains("a little cross: Mr Penny") and evening.contains("☆☆☆")
