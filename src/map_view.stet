@@ -7,8 +7,6 @@ import ./town { Tile }
 
 pub const columns = grid.width * 2
 
-const gaze_color = Color.numbered(220)
-
 pub table arrow(direction: Direction) -> Str {
   :north => "↑"
   :east  => "→"
@@ -22,39 +20,79 @@ table stroke(slant: Slant) -> Str {
   :falling => "\u{2572}"
 }
 
-fn glyph(text: Str, color: u8, background: u8, bold: Bool = false) -> Run {
-  Run { text, style: Style { color: :numbered(color), background: :numbered(background), bold } }
+// A terminal's numbered colors, for what's in view and for what she only remembers.
+table Paint | lit: u8 | faded: u8 {
+  black     | 16      | 16
+  ink       | 16      | 248
+  white     | 231     | 248
+  cobble    | 237     | 233
+  mortar    | 242     | 238
+  brick     | 137     | 238
+  wood      | 179     | 94
+  carpet    | 88      | 52
+  leaf      | 71      | 22
+  lawn      | 28      | 22
+  glass     | 31      | 23
+  water     | 26      | 17
+  petal     | 211     | 95
+  skin      | 224     | 235
+  stone     | 244     | 235
+  frame     | 127     | 53
+  gold      | 220     | 220
+  scales    | 118     | 118
+  eyelid    | 147     | 147
 }
 
-pub fn tile_glyph(tile: Tile) -> Run {
+// How one square is drawn.
+pub type Glyph { text: Text, color: Paint, background: Paint }
+
+fn Glyph.new(text: Str, color: Paint, background: Paint) -> Glyph {
+  Glyph { text, color, background }
+}
+
+pub fn Glyph.run(self, is_lit: Bool = true) -> Run {
+  style = Style {
+    color: @color.shade(is_lit),
+    background: @background.shade(is_lit),
+    bold: is_lit and @color is :ink | :white,
+  }
+
+  Run { text: @text, style }
+}
+
+fn Paint.shade(self, is_lit: Bool) -> Color {
+  :numbered(if is_lit { @lit } else { @faded })
+}
+
+pub fn tile_glyph(tile: Tile) -> Glyph {
   match tile {
-    :street => glyph("· ", 241, 237)
-    :puddle(slant) => glyph("{stroke(slant)}~", 153, 25, bold: true)
-    :wall => glyph("██", 137, 137)
-    :window(slant) => glyph("{stroke(slant)} ", 231, 30, bold: true)
-    :door => glyph("∩ ", 223, 238)
-    :floor => glyph("  ", 241, 238)
-    :mat => glyph("░░", 210, 88)
-    :counter => glyph("══", 179, 238)
-    :home => glyph("⌂ ", 157, 22, bold: true)
-    :tree => glyph("♣♣", 71, 237)
-    :pond => glyph("≈≈", 67, 237)
-    :belfry => glyph("Ω ", 16, 137, bold: true)
-    :kennel => glyph("d ", 16, 137, bold: true)
-    :cuckoo_clock => glyph("♪ ", 16, 137, bold: true)
+    :street => Glyph("· ", :mortar, :cobble)
+    :puddle(slant) => Glyph("{stroke(slant)}~", :white, :water)
+    :wall => Glyph("██", :brick, :brick)
+    :window(slant) => Glyph("{stroke(slant)} ", :white, :glass)
+    :door => Glyph("∩ ", :white, :cobble)
+    :floor => Glyph("  ", :mortar, :cobble)
+    :mat => Glyph("░░", :wood, :carpet)
+    :counter => Glyph("══", :wood, :cobble)
+    :home => Glyph("⌂ ", :white, :lawn)
+    :tree => Glyph("♣♣", :leaf, :cobble)
+    :flowers => Glyph("\"\"", :petal, :cobble)
+    :belfry => Glyph("Ω ", :ink, :brick)
+    :kennel => Glyph("d ", :ink, :brick)
+    :cuckoo_clock => Glyph("♪ ", :ink, :brick)
   }
 }
 
-pub fn figure_glyph(initial: Char, shape: Shape) -> Run {
+pub fn figure_glyph(initial: Char, shape: Shape) -> Glyph {
   match shape {
-    :person(facing) => glyph("{initial}{arrow(facing)}", 16, 224, bold: true)
-    :statue => glyph("{initial}▒", 231, 244, bold: true)
-    :mirror(slant) => glyph("{stroke(slant)}*", 231, 127, bold: true)
+    :person(facing) => Glyph("{initial}{arrow(facing)}", :ink, :skin)
+    :statue => Glyph("{initial}▒", :white, :stone)
+    :mirror(slant) => Glyph("{stroke(slant)}*", :white, :frame)
   }
 }
 
-pub fn basilisk_glyph(facing: Direction, has_eyes_open: Bool) -> Run {
-  glyph("@{arrow(facing)}", 16, if has_eyes_open { 118 } else { 147 }, bold: true)
+pub fn basilisk_glyph(facing: Direction, has_eyes_open: Bool) -> Glyph {
+  Glyph("@{arrow(facing)}", :ink, if has_eyes_open { :scales } else { :eyelid })
 }
 
 // `gaze` is empty while her eyes are shut.
@@ -70,41 +108,34 @@ pub fn draw(edit frame: Frame, memory: Memory, basilisk: Pose, gaze: [Pose]) {
   }
 
   for spot in grid.spots {
-    seen = glyphs.at(spot)
-    put(edit frame, spot, if memory.in_view.at(spot) { seen } else { faded(seen) })
+    put(edit frame, spot, glyphs.at(spot).run(memory.in_view.at(spot)))
   }
 
-  put(edit frame, basilisk.at, basilisk_glyph(basilisk.facing, not gaze.is_empty()))
+  put(edit frame, basilisk.at, basilisk_glyph(basilisk.facing, not gaze.is_empty()).run())
 }
 
 fn put(edit frame: Frame, spot: Spot, run: Run) {
   frame.put(spot.x * 2, spot.y, run.text, run.style)
 }
 
-fn ground_glyph(memory: Memory, spot: Spot) -> Run {
-  tile = memory.tiles.at(spot) else return glyph("  ", 16, 16)
+fn ground_glyph(memory: Memory, spot: Spot) -> Glyph {
+  tile = memory.tiles.at(spot) else return Glyph("  ", :black, :black)
   for shop in Shop.all {
     start = (spot.x - shop.sign_at.x) * 2
     if spot.y == shop.sign_at.y and shop.sign.slice(start, start + 2) is some(letters) {
-      return glyph(letters, 16, 137, bold: true)
+      return Glyph(letters, :ink, :brick)
     }
   }
 
   tile_glyph(tile)
 }
 
-// What she only remembers has lost its color.
-fn faded(run: Run) -> Run {
-  is_solid = run.style.color == run.style.background
-  glyph(run.text, if is_solid { 238 } else if run.style.bold { 248 } else { 240 }, 16)
-}
-
 // Her gaze is a line across open ground, and gilds whatever bends it.
-fn under_gaze(below: Run, spot: Spot, gaze: [Pose], is_bent: Bool) -> Run {
-  style = Style { ..below.style, color: gaze_color }
-  if is_bent { return Run { text: below.text, style } }
+fn under_gaze(below: Glyph, spot: Spot, gaze: [Pose], is_bent: Bool) -> Glyph {
+  if is_bent { return Glyph { ..below, color: :gold } }
 
   goes_across = gaze.any(ray => ray.at == spot and ray.facing.dx != 0)
   goes_along = gaze.any(ray => ray.at == spot and ray.facing.dy != 0)
-  Run { text: if not goes_across { "│ " } else if goes_along { "┼─" } else { "──" }, style }
+  line = if not goes_across { "│ " } else if goes_along { "┼─" } else { "──" }
+  Glyph(line, :gold, below.background)
 }

@@ -3,7 +3,7 @@ import extra/term_ui as ui
 import extra/tui { Run, Style }
 import ./day { Day }
 import ./errands { Errand }
-import ./map_view { arrow, figure_glyph, tile_glyph }
+import ./map_view { Glyph, arrow, figure_glyph, tile_glyph }
 
 pub const heading = Style { color: :numbered(180), bold: true }
 pub const quiet = Style { color: :numbered(245) }
@@ -60,7 +60,7 @@ fn conversation(today: Day, errand: Errand) {
 fn meter(filled: Size, total: Size) -> Text { "●".repeat(filled) + "○".repeat(total - filled) }
 
 fn legend() {
-  entries: List<(Run, Str)> = [
+  entries: List<(Glyph, Str)> = [
     (map_view.basilisk_glyph(:north, true), "you"),
     (tile_glyph(:home), "home"),
     (figure_glyph('A', :person(:east)), "person"),
@@ -68,7 +68,7 @@ fn legend() {
     (tile_glyph(:window(:rising)), "window"),
     (tile_glyph(:puddle(:rising)), "puddle"),
     (figure_glyph('A', :mirror(:rising)), "mirror"),
-    (tile_glyph(:pond), "pond"),
+    (tile_glyph(:flowers), "flowers"),
     (tile_glyph(:door), "door"),
     (tile_glyph(:mat), "shop mat"),
     (tile_glyph(:belfry), "belfry"),
@@ -77,7 +77,7 @@ fn legend() {
   for row in entries.chunks(2) {
     var runs = List<Run>()
     for (glyph, meaning) in row {
-      runs.extend([glyph, Run { text: " {meaning.pad_end(8)}", style: quiet }])
+      runs.extend([glyph.run(), Run { text: " {meaning.pad_end(8)}", style: quiet }])
     }
 
     ui.styled_text(runs, wraps: false)

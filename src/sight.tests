@@ -21,10 +21,10 @@ test "eyes meet along a street only if both face along it" {
     == (mine is :east and theirs is :west)
 }
 
-test "a wall, a tree or a third person is in the way, but a counter or the pond isn't" {
+test "a wall, a tree or a third person is in the way, but a counter or a flower bed isn't" {
   other = pose(9, 5, :west)
   expect not field(other.at, [(spot(5, 5), each(Tile.wall, Tile.tree))]).eyes_meet(viewer, other)
-  expect field(other.at, [(spot(5, 5), each(Tile.counter, Tile.pond))]).eyes_meet(viewer, other)
+  expect field(other.at, [(spot(5, 5), each(Tile.counter, Tile.flowers))]).eyes_meet(viewer, other)
 
   var crowded = field(other.at, [])
   crowded.bodies.push(spot(5, 5))

@@ -13,7 +13,7 @@ pub type Tile =
   | counter
   | home
   | tree
-  | pond
+  | flowers
   | belfry
   | kennel
   | cuckoo_clock
@@ -23,7 +23,7 @@ pub type Optic = clear | reflecting(Slant) | opaque
 
 pub fn Tile.optic(self) -> Optic {
   match self {
-    :street | :door | :floor | :mat | :counter | :home | :pond => :clear
+    :street | :door | :floor | :mat | :counter | :home | :flowers => :clear
     :puddle(slant) | :window(slant) => :reflecting(slant)
     :wall | :tree | :belfry | :kennel | :cuckoo_clock => :opaque
   }
@@ -68,7 +68,7 @@ fn tile_for(symbol: u8) -> Tile {
     '=' => :counter
     'H' => :home
     '*' => :tree
-    'o' => :pond
+    'o' => :flowers
     'B' => :belfry
     'K' => :kennel
     'C' => :cuckoo_clock

@@ -123,7 +123,7 @@ fn box(title: Str, keys: Str, contents: fn()) {
   ui.dialog(
     title,
     title,
-    width: :fixed(76),
+    width: :fixed(min_columns),
     () => ui.column(gap: 1, padding: (1, 0), style: plain, () => {
       contents()
       ui.label(keys, quiet)
