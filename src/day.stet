@@ -210,6 +210,8 @@ fn Day.pass_beat(edit self, her_noise: Noise?) {
     if @basilisk.at.distance(made.at) <= 2 * made.sound.earshot { @news.push(:heard(made)) }
   }
 
+  // A step with her eyes shut can take in both the warning and the bell.
+  @news.retain(event => event is not :bell_creaked)
   if is_on_the_hour(@beat + 1) { @news.push(:bell_creaked) }
 
   for i in 0..@crowd.size {
@@ -254,7 +256,7 @@ fn Day.chance_noises(edit self) -> List<Noise> {
 }
 
 fn Day.walker_spots(self) -> List<Spot> {
-  @crowd.filter(person => not person.is_stone).map(person => person.pose.at)
+  @crowd.filter(person => person.is_walking()).map(person => person.pose.at)
 }
 
 // The directions in which she hears people close by, which tell her when to open her eyes.

@@ -272,3 +272,14 @@ test "the news stays up while she turns, and goes when time passes" {
   today.play(:wait)
   expect today.news.is_empty()
 }
+
+test "a keeper behind a counter makes no footsteps" {
+  expect day_at_bakery(:north).footsteps().is_empty()
+}
+
+test "she isn't warned of a bell that has already rung" {
+  var today = quiet_day()
+  today.beat = beats_per_hour - 2
+  today.play_all([:toggle_eyes, :step(:north)])
+  expect today.news == [:heard(Noise { sound: :bell, at: town.belfry })]
+}
