@@ -283,3 +283,33 @@ test "she isn't warned of a bell that has already rung" {
   today.play_all([:toggle_eyes, :step(:north)])
   expect today.news == [:heard(Noise { sound: :bell, at: town.belfry })]
 }
+
+// Returns a way to look at the keeper that's safe both now and at their next glance.
+fn Day.safe_way_to_look(self, shop: Shop) -> Direction? {
+  Direction.all.first_where(facing => {
+    @scene().target(Pose { at: shop.mat, facing }) is some(target)
+      and target.at == shop.keeper_at
+      and target.facing != keeper_facing(shop, @beat)
+      and target.facing != keeper_facing(shop, @beat + 1)
+  })
+}
+
+test "knowing a keeper's next glance is enough to hear them out, whenever she arrives" {
+  (shop, allowed_beats) = (each(Shop.all), 20)
+  errand = Errand(shop, "things", "1\n2\n3\n4\n5")
+  for arrival in 1..evening - allowed_beats {
+    var today = Day.new(Plan { errands: [errand] }, Memory(), random.new(1))
+    (today.basilisk.at, today.beat) = (shop.mat, arrival - 1)
+    today.play_all([:toggle_eyes, :wait])
+    while not today.errands[0].is_done() {
+      expect today.beat < arrival + allowed_beats
+      if today.safe_way_to_look(shop) is some(way) {
+        today.play_all([:face(way), :toggle_eyes, :wait, :toggle_eyes])
+      } else {
+        today.play(:wait)
+      }
+    }
+
+    expect today.victims.is_empty()
+  }
+}

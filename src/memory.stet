@@ -22,6 +22,19 @@ pub fn Memory.new() -> Memory {
 pub fn Memory.look(edit self, scene: Scene, crowd: [Person], viewer: Pose) {
   require scene.bodies.has(viewer.at)
 
+  // Whoever she sees is really there, and she misses nobody who's in view.
+  claim every figure in @figures {
+    if @in_view.at(figure.at) {
+      crowd.flat_map(figures_of).has(figure)
+    } else {
+      (old @figures).has(figure)
+    }
+  }
+
+  claim every figure in crowd.flat_map(figures_of) {
+    if @in_view.at(figure.at) { @figures.has(figure) }
+  }
+
   @in_view = field_of_view(scene, viewer)
   for spot in grid.spots {
     if @in_view.at(spot) { @tiles.set(spot, scene.tiles.at(spot)) }
