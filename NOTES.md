@@ -13,3 +13,17 @@
 5. A statue stays stone until evening, and at evening everybody wakes.
 6. An errand gets done only by hearing out a keeper who isn't stone.
 7. A careful player can finish a day's errands without harming anyone.
+
+## Other rules that a player would notice
+- A day runs from 10:00 to 18:00. A step or a wait takes two minutes, and a step with shut eyes takes four. Turning, blinking and walking into a wall take no time.
+- Evening comes early if she reaches home with every errand either done or spoiled by a stone keeper.
+- A day on which she finishes no errand earns no stars. Trying a day again replaces its stars, and brings back the same puddles and starting places.
+- Everyone faces one of four ways. Every reflector is slanted and works on both sides, so she can never meet her own eye.
+- People, statues, walls and trees stop a gaze. Counters and the flower bed don't. Whoever stands in a puddle covers it.
+- She sees more than she gazes at: what's ahead of her or level with her, even past other people, and what's reflected from ahead or either side.
+- She remembers a person where she last saw them, until she sees that square or that person again. Overnight she forgets people, and remembers streets and yesterday's puddles.
+- Walkers turn toward the nearest noise that they hear, and stop for a moment. Only she splashes. Keepers turn only for the bell and the cuckoo clock.
+- The belfry creaks two minutes before the bell. Sneezes and barks come with no warning.
+- Walking into someone costs the step, and makes those nearby look at her. Walking into a statue, or its mirror, changes places with it.
+- A keeper starts again after more than eight minutes without her attention.
+- With her eyes open or shut, she hears footsteps within four squares, and can tell from the mat which way a keeper faces.
