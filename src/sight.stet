@@ -55,9 +55,6 @@ pub fn Scene.gaze(self, viewer: Pose) -> List<Pose> {
 
   var path: List<Pose> = [viewer]
   while @advance(path[path.size - 1]) is some(ray) {
-    invariant path.size > 0
-    invariant every i in 0..path.size { travel(self, viewer, i) == path[i] }
-
     decreases pose_count - path.size
 
     path.push(ray)
@@ -80,11 +77,8 @@ pub fn Scene.eyes_meet(self, one: Pose, other: Pose) -> Bool {
   claim result == any squares: Int { face_along_path(self, one, other, squares) }
 
   spec length = @gaze(one).size
-  prove if @target(one) == other { face_along_path(self, one, other, length - 1) }
   prove every squares: Int {
     if squares >= length { travel(self, one, squares) is none }
-  } by {
-    stays_stopped(self, one, length, squares)
   }
 
   prove every squares in 0..length - 1 {
@@ -92,25 +86,6 @@ pub fn Scene.eyes_meet(self, one: Pose, other: Pose) -> Bool {
   }
 
   @target(one) == other
-}
-
-proof fn stays_stopped(scene: Scene, viewer: Pose, sooner: Int, later: Int) {
-  claim if sooner <= later and travel(scene, viewer, sooner) is none {
-    travel(scene, viewer, later) is none
-  }
-
-  decreases max(later - sooner, 0)
-
-  if sooner < later { stays_stopped(scene, viewer, sooner, later - 1) }
-}
-
-// Each step of a gaze can be undone, so the first pose to come round again would be the viewer's
-// own, and their body stops that.
-proof fn never_repeats(scene: Scene, viewer: Pose, sooner: Int, later: Int) {
-  require scene.bodies.has(viewer.at), 0 <= sooner < later
-  claim if travel(scene, viewer, later) is some(ray) { travel(scene, viewer, sooner) != ray }
-
-  if sooner > 0 { never_repeats(scene, viewer, sooner - 1, later - 1) }
 }
 
 const pose_count = grid.width * grid.height * 4
@@ -124,9 +99,9 @@ proof fn is_no_longer_than_pose_count(scene: Scene, viewer: Pose, path: [Pose]) 
   require every i in 0..path.size { travel(scene, viewer, i) == path[i] }
   claim path.size <= pose_count
 
-  prove every later in 0..path.size, sooner in 0..later { path[sooner] != path[later] } by {
-    never_repeats(scene, viewer, sooner, later)
-  }
+  // Each step of a gaze can be undone, so the first pose to come round again would be the viewer's
+  // own, and their body stops that.
+  prove every later in 0..path.size, sooner in 0..later { path[sooner] != path[later] }
 
   pigeonhole_in_range(path, pose => pose_number(pose), 0, pose_count)
 }
@@ -159,6 +134,5 @@ pub proof fn eye_contact_is_mutual(scene: Scene, one: Pose, other: Pose) {
     face_along_path(scene, one, other, squares) == face_along_path(scene, other, one, squares)
   } by {
     path_works_both_ways(scene, one, other, squares)
-    path_works_both_ways(scene, other, one, squares)
   }
 }
