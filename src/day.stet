@@ -294,6 +294,22 @@ pub fn Day.fatal_glance(self, shop: Shop) -> Direction? {
 }
 
 fn Day.converse(edit self, is_listening: Bool, beats: Size) {
+  claim identical(self, Day { ..old self, errands: @errands, news: @news })
+  claim @errands.size == (old @errands).size
+  claim every i, before in old @errands {
+    @errands[i].shop == before.shop
+      and @errands[i].lines == before.lines
+      and (if not @can_still_do(before) { @errands[i] == before })
+  }
+
+  claim every i, before in old @errands {
+    if @errands[i].lines_heard > before.lines_heard {
+      @errands[i].lines_heard == before.lines_heard + 1
+        and @has_eyes_open
+        and @basilisk.at == before.shop.mat
+    }
+  }
+
   for i in 0..@errands.size {
     shop = @errands[i].shop
     if not @can_still_do(@errands[i]) { continue }
