@@ -1,6 +1,12 @@
 // A Session runs the view with no terminal.
+import random
 import extra/tui { Frame }
 import ./careful_player
+import ./grid { Direction, Spot }
+import ./memory { Memory }
+import ./people
+import ./screen_reader { Mark, Screen }
+import ./shops
 
 type Player { app: App, session: ui.Session }
 
@@ -55,6 +61,99 @@ test "with her eyes shut, each cell of the map is as she last saw it" (
     her_squares = [gaze[0], (now.x, now.y)]
     expect shown.all(((x, y), cell) => her_squares.has((x / 2, y)) or just_shut.get((x, y)) == cell)
   }
+}
+
+fn Player.read_after(edit self, keys: Str) -> Screen { screen_reader.read(@press(keys)) }
+
+// A Friday some minutes old, with her out among the crowd and her eyes open.
+fn player_in_crowd(seed: u32) -> Player {
+  var player = Player(:friday, seed)
+  _ = player.press("ewwaaawwwe")
+  player
+}
+
+fn key_for(choice: u8) -> Text { "{"wasdijkl e".char_list()[choice % 10]}" }
+
+fn remembered_mark(memory: Memory, spot: Spot) -> Mark {
+  if memory.figures.first_where(figure => figure.at == spot) is some(figure) {
+    return match figure.shape {
+      :mirror(slant) => :carried(slant)
+      else => :figure(figure.initial, figure.shape)
+    }
+  }
+
+  :ground(memory.tiles.at(spot) else return :unseen)
+}
+
+test "each square of the map reads back as what she remembers there" (
+  seed: u32,
+  choices: [u8; 12],
+) {
+  var player = player_in_crowd(seed)
+  for choice in choices {
+    screen = player.read_after(key_for(choice))
+    today = player.app.game.today
+    expect screen.basilisk == today.basilisk
+    for spot in grid.spots.filter(spot => spot != today.basilisk.at) {
+      expect screen.is_dim.at(spot) != today.memory.in_view.at(spot)
+      remembered = remembered_mark(today.memory, spot)
+      if screen.marks.at(spot) is :gaze {
+        expect today.has_eyes_open and remembered.passes(:north) == :north
+      } else {
+        expect screen.marks.at(spot) == remembered
+      }
+    }
+  }
+}
+
+test "the gold line goes where the marks say that her gaze would" (seed: u32, choices: [u8; 12]) {
+  var player = player_in_crowd(seed)
+  for choice in choices {
+    screen = player.read_after(key_for(choice))
+    if screen.text.contains("EYES SHUT") { continue }
+
+    path = screen_reader.follow(screen.marks, screen.basilisk)
+    expect path.size == player.app.game.today.gaze().size
+    var crossed = Set<Spot>()
+    for i in 1..path.size {
+      if path[i].facing == path[i - 1].facing { crossed.add(path[i - 1].at) }
+    }
+
+    expect Set.of(grid.spots.filter(spot => screen.marks.at(spot) is :gaze)) == crossed
+  }
+}
+
+// Returns whoever would meet her eye if she faced this way, going by the map alone.
+fn Screen.facing_her(self, facing: Direction) -> Spot? {
+  last = try screen_reader.follow(@marks, grid.Pose { at: @basilisk.at, facing }).last()
+  :figure(_, :person(theirs)) = @marks.at(last.at) else return none
+  if theirs == last.facing.opposite() { last.at } else { none }
+}
+
+test "the map says beforehand whether a quarter turn will turn anyone to stone" {
+  var player = player_in_crowd(u32(each(0..4))), statues = 0
+  for key in "l k j i ".repeat(15).chars {
+    before = player.read_after("")
+    victims = player.app.game.today.victims.size
+    after = player.read_after("{key}")
+    if key == ' ' { continue }
+
+    caught = before.facing_her(after.basilisk.facing)
+    expect player.app.game.today.victims.size == victims + if caught is none { 0 } else { 1 }
+    if caught is some(spot) {
+      expect after.marks.at(spot) is :figure(_, :statue)
+      statues += 1
+    }
+  }
+
+  expect statues > 0
+}
+
+test "nobody shares a mark with anyone else" {
+  var rng = random.new(1)
+  crowd = shops.Shop.all.map(people.keeper_of) + people.scatter(18, 0, [], edit rng)
+  expect Set.of(crowd.map(person => person.initial)).size == crowd.size
+  expect Set.of(crowd.map(person => person.name)).size == crowd.size
 }
 
 test "every line of the story fits on the screen" {

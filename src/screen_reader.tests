@@ -1,0 +1,111 @@
+// Reads a screen back, as a player would. It says for itself what each mark means, and mustn't ask
+// map_view, or a mark that's drawn wrongly would be read wrongly too.
+import extra/tui { Frame, Style }
+import ./grid { Direction, Grid, Pose, Slant, Spot }
+import ./memory { Shape }
+import ./town { Tile }
+
+// What one square of the map shows.
+pub type Mark = unseen | ground(Tile) | figure(initial: Char, Shape) | carried(Slant) | gaze | her
+
+pub data Screen { text: Text, marks: Grid<Mark>, is_dim: Grid<Bool>, basilisk: Pose }
+
+type Cell = (Char, Style)
+
+// The terminal's numbers for the backgrounds of squares that are unseen, or only remembered.
+const black = 16
+const dim_backgrounds: List<u8> = [black, 17, 22, 23, 52, 53, 233, 235, 238]
+
+pub fn read(frame: Frame) -> Screen {
+  rows = frame.runs()[1..grid.height + 1].map(row => {
+    row.flat_map(run => run.text.char_list().map(char => (char, run.style)))
+  })
+
+  marks = Grid.new(spot => mark_of(rows[spot.y][spot.x * 2], rows[spot.y][spot.x * 2 + 1].0))
+  is_dim = Grid.new(spot => dim_backgrounds.has(background(rows[spot.y][spot.x * 2])))
+  [at] = grid.spots.filter(spot => marks.at(spot) is :her) else panic("she's on the map once")
+  basilisk = Pose { at, facing: pointed_way(rows[at.y][at.x * 2 + 1].0) }
+  Screen { text: frame.text(), marks, is_dim, basilisk }
+}
+
+fn background(cell: Cell) -> u8 {
+  :numbered(number) = cell.1.background else panic("every square has a numbered color")
+  number
+}
+
+fn mark_of(left: Cell, right: Char) -> Mark {
+  match (left.0, right) {
+    ('@', _) => :her
+    ('│' | '─' | '┼', _) => :gaze
+    ('\u{2571}' | '\u{2572}', '*') => :carried(slant_of(left.0))
+    ('\u{2571}' | '\u{2572}', '~') => :ground(:puddle(slant_of(left.0)))
+    ('\u{2571}' | '\u{2572}', ' ') => :ground(:window(slant_of(left.0)))
+    ('A'..='Z', 'A'..='Z') => :ground(:wall)  // with a shop's sign on it
+    ('A'..='Z', '▒') => :figure(left.0, :statue)
+    ('A'..='Z', _) => :figure(left.0, :person(pointed_way(right)))
+    (' ', ' ') if background(left) == black => :unseen
+    else => :ground(plain_tile(left.0))
+  }
+}
+
+fn plain_tile(symbol: Char) -> Tile {
+  match symbol {
+    '·' => :street
+    '█' => :wall
+    '∩' => :door
+    ' ' => :floor
+    '░' => :mat
+    '═' => :counter
+    '⌂' => :home
+    '♣' => :tree
+    '"' => :flowers
+    'Ω' => :belfry
+    'd' => :kennel
+    '♪' => :cuckoo_clock
+    else => panic("the map has an unknown mark, {symbol}")
+  }
+}
+
+// These are the box-drawing diagonals, shaped like `/` and `\`.
+fn slant_of(stroke: Char) -> Slant {
+  if stroke == '\u{2571}' { :rising } else { :falling }
+}
+
+// The direction that leads where an arrow points. Rows are counted down the screen.
+fn pointed_way(arrow: Char) -> Direction {
+  match arrow {
+    '↑' => way_of(0, -1)
+    '→' => way_of(1, 0)
+    '↓' => way_of(0, 1)
+    '←' => way_of(-1, 0)
+    else => panic("{arrow} isn't an arrow")
+  }
+}
+
+fn way_of(dx: Int, dy: Int) -> Direction {
+  Direction.all.first_where(way => (way.dx, way.dy) == (dx, dy)) else panic("it isn't one step")
+}
+
+// The way that a gaze goes on from a mark, by the look of it, unless it stops there.
+pub fn Mark.passes(self, heading: Direction) -> Direction? {
+  match self {
+    :carried(slant) | :ground(:puddle(slant)) | :ground(:window(slant)) => match slant {
+      :rising => way_of(-heading.dy, -heading.dx)
+      :falling => way_of(heading.dy, heading.dx)
+    }
+    :gaze | :ground(:street | :door | :floor | :mat | :counter | :home | :flowers) => heading
+    else => none
+  }
+}
+
+// Follows a gaze over the marks, and returns it as it enters each square. It stops on the last.
+pub fn follow(marks: Grid<Mark>, viewer: Pose) -> List<Pose> {
+  var path = List<Pose>(), ray = viewer
+  while ray.at.next(ray.facing) is some(at) {
+    path.push(Pose { at, facing: ray.facing })
+    if at == viewer.at { break }
+    ray = Pose { at, facing: marks.at(at).passes(ray.facing) else break }
+  }
+
+  path
+}
