@@ -60,6 +60,8 @@ pub type Day {
 }
 
 pub fn Day.new(plan: Plan, take memory: Memory, take rng: Rng) -> Day {
+  claim result.has_eyes_open and result.has_just_looked()
+
   tiles = town.after_rain(plan.puddles, edit rng)
   basilisk = Pose { at: town.home, facing: :north }
   crowd = Shop.all.map(people.keeper_of)
@@ -95,6 +97,11 @@ spec fn Day.meets_her_eye(self, person: Person) -> Bool {
   }
 }
 
+spec fn Day.has_just_looked(self) -> Bool {
+  identical(@memory.in_view, memory.field_of_view(@scene(), @basilisk))
+    and @memory.is_up_to_date(@scene(), @crowd, @basilisk)
+}
+
 pub fn Day.play(edit self, action: Action) {
   // Until evening, the statues are those who were stone already and those who now meet her eye.
   claim @crowd.size == (old @crowd).size
@@ -119,6 +126,11 @@ pub fn Day.play(edit self, action: Action) {
 
   claim if not @has_eyes_open { identical(@memory, old @memory) }
 
+  // With them open, every move ends in a look, even one that takes no time or ends the day.
+  claim if @has_eyes_open and not old @is_over {
+    @has_just_looked() and @memory.keeps_the_rest_of(old @memory)
+  }
+
   // An errand moves on by one line at a time, while she stands open-eyed before a keeper who
   // isn't stone. Once it's done, it stays done.
   claim @errands.size == (old @errands).size
@@ -142,11 +154,7 @@ pub fn Day.play(edit self, action: Action) {
 
   (started_at, was_out) = (@beat, @basilisk.at != town.home)
   @act(action)
-  if @has_eyes_open {
-    @petrify()
-    @look()
-  }
-
+  if @has_eyes_open { @petrify() }
   @converse(action is :wait, @beat - started_at)
   has_come_home = was_out and @basilisk.at == town.home
   if @beat >= evening or (has_come_home and @has_nothing_left_to_do()) {
@@ -154,6 +162,8 @@ pub fn Day.play(edit self, action: Action) {
   } else if has_come_home {
     @news.push(:home_too_soon)
   }
+
+  if @has_eyes_open { @look() }
 }
 
 fn Day.act(edit self, action: Action) {

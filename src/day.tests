@@ -1,4 +1,5 @@
 import ./grid { Column, Row }
+import ./memory { Figure }
 
 fn pose(x: Column, y: Row, facing: Direction) -> Pose { Pose { at: Spot { x, y }, facing } }
 
@@ -135,6 +136,30 @@ test "a statue stands until evening, and then wakes" {
   }
 
   expect today.beat == evening and not today.gus().is_stone and today.victims == ["Gus"]
+}
+
+test "she sees what a turn brings into view, with no time passing" {
+  var today = day_with_gus(pose(9, 12, :north), pose(9, 13, :east))
+  today.play(:toggle_eyes)
+  expect not today.memory.figures.any(figure => figure.initial == 'G')
+  today.play(:face(:east))
+  expect today.memory.figures.has(Figure {
+    initial: 'G',
+    at: today.gus().pose.at,
+    shape: :person(:east),
+  })
+}
+
+test "if she's watching a statue at evening, she sees it wake" {
+  var today = day_with_gus(pose(5, 12, :east), pose(9, 12, :west))
+  today.play(:toggle_eyes)
+  expect today.memory.figures.any(figure => figure.shape is :statue)
+  while not today.is_over { today.play(:wait) }
+  expect today.memory.figures.has(Figure {
+    initial: 'G',
+    at: today.gus().pose.at,
+    shape: :person(:west),
+  })
 }
 
 test "a statue on a doorstep doesn't shut her in" {

@@ -19,26 +19,57 @@ pub fn Memory.new() -> Memory {
   Memory { tiles: Grid.new<Tile?>(_ => none), in_view: Grid.new(_ => false) }
 }
 
-pub fn Memory.look(edit self, scene: Scene, crowd: [Person], viewer: Pose) {
-  require scene.bodies.has(viewer.at)
+// Whether all that's in the viewer's field of view is noted as it is now, with nobody missed.
+pub spec fn Memory.is_up_to_date(self, scene: Scene, crowd: [Person], viewer: Pose) -> Bool {
+  covers_next_gazes(@in_view, scene, viewer)
+    and every spot: Spot {
+      if @in_view.at(spot) { @tiles.at(spot) == scene.tiles.at(spot) }
+    }
+    and every figure in @figures {
+      if @in_view.at(figure.at) { crowd.flat_map(figures_of).has(figure) }
+    }
+    and every figure in crowd.flat_map(figures_of) {
+      if @in_view.at(figure.at) { @figures.has(figure) }
+    }
+}
 
-  // Whoever she sees is really there, and she misses nobody who's in view.
-  claim every figure in @figures {
-    if @in_view.at(figure.at) {
-      crowd.flat_map(figures_of).has(figure)
-    } else {
-      (old @figures).has(figure)
+// Whether what's out of view is as she remembered it, but for people she now sees elsewhere.
+pub spec fn Memory.keeps_the_rest_of(self, before: Memory) -> Bool {
+  every spot: Spot {
+    if not @in_view.at(spot) { @tiles.at(spot) == before.tiles.at(spot) }
+  }
+    and every figure in @figures {
+      if not @in_view.at(figure.at) { before.figures.has(figure) and not @sees(figure.initial) }
+    }
+    and every figure in before.figures {
+      if not @in_view.at(figure.at) and not @sees(figure.initial) { @figures.has(figure) }
+    }
+}
+
+spec fn Memory.sees(self, initial: Char) -> Bool {
+  any figure in @figures { figure.initial == initial and @in_view.at(figure.at) }
+}
+
+// Whether the view takes in each square that her gaze reaches, or would after a quarter turn.
+spec fn covers_next_gazes(in_view: Grid<Bool>, scene: Scene, viewer: Pose) -> Bool {
+  every facing: Direction, other: Pose, squares: Int {
+    if facing != viewer.facing.opposite()
+        and sight.face_along_path(scene, Pose { at: viewer.at, facing }, other, squares) {
+      in_view.at(other.at)
     }
   }
+}
 
-  claim every figure in crowd.flat_map(figures_of) {
-    if @in_view.at(figure.at) { @figures.has(figure) }
-  }
+pub fn Memory.look(edit self, scene: Scene, crowd: [Person], viewer: Pose) {
+  require scene.bodies.has(viewer.at)
+  claim identical(@in_view, field_of_view(scene, viewer))
+  claim @is_up_to_date(scene, crowd, viewer)
+  claim @keeps_the_rest_of(old self)
 
   @in_view = field_of_view(scene, viewer)
-  for spot in grid.spots {
-    if @in_view.at(spot) { @tiles.set(spot, scene.tiles.at(spot)) }
-  }
+  @tiles = Grid.new<Tile?>(spot => {
+    if @in_view.at(spot) { scene.tiles.at(spot) } else { @tiles.at(spot) }
+  })
 
   // She forgets a figure once she sees that it has gone, or sees the same person somewhere else.
   seen = crowd.flat_map(figures_of).filter(figure => @in_view.at(figure.at))
@@ -52,6 +83,19 @@ pub fn Memory.look(edit self, scene: Scene, crowd: [Person], viewer: Pose) {
 pub fn Memory.forget_people(edit self) { @figures.clear() }
 
 fn figures_of(person: Person) -> List<Figure> {
+  claim result.size == if person.mirror is none { 1 } else { 2 }
+  claim every figure in result { figure.initial == person.initial }
+  claim result[0].at == person.pose.at
+  claim if person.is_stone {
+    result[0].shape is :statue
+  } else {
+    result[0].shape == :person(person.pose.facing)
+  }
+
+  claim if person.mirror is some(carried) {
+    result[1].at == carried.at and result[1].shape == :mirror(carried.slant)
+  }
+
   shape: Shape = if person.is_stone { :statue } else { :person(person.pose.facing) }
   body = Figure { initial: person.initial, at: person.pose.at, shape }
   mirror = person.mirror else return [body]
@@ -60,18 +104,41 @@ fn figures_of(person: Person) -> List<Figure> {
 
 // She sees much more than she gazes at: all that's ahead of her or level with her, and whatever is
 // reflected to her from ahead or from either side. So only turning right round is done blind.
-fn field_of_view(scene: Scene, viewer: Pose) -> Grid<Bool> {
+pub fn field_of_view(scene: Scene, viewer: Pose) -> Grid<Bool> {
   require scene.bodies.has(viewer.at)
+  claim covers_next_gazes(result, scene, viewer)
 
   var in_view = Grid.new(spot => not is_behind(viewer, spot) and is_in_line(scene, viewer.at, spot))
   for facing in Direction.all {
     if facing == viewer.facing.opposite() { continue }
-    for ray in scene.gaze(Pose { at: viewer.at, facing }) {
-      if ray.at.next(ray.facing) is some(spot) { in_view.set(spot, true) }
-    }
+    take_in_gaze(edit in_view, scene, Pose { at: viewer.at, facing })
   }
 
   in_view
+}
+
+fn take_in_gaze(edit in_view: Grid<Bool>, scene: Scene, viewer: Pose) {
+  require scene.bodies.has(viewer.at)
+  claim every spot: Spot {
+    if (old in_view).at(spot) { in_view.at(spot) }
+  }
+
+  claim every other: Pose, squares: Int {
+    if sight.face_along_path(scene, viewer, other, squares) { in_view.at(other.at) }
+  }
+
+  path = scene.gaze(viewer)
+  for done, ray in path {
+    invariant every spot: Spot {
+      if (old in_view).at(spot) { in_view.at(spot) }
+    }
+
+    invariant every i in 0..done {
+      if path[i].at.next(path[i].facing) is some(spot) { in_view.at(spot) }
+    }
+
+    if ray.at.next(ray.facing) is some(spot) { in_view.set(spot, true) }
+  }
 }
 
 fn is_behind(viewer: Pose, spot: Spot) -> Bool {

@@ -51,7 +51,9 @@ pub fn Scene.gaze(self, viewer: Pose) -> List<Pose> {
   claim terminates
   claim result.size > 0
   claim every i in 0..result.size { travel(self, viewer, i) == result[i] }
-  claim travel(self, viewer, result.size) is none
+  claim every squares: Int {
+    if squares >= result.size { travel(self, viewer, squares) is none }
+  }
 
   var path: List<Pose> = [viewer]
   while @advance(path[path.size - 1]) is some(ray) {
