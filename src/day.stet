@@ -61,6 +61,7 @@ pub type Day {
 
 pub fn Day.new(plan: Plan, take memory: Memory, take rng: Rng) -> Day {
   claim result.has_eyes_open and result.has_just_looked()
+  claim result.victims.is_empty() and every person in result.crowd { not person.is_stone }
 
   tiles = town.after_rain(plan.puddles, edit rng)
   basilisk = Pose { at: town.home, facing: :north }
@@ -97,6 +98,13 @@ spec fn Day.meets_her_eye(self, person: Person) -> Bool {
   }
 }
 
+// Whether this person meets her eye now, and wasn't stone before.
+spec fn Day.has_caught(self, before: Day, i: Int) -> Bool {
+  0 <= i < min(@crowd.size, before.crowd.size)
+    and not before.crowd[i].is_stone
+    and @meets_her_eye(@crowd[i])
+}
+
 spec fn Day.has_just_looked(self) -> Bool {
   identical(@memory.in_view, memory.field_of_view(@scene(), @basilisk))
     and @memory.is_up_to_date(@scene(), @crowd, @basilisk)
@@ -110,6 +118,27 @@ pub fn Day.play(edit self, action: Action) {
       @crowd[i].is_stone == ((old @crowd)[i].is_stone or @meets_her_eye(@crowd[i]))
     }
   }
+
+  // Whoever newly meets her eye goes on the list of victims, even as the day ends. Nobody else
+  // does.
+  claim every i, before in old @crowd { @crowd[i].name == before.name }
+  claim (old @victims).is_prefix_of(@victims)
+  claim if not old @is_over {
+    every i in 0..@crowd.size {
+      if @has_caught(old self, i) { @victims.has(@crowd[i].name) }
+    }
+  }
+
+  claim every name in @victims[(old @victims).size..] {
+    any i in 0..@crowd.size { @has_caught(old self, i) and @crowd[i].name == name }
+  }
+
+  claim if not old @is_over {
+    @victims.size
+      == (old @victims).size + range_list(0, @crowd.size).count(i => @has_caught(old self, i))
+  }
+
+  claim if not @has_eyes_open { @victims == old @victims }
 
   // Evening ends the day, and everybody wakes.
   claim if @beat >= evening { @is_over }
@@ -167,6 +196,13 @@ pub fn Day.play(edit self, action: Action) {
 }
 
 fn Day.act(edit self, action: Action) {
+  claim @crowd.size == (old @crowd).size
+  claim every i, before in old @crowd {
+    @crowd[i].name == before.name
+      and @crowd[i].shop == before.shop
+      and @crowd[i].is_stone == before.is_stone
+  }
+
   match action {
     :step(direction) => @step(direction)
     :face(direction) => @basilisk.facing = direction
@@ -276,6 +312,20 @@ pub fn Day.footsteps(self) -> List<Direction> {
 }
 
 fn Day.petrify(edit self) {
+  require @has_eyes_open
+  claim identical(self, Day { ..old self, crowd: @crowd, victims: @victims, news: @news })
+  claim identical(@scene(), old @scene())
+  claim @crowd.size == (old @crowd).size
+  claim every i, before in old @crowd {
+    @crowd[i] == Person { ..before, is_stone: before.is_stone or (old self).meets_her_eye(before) }
+  }
+
+  claim @victims
+    == old @victims
+      + (old @crowd)
+        .filter(person => not person.is_stone and (old self).meets_her_eye(person))
+        .map(person => person.name)
+
   scene = @scene()
   is_bent = scene.gaze(@basilisk).any(ray => ray.facing != @basilisk.facing)
   for edit person in @crowd {
@@ -340,6 +390,17 @@ pub fn Day.has_nothing_left_to_do(self) -> Bool {
 }
 
 fn Day.end(edit self) {
+  claim identical(self, Day {
+    ..old self,
+    crowd: @crowd,
+    is_over: true,
+    was_home_in_time: @was_home_in_time,
+  })
+
+  claim identical(@scene(), old @scene())
+  claim @crowd.size == (old @crowd).size
+  claim every i, before in old @crowd { @crowd[i] == Person { ..before, is_stone: false } }
+
   @was_home_in_time = @basilisk.at == town.home and @has_nothing_left_to_do()
   @is_over = true
   for edit person in @crowd { person.is_stone = false }

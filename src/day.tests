@@ -108,6 +108,7 @@ test "eyes that meet in a window turn him to stone, whichever end she's at" {
   expect not today.gus().is_stone
   today.play(:toggle_eyes)
   expect today.gus().is_stone and today.news == [:petrified("Gus", true)]
+  expect today.victims == ["Gus"]
 }
 
 test "she can look at him, or he at her, so long as they don't both" {
@@ -160,6 +161,12 @@ test "if she's watching a statue at evening, she sees it wake" {
     at: today.gus().pose.at,
     shape: :person(:west),
   })
+}
+
+test "meeting a statue's eye again doesn't make another victim" {
+  var today = day_with_gus(pose(5, 12, :east), pose(9, 12, :west))
+  today.play_all([:toggle_eyes, :wait, :face(:north), :face(:east)])
+  expect today.victims == ["Gus"] and not today.news.any(event => event is :petrified(_, _))
 }
 
 test "a statue on a doorstep doesn't shut her in" {
