@@ -61,6 +61,7 @@ pub type Day {
 
 pub fn Day.new(plan: Plan, take memory: Memory, take rng: Rng) -> Day {
   claim result.has_eyes_open and result.has_just_looked()
+  claim result.beat == 0 and not result.is_over and result.errands == plan.errands
   claim result.victims.is_empty() and every person in result.crowd { not person.is_stone }
 
   tiles = town.after_rain(plan.puddles, edit rng)
@@ -105,6 +106,30 @@ spec fn Day.has_caught(self, before: Day, i: Int) -> Bool {
     and @meets_her_eye(@crowd[i])
 }
 
+spec fn Day.beats_for(self, action: Action) -> Int {
+  match action {
+    :face(_) | :toggle_eyes => 0
+    :wait => 1
+    :step(direction) => {
+      to = @basilisk.at.next(direction) else return 0
+      if not @tiles.at(to).is_walkable() { 0 } else if @has_eyes_open { 1 } else { 2 }
+    }
+  }
+}
+
+// Whether this move found the shop's keeper stone or made them so, even if they've since woken.
+spec fn Day.has_lost_keeper(self, before: Day, shop: Shop) -> Bool {
+  any i, person in before.crowd {
+    person.shop == shop and (person.is_stone or @has_caught(before, i))
+  }
+}
+
+spec fn Day.is_home_and_done(self, before: Day) -> Bool {
+  @basilisk.at == town.home and every errand in @errands {
+    errand.lines_heard >= errand.lines.size or @has_lost_keeper(before, errand.shop)
+  }
+}
+
 spec fn Day.has_just_looked(self) -> Bool {
   identical(@memory.in_view, memory.field_of_view(@scene(), @basilisk))
     and @memory.is_up_to_date(@scene(), @crowd, @basilisk)
@@ -119,8 +144,14 @@ pub fn Day.play(edit self, action: Action) {
     }
   }
 
-  // Whoever newly meets her eye goes on the list of victims, even as the day ends. Nobody else
-  // does.
+  // A statue, or its mirror, moves only if she changes places with it.
+  claim every i, before in old @crowd {
+    if before.is_stone and not before.takes_up(@basilisk.at) {
+      @crowd[i].pose == before.pose and @crowd[i].mirror == before.mirror
+    }
+  }
+
+  // The new victims are exactly those who have just met her eye, even as the day ends.
   claim every i, before in old @crowd { @crowd[i].name == before.name }
   claim (old @victims).is_prefix_of(@victims)
   claim if not old @is_over {
@@ -140,11 +171,25 @@ pub fn Day.play(edit self, action: Action) {
 
   claim if not @has_eyes_open { @victims == old @victims }
 
-  // Evening ends the day, and everybody wakes.
+  // The clock moves only by what the move costs, and stops at evening.
+  claim if not old @is_over and old @beat < evening {
+    @beat == min(old @beat + (old self).beats_for(action), evening)
+  }
+
+  // The day ends at evening, or as she comes home with no errand left that she could do, and never
+  // sooner. Then everybody wakes, and nothing more happens.
   claim if @beat >= evening { @is_over }
+  claim if not old @is_over {
+    @is_over
+      == (@beat >= evening or (old @basilisk.at != town.home and @is_home_and_done(old self)))
+  }
+
+  claim if @is_over and not old @is_over { @was_home_in_time == @is_home_and_done(old self) }
   claim if @is_over and not old @is_over {
     every person in @crowd { not person.is_stone }
   }
+
+  claim if old @is_over { identical(self, old self) }
 
   // With her eyes shut she harms nobody, and her picture of the town doesn't change.
   claim if not @has_eyes_open {
@@ -183,7 +228,13 @@ pub fn Day.play(edit self, action: Action) {
 
   (started_at, was_out) = (@beat, @basilisk.at != town.home)
   @act(action)
+  spec moved = self
   if @has_eyes_open { @petrify() }
+
+  // Naming the catch before the evening can wake anyone keeps the count's proof quick.
+  prove @victims.size
+    == (old @victims).size + range_list(0, @crowd.size).count(i => moved.has_caught(moved, i))
+
   @converse(action is :wait, @beat - started_at)
   has_come_home = was_out and @basilisk.at == town.home
   if @beat >= evening or (has_come_home and @has_nothing_left_to_do()) {
@@ -193,9 +244,20 @@ pub fn Day.play(edit self, action: Action) {
   }
 
   if @has_eyes_open { @look() }
+
+  // Nothing since has changed who meets her eye.
+  prove every i in 0..@crowd.size { @has_caught(old self, i) == moved.has_caught(moved, i) }
 }
 
 fn Day.act(edit self, action: Action) {
+  claim if old @beat < evening {
+    @beat == min(old @beat + (old self).beats_for(action), evening)
+  }
+
+  claim every i, before in old @crowd {
+    if before.is_stone and not before.takes_up(@basilisk.at) { @crowd[i] == before }
+  }
+
   claim @crowd.size == (old @crowd).size
   claim every i, before in old @crowd {
     @crowd[i].name == before.name
@@ -325,6 +387,10 @@ fn Day.petrify(edit self) {
       + (old @crowd)
         .filter(person => not person.is_stone and (old self).meets_her_eye(person))
         .map(person => person.name)
+
+  claim @victims.size
+    == (old @victims).size
+      + range_list(0, @crowd.size).count(i => (old self).has_caught(old self, i))
 
   scene = @scene()
   is_bent = scene.gaze(@basilisk).any(ray => ray.facing != @basilisk.facing)

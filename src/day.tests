@@ -297,6 +297,16 @@ test "coming home ends the day only if there's nothing left to do" {
   expect today.is_over == has_shopped and today.was_home_in_time == has_shopped
 }
 
+test "coming home to spoiled errands ends the day, but sitting at home doesn't" {
+  var today = day_at_bakery(:north)
+  today.play_all([:wait, :wait, :toggle_eyes])
+  today.basilisk.at = town.home
+  today.play(:wait)
+  expect not today.is_over and today.is_keeper_stone(:bakery)
+  today.play_all([:step(:north), :step(:south)])
+  expect today.is_over and today.was_home_in_time and not today.is_keeper_stone(:bakery)
+}
+
 test "the news stays up while she turns, and goes when time passes" {
   var today = day_at_bakery(:north)
   today.play_all([:wait, :face(:south), :toggle_eyes])
