@@ -130,6 +130,12 @@ spec fn Day.is_home_and_done(self, before: Day) -> Bool {
   }
 }
 
+spec fn Day.is_attending_to(self, shop: Shop) -> Bool {
+  @has_eyes_open
+    and @basilisk.at == shop.mat
+    and sight.gaze_rests_on(@scene(), @basilisk, shop.keeper_at)
+}
+
 spec fn Day.has_just_looked(self) -> Bool {
   identical(@memory.in_view, memory.field_of_view(@scene(), @basilisk))
     and @memory.is_up_to_date(@scene(), @crowd, @basilisk)
@@ -222,6 +228,16 @@ pub fn Day.play(edit self, action: Action) {
         and not (old self).is_keeper_stone(before.shop)
         and not @is_keeper_stone(before.shop)
     }
+  }
+
+  // It moves on exactly when she listens with her gaze on the keeper, and they survive it.
+  claim every i, before in old @errands {
+    (@errands[i].lines_heard > before.lines_heard)
+      == (not old @is_over
+        and action is :wait
+        and before.lines_heard < before.lines.size
+        and @is_attending_to(before.shop)
+        and not @has_lost_keeper(old self, before.shop))
   }
 
   if @is_over { return }
@@ -431,9 +447,12 @@ fn Day.converse(edit self, is_listening: Bool, beats: Size) {
   claim every i, before in old @errands {
     if @errands[i].lines_heard > before.lines_heard {
       @errands[i].lines_heard == before.lines_heard + 1
-        and @has_eyes_open
-        and @basilisk.at == before.shop.mat
     }
+  }
+
+  claim every i, before in old @errands {
+    (@errands[i].lines_heard > before.lines_heard)
+      == (is_listening and @can_still_do(before) and @is_attending_to(before.shop))
   }
 
   for i in 0..@errands.size {

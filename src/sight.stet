@@ -1,5 +1,5 @@
 // Where a gaze goes, and when two people's eyes meet.
-import ./grid { Grid, Pose, Slant, Spot }
+import ./grid { Direction, Grid, Pose, Slant, Spot }
 import ./town { Optic, Tile }
 
 // A mirror that someone is carrying. It takes up a square of its own.
@@ -66,11 +66,35 @@ pub fn Scene.gaze(self, viewer: Pose) -> List<Pose> {
   path
 }
 
+// Whether the viewer's gaze reaches this square, and something there stops it.
+pub spec fn gaze_rests_on(scene: Scene, viewer: Pose, at: Spot) -> Bool {
+  scene.optic(at) is :opaque and any facing: Direction, squares: Int {
+    face_along_path(scene, viewer, Pose { at, facing }, squares)
+  }
+}
+
 // The square on which the viewer's gaze comes to rest, and the way to face there to return it.
 pub fn Scene.target(self, viewer: Pose) -> Pose? {
   require @bodies.has(viewer.at)
+  claim every at: Spot { gaze_rests_on(self, viewer, at) == (result?.at == at) }
 
   path = @gaze(viewer)
+  prove every squares in 0..path.size - 1 {
+    travel(self, viewer, squares + 1) is not none
+      and opposing(path[squares]) is some(passed)
+      and @optic(passed.at) is not :opaque
+  }
+
+  prove every other: Pose, squares: Int {
+    if face_along_path(self, viewer, other, squares) and @optic(other.at) is :opaque {
+      squares == path.size - 1
+    }
+  }
+
+  prove if opposing(path[path.size - 1]) is some(other) {
+    face_along_path(self, viewer, Pose { at: other.at, facing: other.facing }, path.size - 1)
+  }
+
   opposing(path[path.size - 1])
 }
 

@@ -1,5 +1,5 @@
 import random
-import ./grid { Column, Direction, Row }
+import ./grid { Column, Row }
 
 fn spot(x: Column, y: Row) -> Spot { Spot { x, y } }
 
