@@ -196,6 +196,7 @@ test "a careful week, played by the keys, ends in a party" {
     while not player.app.game.today.is_over { expect not player.play_carefully().contains("…") }
     screen = player.press(" ").text()
     expect screen.contains("{weekday.title} evening") and screen.count("★★★") == Int(weekday) + 1
+    expect screen.contains("Nobody was turned to stone")
     expect screen.contains("The whole town comes") == (weekday is :friday)
     _ = player.press("\r")
   }
@@ -215,7 +216,23 @@ test "a careless day ends with its victims' names, and can be tried again" {
 
   evening = player.press(" ".repeat(day.evening)).text()
   expect evening.contains("a little cross: Mr Penny") and evening.contains("☆☆☆")
+  expect evening.contains("went without: buns, stamps") and evening.contains("Six o'clock came")
   expect player.press("r\r").text().contains("Monday 10:00")
+}
+
+test "a walker who's turned to stone is named at evening, and costs a star" {
+  var player = Player()
+  _ = player.press("ewwje")
+  player.wait_for("Oh dear")
+  expect player.app.game.today.victims.size == 1
+  name = player.app.game.today.victims[0]
+  expect player.press("").text().contains("You meet {name}'s eye")
+
+  while not player.app.game.today.is_over { _ = player.play_carefully() }
+  evening = player.press("").text()
+  expect evening.contains("a little cross: {name}.") and not evening.contains("Nobody was")
+  expect evening.contains("You got everything") and evening.contains("You were home by six")
+  expect evening.contains("★★☆")
 }
 
 test "the help fits, and holds the game still" {

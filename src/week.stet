@@ -12,6 +12,20 @@ pub type Week {
   pub readonly today: Day,
   pub readonly stars: Map<Weekday, Size> = Map(),  // from the last finished try at each day
 }
+  // A finished day's stars are on the board.
+  claim if @today.is_over {
+    @stars.get(@weekday) is some(stars) and stars == stars_earned(@today)
+  }
+
+spec fn stars_earned(today: Day) -> Int {
+  done = today.errands.count(errand => errand.lines_heard >= errand.lines.size)
+  if done == 0 { return 0 }
+
+  for_shopping = if done == today.errands.size { 1 } else { 0 }
+  for_kindness = if today.victims.size == 0 { 1 } else { 0 }
+  for_timing = if today.was_home_in_time { 1 } else { 0 }
+  for_shopping + for_kindness + for_timing
+}
 
 pub fn Week.new(seed: u32, weekday: Weekday) -> Week {
   Week { seed, weekday, today: morning(seed, weekday, Memory()) }
@@ -23,6 +37,12 @@ fn morning(seed: u32, weekday: Weekday, take memory: Memory) -> Day {
 }
 
 pub fn Week.play(edit self, action: Action) {
+  // No move changes another day's stars, or today's before it's over.
+  claim @weekday == old @weekday
+  claim every other: Weekday {
+    if other != @weekday or not @today.is_over { @stars.get(other) == (old @stars).get(other) }
+  }
+
   @today.play(action)
   if @today.is_over { @stars[@weekday] = stars_for(@today) }
 }
@@ -31,11 +51,20 @@ pub fn Week.tomorrow(self) -> Weekday? { Weekday.all.get(Int(@weekday) + 1) }
 
 // Starts a day, or starts it again. She keeps what she has learned of the streets.
 pub fn Week.begin(edit self, weekday: Weekday) {
+  claim @weekday == weekday and identical(@stars, old @stars)
+  claim @today.beat == 0 and @today.victims.is_empty()
+
   @weekday = weekday
   @today = morning(@seed, weekday, @today.memory)
 }
 
 fn stars_for(today: Day) -> Size {
+  claim result == stars_earned(today)
+
+  // A day with a victim is never a perfect one.
+  claim result <= stars_per_day
+  claim if not today.victims.is_empty() { result < stars_per_day }
+
   // Staying indoors harms nobody, but it isn't the game.
   if not today.errands.any(errand => errand.is_done()) { return 0 }
 

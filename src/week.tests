@@ -29,6 +29,20 @@ test "a day spent at home earns nothing, and one errand done harmlessly earns a 
   expect week.stars.get(:monday) == if goes_out { 1 } else { 0 }
 }
 
+test "a day tried again starts as it did, and its stars replace the last try's" {
+  var week = Week(1, :tuesday), first_try = Week(1, :tuesday)
+  while not week.today.is_over { week.play_carefully() }
+  week.begin(:tuesday)
+  expect week.stars.get(:tuesday) == 3
+  while not week.today.is_over {
+    week.play(:wait)
+    first_try.play(:wait)
+    expect week.today.gaze() == first_try.today.gaze() and week.today.news == first_try.today.news
+  }
+
+  expect week.stars.get(:tuesday) == 0
+}
+
 test "on a new morning she remembers the streets, but not where people were" {
   var week = Week(1, :monday)
   for _ in 0..30 { week.play_carefully() }

@@ -47,3 +47,9 @@ pub fn verdict(stars: Map<Weekday, Size>) -> Str {
     "Only Miss Tansy comes to your party. You both face the wall, and have a lovely time."
   }
 }
+
+test "the party is as good as the week's stars" {
+  expect verdict(Map.of_pairs([(:thursday, 3), (:friday, 3)])).starts_with("The whole town")
+  expect verdict(Map.of_pairs([(:thursday, each(1, 2)), (:friday, 3)])).starts_with("Nearly")
+  expect verdict(Map.of_pairs([(:thursday, 0), (:friday, each(0, 3))])).starts_with("Only Miss")
+}
