@@ -6,7 +6,7 @@ import ./memory { Memory }
 import ./noise { Noise }
 import ./people { Person, WalkerCount }
 import ./shops { Shop }
-import ./sight { Scene }
+import ./sight { Mirror, Scene }
 import ./town { Tile }
 
 // Time goes by in beats, counted from the morning. A step takes one.
@@ -77,6 +77,17 @@ pub fn Day.new(plan: Plan, take memory: Memory, take rng: Rng) -> Day {
 }
 
 fn Day.scene(self) -> Scene {
+  // The claims about her gaze rest on this: it leaves nothing out, and makes nothing up.
+  claim identical(result.tiles, @tiles)
+  claim every spot: Spot {
+    result.bodies.has(spot)
+      == (spot == @basilisk.at or any person in @crowd { person.pose.at == spot })
+  }
+
+  claim every mirror: Mirror {
+    result.mirrors.has(mirror) == any person in @crowd { person.mirror == mirror }
+  }
+
   Scene {
     tiles: @tiles,
     bodies: @crowd.map(person => person.pose.at) + [@basilisk.at],
@@ -90,6 +101,8 @@ fn Day.taken_squares(self) -> List<Spot> {
 }
 
 pub fn Day.gaze(self) -> List<Pose> {
+  claim result.is_empty() == not @has_eyes_open
+
   if @has_eyes_open { @scene().gaze(@basilisk) } else { [] }
 }
 

@@ -15,6 +15,8 @@ pub table Direction | dx: Int | dy: Int {
 }
 
 pub fn Direction.opposite(self) -> Direction {
+  claim result.dx == -@dx and result.dy == -@dy
+
   match self {
     :north => :south
     :east => :west
@@ -40,6 +42,14 @@ pub table reflect(slant: Slant, heading: Direction) -> Direction {
 // A reflection always turns a corner.
 claim every slant: Slant, heading: Direction {
   reflect(slant, heading) != heading and reflect(slant, heading) != heading.opposite()
+}
+
+// It turns the way that the slant is drawn: the part of a heading along the surface is kept.
+claim every heading: Direction {
+  reflect(:rising, heading).dx == -heading.dy
+    and reflect(:rising, heading).dy == -heading.dx
+    and reflect(:falling, heading).dx == heading.dy
+    and reflect(:falling, heading).dy == heading.dx
 }
 
 // A square of the town.

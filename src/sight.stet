@@ -10,6 +10,15 @@ pub data Scene { tiles: Grid<Tile>, bodies: List<Spot>, mirrors: List<Mirror> }
 
 // Whatever stands on a square hides the ground there, so a body covers a puddle.
 pub fn Scene.optic(self, spot: Spot) -> Optic {
+  claim if @bodies.has(spot) { result is :opaque }
+  claim if not @bodies.has(spot) and any mirror in @mirrors { mirror.at == spot } {
+    result is :reflecting(slant) and @mirrors.has(Mirror { at: spot, slant })
+  }
+
+  claim if not @bodies.has(spot) and every mirror in @mirrors { mirror.at != spot } {
+    result == @tiles.at(spot).optic()
+  }
+
   if @bodies.has(spot) { return :opaque }
   if @mirrors.first_where(mirror => mirror.at == spot) is some(carried) {
     return :reflecting(carried.slant)

@@ -22,3 +22,12 @@ test "rain leaves puddles on the streets, and changes nothing else" (seed: u64) 
   expect changed.size == 12
   expect changed.all(spot => dry.at(spot) is :street and wet.at(spot) is :puddle(_))
 }
+
+test "what each kind of square does to a gaze" {
+  slant = each(Slant.all)
+  expect each(Tile.window(slant), Tile.puddle(slant)).optic() == :reflecting(slant)
+  for tile in [Tile.wall, :tree, :belfry, :kennel, :cuckoo_clock] { expect tile.optic() is :opaque }
+  for tile in [Tile.street, :door, :floor, :mat, :counter, :home, :flowers] {
+    expect tile.optic() is :clear
+  }
+}
