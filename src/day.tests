@@ -7,8 +7,10 @@ fn pose(x: Column, y: Row, facing: Direction) -> Pose { Pose { at: Spot { x, y }
 fn quiet_day() -> Day { Day.new(Plan {}, Memory(), random.new(1)) }
 
 // A crowded day, with her out in the square. She got there with her eyes shut, so nobody is stone.
+// She has an errand, so that a random step onto her doorstep doesn't end the day.
 fn busy_day(seed: i128) -> Day {
-  var today = Day.new(Plan { walkers: 18, porters: 6, puddles: 20 }, Memory(), random.new(seed))
+  plan = Plan { errands: [Errand(:hats, "hat", "One.")], walkers: 18, porters: 6, puddles: 20 }
+  var today = Day.new(plan, Memory(), random.new(seed))
   today.play_all([:toggle_eyes, :step(:north), :step(:north)])
   today
 }
@@ -87,6 +89,44 @@ test "the townspeople go on moving while her eyes are shut, and her memory doesn
 
   expect today.crowd.all(person => moved.has(person.initial) == (person.shop is none))
   expect today.memory == last_seen
+}
+
+test "the town does just the same whether her eyes are shut or open" (
+  seed: u64,
+  moves: [Direction?; 20],
+) {
+  var blind = busy_day(seed)
+  for step in moves {
+    // Her twin has open eyes that turn nobody to stone, and idles while a blind step drags on.
+    var twin = Day { ..blind, has_eyes_open: true }
+    action: Action = if step is some(way) { :step(way) } else { :wait }
+    blind.play(action)
+    twin.act(action)
+    if twin.beat < blind.beat { twin.act(:wait) }
+    expect blind.crowd == twin.crowd and blind.basilisk == twin.basilisk
+  }
+}
+
+test "the news names each new victim, and says whether it was by reflection" {
+  var rng = random.new(1), kinds_seen = Set<Bool>()
+  for seed in 0..5 {
+    var today = busy_day(seed)
+    today.play(:toggle_eyes)
+    while not today.is_over {
+      way = Direction.all[rng.below(4)]
+      today.news.clear()
+      earlier = today.victims.size
+      today.play(if rng.below(2) == 0 { :face(way) } else { :step(way) })
+
+      is_bent = today.gaze().any(ray => today.scene().optic(ray.at) is :reflecting(_))
+      expect today.news.filter(event => event is :petrified(_, _))
+        == today.victims[earlier..].map(name => Event.petrified(name, is_bent))
+
+      if today.victims.size > earlier { kinds_seen.add(is_bent) }
+    }
+  }
+
+  expect kinds_seen.size == 2
 }
 
 // She has her eyes shut, and Gus is standing still.

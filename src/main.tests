@@ -36,3 +36,12 @@ test "it says so if there's no terminal" {
   Terminal.attached = false
   expect main() == 1 and Log.lines.any(line => line.contains("can't use the terminal"))
 }
+
+test "--day and --seed choose the game" {
+  run_as_written()
+  Env.arguments = ["--day", "friday", "--seed", "7"]
+  Stdin.after(1s, "\r?")
+  Stdin.after(2s, "qy")
+  expect main() == 0
+  expect Stdout.out.contains("Friday") and Stdout.out.contains("seed is 7.")
+}
