@@ -21,7 +21,7 @@
 - Everyone faces one of four ways. Every reflector is slanted and works on both sides, so she can never meet her own eye.
 - People, statues, walls and trees stop a gaze. Counters and the flower bed don't. Whoever stands in a puddle covers it.
 - She sees more than she gazes at: what's ahead of her or level with her, even past other people, and what's reflected from ahead or either side.
-- She remembers a person where she last saw them, until she sees that square or that person again. Overnight she forgets people, and remembers streets and yesterday's puddles.
+- She remembers a person where she last saw them, until she sees that square or that person again. The same goes for a carried mirror, apart from its porter. Overnight she forgets people, and remembers streets and yesterday's puddles.
 - Walkers turn toward the nearest noise that they hear, and stop for a moment. Only she splashes. Keepers turn only for the bell and the cuckoo clock.
 - The belfry creaks two minutes before the bell. Sneezes and barks come with no warning.
 - Walking into someone costs the step, and makes those nearby look at her. Walking into a statue, or its mirror, changes places with it.

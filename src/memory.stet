@@ -9,6 +9,12 @@ pub type Shape = person(Direction) | statue | mirror(Slant)
 // A person or their mirror, where she saw it.
 pub data Figure { initial: Char, at: Spot, shape: Shape }
 
+// A porter and their mirror are two things, and seeing one doesn't tell her that the other has
+// gone.
+fn Figure.is_same_as(self, other: Figure) -> Bool {
+  @initial == other.initial and (@shape is :mirror(_)) == (other.shape is :mirror(_))
+}
+
 pub type Memory {
   pub readonly tiles: Grid<Tile?>,   // each square as she last saw it, if she ever has
   pub readonly in_view: Grid<Bool>,  // the squares that her last look took in
@@ -33,21 +39,26 @@ pub spec fn Memory.is_up_to_date(self, scene: Scene, crowd: [Person], viewer: Po
     }
 }
 
-// Whether what's out of view is as she remembered it, but for people she now sees elsewhere.
+// Whether what's out of view is as she remembered it, but for what she now sees elsewhere.
 pub spec fn Memory.keeps_the_rest_of(self, before: Memory) -> Bool {
   every spot: Spot {
     if not @in_view.at(spot) { @tiles.at(spot) == before.tiles.at(spot) }
   }
     and every figure in @figures {
-      if not @in_view.at(figure.at) { before.figures.has(figure) and not @sees(figure.initial) }
+      if not @in_view.at(figure.at) { before.figures.has(figure) and not @sees(figure) }
     }
     and every figure in before.figures {
-      if not @in_view.at(figure.at) and not @sees(figure.initial) { @figures.has(figure) }
+      if not @in_view.at(figure.at) and not @sees(figure) { @figures.has(figure) }
     }
 }
 
-spec fn Memory.sees(self, initial: Char) -> Bool {
-  any figure in @figures { figure.initial == initial and @in_view.at(figure.at) }
+// Whether the same person, or the same mirror, is anywhere in view.
+spec fn Memory.sees(self, thing: Figure) -> Bool {
+  any figure in @figures {
+    @in_view.at(figure.at)
+      and figure.initial == thing.initial
+      and (figure.shape is :mirror(_)) == (thing.shape is :mirror(_))
+  }
 }
 
 // Whether the view takes in each square that her gaze reaches, or would after a quarter turn.
@@ -66,15 +77,22 @@ pub fn Memory.look(edit self, scene: Scene, crowd: [Person], viewer: Pose) {
   claim @is_up_to_date(scene, crowd, viewer)
   claim @keeps_the_rest_of(old self)
 
+  // No look wipes something off the map that's still just as she saw it.
+  claim if every i in 0..crowd.size, j in 0..i { crowd[i].initial != crowd[j].initial } {
+    every figure in old @figures {
+      if crowd.flat_map(figures_of).has(figure) { @figures.has(figure) }
+    }
+  }
+
   @in_view = field_of_view(scene, viewer)
   @tiles = Grid.new<Tile?>(spot => {
     if @in_view.at(spot) { scene.tiles.at(spot) } else { @tiles.at(spot) }
   })
 
-  // She forgets a figure once she sees that it has gone, or sees the same person somewhere else.
+  // She forgets a figure once she sees that it has gone, or sees it somewhere else.
   seen = crowd.flat_map(figures_of).filter(figure => @in_view.at(figure.at))
   @figures.retain(earlier => {
-    not @in_view.at(earlier.at) and not seen.any(figure => figure.initial == earlier.initial)
+    not @in_view.at(earlier.at) and not seen.any(figure => figure.is_same_as(earlier))
   })
 
   @figures.append(seen)

@@ -49,3 +49,18 @@ test "she remembers a person where she last saw them, until she knows better" {
   expect memory.look_for_gus(:south, 11, 13) == [Spot { x: 11, y: 13 }]
   expect memory.look_for_gus(:south, 11, 9).is_empty()
 }
+
+test "seeing a porter doesn't wipe their mirror off the map, nor the mirror its porter" {
+  (here, beside_her, behind_her) =
+    (Spot { x: 10, y: 12 }, Spot { x: 10, y: 13 }, Spot { x: 11, y: 13 })
+  (at, mirror_at) = each((behind_her, beside_her), (beside_her, behind_her))
+  mirror = sight.Mirror { at: mirror_at, slant: :rising }
+  gus = Person { name: "Gus", initial: 'G', pose: Pose { at, facing: :south }, mirror }
+  scene = Scene { tiles: town.dry, bodies: [here, at], mirrors: [mirror] }
+
+  var memory = Memory()
+  memory.look(scene, [gus], Pose { at: here, facing: :east })
+  memory.look(scene, [gus], Pose { at: here, facing: :west })
+  expect memory.in_view.at(beside_her) and not memory.in_view.at(behind_her)
+  expect Set.of(memory.figures.map(figure => figure.at)) == Set.of([beside_her, behind_her])
+}
