@@ -28,6 +28,40 @@ pub fn read(frame: Frame) -> Screen {
   Screen { text: frame.text(), marks, is_dim, basilisk }
 }
 
+pub fn Screen.has_eyes_open(self) -> Bool { @text.contains("Eyes open") }
+
+pub fn Screen.clock(self) -> Text {
+  @text.words().first_where(word => word.has(':')) else panic("the top line has the time")
+}
+
+fn Screen.sidebar_words(self) -> List<List<Text>> {
+  @text.lines()[1..grid.height + 1].map(line => {
+    var beside = ""
+    for i, char in line.char_list() {
+      if i >= grid.width * 2 { beside.push_char(char) }
+    }
+
+    beside.words().map(word => Text(word))
+  })
+}
+
+// The parts of town that her list still sends her to.
+pub fn Screen.quarters(self) -> List<Text> {
+  @sidebar_words()
+    .filter_map(words => if words is ["·", _, quarter] { Text(quarter) } else { none })
+}
+
+// If she's with a keeper, returns the way that they face now, and the way that they will next.
+pub fn Screen.glances(self) -> [Direction; 2]? {
+  for words in @sidebar_words() {
+    if words is ["Facing", now, "next", next] {
+      return [pointed_way(now.char_list()[0]), pointed_way(next.char_list()[0])]
+    }
+  }
+
+  none
+}
+
 fn background(cell: Cell) -> u8 {
   :numbered(number) = cell.1.background else panic("every square has a numbered color")
   number

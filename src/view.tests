@@ -5,6 +5,7 @@ import ./careful_player
 import ./grid { Direction, Spot }
 import ./memory { Memory }
 import ./people
+import ./screen_player { ScreenPlayer }
 import ./screen_reader { Mark, Screen }
 import ./shops
 
@@ -202,6 +203,41 @@ test "a careful week, played by the keys, ends in a party" {
   }
 
   expect player.session.has_quit()
+}
+
+// Plays until the day is over, or the screen has been read this many times.
+fn Player.play_by_the_screen(edit self, screens: Int = 10 * day.evening) {
+  var stranger = ScreenPlayer(@read_after("")), keys = ""
+  for _ in 0..screens {
+    frame = @press(keys)
+    if @app.game.today.is_over { return }
+    keys = stranger.next_keys(screen_reader.read(frame))
+  }
+}
+
+test "a newcomer who knows only what the screen shows can earn any day's three stars" {
+  set_time_limit(120s)
+  var player = Player(each(Weekday.all), u32(each(0..6)))
+  player.play_by_the_screen()
+  expect player.app.game.stars.get(player.app.game.weekday) == 3
+}
+
+test "and so can a neighbor whose map still has yesterday's puddles" {
+  set_time_limit(120s)
+  var player = Player(:monday, 6)
+  for weekday in Weekday.all {
+    _ = player.press("\r")
+    player.play_by_the_screen()
+    expect player.app.game.stars.get(weekday) == 3
+    _ = player.press("\r")
+  }
+}
+
+test "the screen shows enough to harm nobody in any crowd" (seed: u32) {
+  set_time_limit(120s)
+  var player = Player(:friday, seed)
+  player.play_by_the_screen(screens: 60)
+  expect player.app.game.today.beat > 0 and player.app.game.today.victims.is_empty()
 }
 
 test "a careless day ends with its victims' names, and can be tried again" {
