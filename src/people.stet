@@ -69,6 +69,15 @@ pub fn scatter(
 pub fn Person.stroll(edit self, taken: [Spot], edit rng: Rng) {
   claim if old @is_stone { self == old self }
 
+  // A careful player counts on this, to know that nobody can appear in her gaze facing her.
+  claim if @pose.at == old @pose.at {
+    @mirror == old @mirror
+  } else {
+    @pose.facing == old @pose.facing
+      and (old @pose.at).next(@pose.facing) == @pose.at
+      and (if @mirror is some(mirror) { mirror.at == old @pose.at })
+  }
+
   if @is_stone { return }
 
   if @pause > 0 {
