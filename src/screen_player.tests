@@ -182,7 +182,8 @@ fn ScreenPlayer.cost_to_enter(self, spot: Spot) -> Int {
 
   is_by_wall = neighbors(spot).any(next => @is_solid(next))
   effort = match @notes.at(spot) {
-    :ground(:street | :puddle(_) | :door | :floor | :mat | :home) => if is_by_wall { 1 } else { 2 }
+    :ground(:puddle(_)) => 6  // A splash holds up everyone near, in her way.
+    :ground(:street | :door | :floor | :mat | :home) => if is_by_wall { 1 } else { 2 }
     :ground(_) => far
     else => if @is_taken(spot) { 6 } else { 2 }
   }
