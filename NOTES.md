@@ -4,6 +4,7 @@
 - **What does it take to keep a keeper talking?** Here she has to look at them, directly or in a mirror, without meeting their eye. If she could shop with her eyes shut, no keeper would ever be in danger.
 - **Is she on the map while her eyes are shut?** Here she is, since she knows where her feet are. Her own mark moves, her gaze isn't drawn, and nothing else changes.
 - **How does a flat puddle bend a gaze around a corner?** Here each puddle has a slant, and turns a gaze by a right angle, as a window does.
+- **Must every day be winnable in time, whatever the crowd does?** Here she can always avoid harm, but nothing limits how long walkers can stand in her way. So on a rare day, a crowd can hold up even a careful player until six. Making rule 7 certain would take a new rule, such as that walkers give way to her.
 
 ## Rules that must always hold
 1. Nobody turns to stone unless her eyes are open, and she and they face each other along one clear path of sight. Anybody who does meet her eye turns to stone.
@@ -12,16 +13,19 @@
 4. The townspeople go on moving while her eyes are shut.
 5. A statue stays stone until evening, and at evening everybody wakes.
 6. An errand gets done only by hearing out a keeper who isn't stone.
-7. A careful player can finish a day's errands without harming anyone.
+7. A careful player, who knows only what the screen has shown, can finish a day's errands without harming anyone.
+8. While her eyes are open, what's lit on the map is as it is now, and each arrow and slant is drawn the way that it lies.
+9. The day's victims and stars say what really happened, and the day never ends before its time.
 
 ## Other rules that a player would notice
 - A day runs from 10:00 to 18:00. A step or a wait takes two minutes, and a step with shut eyes takes four. Turning, blinking and walking into a wall take no time.
 - Evening comes early if she reaches home with every errand either done or spoiled by a stone keeper.
-- A day on which she finishes no errand earns no stars. Trying a day again replaces its stars, and brings back the same puddles and starting places.
+- The star for being home by six needs every errand done or spoiled. A day on which she finishes no errand earns no stars. Trying a day again replaces its stars, and brings back the same puddles and starting places.
 - Everyone faces one of four ways. Every reflector is slanted and works on both sides, so she can never meet her own eye.
 - People, statues, walls and trees stop a gaze. Counters and the flower bed don't. Whoever stands in a puddle covers it.
 - She sees more than she gazes at: what's ahead of her or level with her, even past other people, and what's reflected from ahead or either side.
 - She remembers a person where she last saw them, until she sees that square or that person again. The same goes for a carried mirror, apart from its porter. Overnight she forgets people, and remembers streets and yesterday's puddles.
+- In two minutes a walker steps straight ahead or turns, and never both. A porter's mirror follows onto the square that they left.
 - Walkers turn toward the nearest noise that they hear, and stop for a moment. Only she splashes. Keepers turn only for the bell and the cuckoo clock.
 - The belfry creaks two minutes before the bell. Sneezes and barks come with no warning.
 - Walking into someone costs the step, and makes those nearby look at her. Walking into a statue, or its mirror, changes places with it.

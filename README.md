@@ -27,15 +27,32 @@ It needs a terminal of at least 80 by 24, and looks best in 256 colors. It saves
 
 ## What's proved
 
-- While a day lasts, each move turns to stone exactly those who then face her open eyes along one path of sight. What stops or bends a gaze on each square is only tested, and so is the move that ends the day.
+**Her gaze**
+- While a day lasts, each move turns to stone exactly those who then face her open eyes along one path of sight. With her eyes shut, she harms nobody.
+- Every person stops a gaze, and every carried mirror bends it the way that it slants. Which kinds of ground stop or bend one is only tested.
 - Eye contact is mutual, and the two gazes pass over the same squares, however many reflections there are. Following a gaze always ends, even in a ring of mirrors.
-- While her eyes are shut, she harms nobody, and her memory of the town doesn't change. Drawing the map from that memory is only tested, cell by cell.
-- When she looks, the people and mirrors that she notes in her field of view are exactly those that are there. Which squares are in that field is only tested.
-- A statue stays stone while the day lasts. The day ends by six, and then everybody wakes.
-- An errand advances one line at a time, and only while she's on the shop's mat with her eyes open and the keeper isn't stone. Once done, it stays done. That she has to be looking at the keeper is only tested.
+
+**Her memory**
+- While her eyes are shut, her memory of the town doesn't change.
+- The day begins with a look, and every move with open eyes ends in one, even a turn or the day's last move. The ground, people and mirrors that she then notes in her field of view are exactly those that are there.
+- What's out of view stays as she remembered it, except for a person or a mirror that she now sees elsewhere. So a look never rubs out something that's still as she saw it, as long as no two people share an initial, which is only tested.
+- Her field of view takes in the whole of her gaze, and all that it would reach after a quarter turn. Which other squares are in it is only tested.
+
+**The day**
+- A statue stays stone while the day lasts, and moves only if she changes places with it.
+- A move takes just the time that it should. The day ends when its time is up, or as she comes home with every errand done or spoiled, and never sooner. Then everybody wakes, and no move does anything more. That the clock then says six is only tested.
+- The day's list of victims starts empty, and each move adds exactly those who have just met her eye and weren't stone. That includes the move that ends the day.
+- An errand advances by one line exactly when she listens on the shop's mat, with her open eyes resting on the keeper's square, and the keeper isn't stone after that move. Once done, it stays done. That keepers stay on their squares, and when they start again, are only tested.
+- A finished day's stars follow from its errands, its victims and whether she was home and done, so a day with a victim never earns all three. No move changes another day's stars.
+- In one stride, a walker steps straight ahead or turns, and never both.
 
 ## What's only tested
 
-All the rest, including how people walk and turn toward noises, that they go on moving while her eyes are shut, the stars, the screen and the keys.
+The proofs stop short of the screen and the keys. The tests read the map back with their own key to its marks, and check each square against her memory, the gold line against the slants as they're drawn, and that nothing but her own mark changes while her eyes are shut. The sidebar, the news and the evening's page have examples.
 
-That a day can be won is tested on ten seeds of each day, by a player that tries each move before making it. A separate test hears out every keeper knowing only what the sidebar tells you.
+How people choose their way and turn toward noises is only tested too, and so is that they do just the same whether her eyes are shut or open, and that nobody starts the day in her gaze.
+
+That a day can be won is tested, and isn't proved:
+- A player who knows only what the screen has shown, and not even the plan of the town, earns three stars on six seeds of each day and through one whole week. It also harms nobody in the first part of generated Fridays. In one longer trial, of 500 other seeds of each day, it harmed nobody, and earned three stars on 2,492 of the 2,500 days. It ran out of time on the other eight, four of them with an errand undone.
+- A player that tries each move before making it earns three stars on ten seeds of each day.
+- Every keeper can be heard out by what the sidebar tells you, whenever she arrives with 40 minutes to spare.
