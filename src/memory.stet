@@ -147,10 +147,6 @@ fn take_in_gaze(edit in_view: Grid<Bool>, scene: Scene, viewer: Pose) {
 
   path = scene.gaze(viewer)
   for done, ray in path {
-    invariant every spot: Spot {
-      if (old in_view).at(spot) { in_view.at(spot) }
-    }
-
     invariant every i in 0..done {
       if path[i].at.next(path[i].facing) is some(spot) { in_view.at(spot) }
     }

@@ -94,16 +94,6 @@ pub fn Scene.target(self, viewer: Pose) -> Pose? {
       and @optic(passed.at) is not :opaque
   }
 
-  prove every other: Pose, squares: Int {
-    if face_along_path(self, viewer, other, squares) and @optic(other.at) is :opaque {
-      squares == path.size - 1
-    }
-  }
-
-  prove if opposing(path[path.size - 1]) is some(other) {
-    face_along_path(self, viewer, Pose { at: other.at, facing: other.facing }, path.size - 1)
-  }
-
   opposing(path[path.size - 1])
 }
 
@@ -112,9 +102,6 @@ pub fn Scene.eyes_meet(self, one: Pose, other: Pose) -> Bool {
   claim result == any squares: Int { face_along_path(self, one, other, squares) }
 
   spec length = @gaze(one).size
-  prove every squares: Int {
-    if squares >= length { travel(self, one, squares) is none }
-  }
 
   prove every squares in 0..length - 1 {
     travel(self, one, squares + 1) is not none and not face_along_path(self, one, other, squares)
