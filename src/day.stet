@@ -432,7 +432,12 @@ fn Day.petrify(edit self) {
   }
 }
 
-fn Day.look(edit self) { @memory.look(@scene(), @crowd, @basilisk) }
+fn Day.look(edit self) {
+  claim identical(self, Day { ..old self, memory: @memory })
+  claim @has_just_looked() and @memory.keeps_the_rest_of(old @memory)
+
+  @memory.look(@scene(), @crowd, @basilisk)
+}
 
 fn Day.is_keeper_stone(self, shop: Shop) -> Bool {
   @crowd.any(person => person.shop == shop and person.is_stone)
@@ -498,6 +503,7 @@ fn Day.end(edit self) {
   claim identical(@scene(), old @scene())
   claim @crowd.size == (old @crowd).size
   claim every i, before in old @crowd { @crowd[i] == Person { ..before, is_stone: false } }
+  claim @was_home_in_time == (@basilisk.at == town.home and (old self).has_nothing_left_to_do())
 
   @was_home_in_time = @basilisk.at == town.home and @has_nothing_left_to_do()
   @is_over = true
