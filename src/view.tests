@@ -256,6 +256,20 @@ test "a careless day ends with its victims' names, and can be tried again" {
   expect player.press("r\r").text().contains("Monday 10:00")
 }
 
+test "a keeper who has just said their last line can't catch her eye without warning" {
+  var player = Player()
+  while not player.play_carefully().contains("Into the basket: stamps") {}
+
+  var before = ""
+  while player.app.game.today.victims.is_empty() {
+    before = player.press("").text()
+    _ = player.press(" ")
+  }
+
+  expect player.app.game.today.victims == ["Mr Penny"]
+  expect before.contains("About to catch")
+}
+
 test "a walker who's turned to stone is named at evening, and costs a star" {
   var player = Player()
   _ = player.press("ewwje")
