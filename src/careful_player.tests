@@ -4,7 +4,7 @@ import ./grid { Direction, Spot }
 import ./town
 
 // The steps to `goal` from each square that leads there.
-fn steps_to(goal: Spot) -> Map<Spot, Int> {
+pub fn steps_to(goal: Spot) -> Map<Spot, Int> {
   var steps = Map.of_pairs([(goal, 0)]), queue = Deque<(Spot, Int)>()
   queue.push_back((goal, 0))
   while queue.pop_front() is some((spot, count)) {
