@@ -30,4 +30,4 @@
 - The belfry creaks two minutes before the bell. Sneezes and barks come with no warning.
 - Walking into someone costs the step, and makes those nearby look at her. Walking into a statue, or its mirror, changes places with it.
 - A keeper starts again after more than eight minutes without her attention.
-- With her eyes open or shut, she hears footsteps within four squares, and can tell from the mat which way a keeper faces.
+- With her eyes open or shut, she hears footsteps within four squares, and can tell from any mat which way the keeper faces, whether or not she has an errand there.

@@ -48,7 +48,7 @@ It needs a terminal of at least 80 by 24, and looks best in 256 colors. It saves
 
 ## What's only tested
 
-The proofs stop short of the screen and the keys. The tests read the map back with their own key to its marks, and check each square against her memory, the gold line against the slants as they're drawn, and that nothing but her own mark changes while her eyes are shut. The sidebar, the news and the evening's page have examples.
+The proofs stop short of the screen and the keys. The tests read the map back with their own key to its marks, and check each square against her memory, the gold line against the slants as they're drawn, and that nothing but her own mark changes while her eyes are shut. On every shop's mat, they check that the sidebar warns her exactly when a wait would turn the keeper to stone. The rest of the sidebar, the news and the evening's page have examples.
 
 How people choose their way and turn toward noises is only tested too, and so is that they do just the same whether her eyes are shut or open, and that nobody starts the day in her gaze.
 

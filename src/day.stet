@@ -439,7 +439,7 @@ fn Day.look(edit self) {
   @memory.look(@scene(), @crowd, @basilisk)
 }
 
-fn Day.is_keeper_stone(self, shop: Shop) -> Bool {
+pub fn Day.is_keeper_stone(self, shop: Shop) -> Bool {
   @crowd.any(person => person.shop == shop and person.is_stone)
 }
 

@@ -44,7 +44,9 @@ fn gaze_keys(screen: Screen, facing: Direction?) -> Text {
 // Returns what to type before looking at the screen again.
 pub fn ScreenPlayer.next_keys(edit self, screen: Screen) -> Text {
   @take_notes(screen)
-  if screen.glances() is some(glances) { return @listen(screen, glances) }
+  if screen.text.contains("Chat") and screen.glances() is some(glances) {
+    return @listen(screen, glances)
+  }
 
   // Someone who's jostled stops to stare, and needs time to turn away and walk on.
   if screen.text.contains("You bump into") {

@@ -1,9 +1,10 @@
-// The column beside the map: her list, the conversation in hand or a legend, and what she hears.
+// The column beside the map: her list, the keeper before her or a legend, and what she hears.
 import extra/term_ui as ui
 import extra/tui { Run, Style }
 import ./day { Day }
 import ./errands { Errand }
 import ./map_view { Glyph, arrow, figure_glyph, tile_glyph }
+import ./shops { Shop }
 
 pub const heading = Style { color: :numbered(180), bold: true }
 pub const quiet = Style { color: :numbered(245) }
@@ -16,9 +17,9 @@ pub fn show(today: Day) {
   if today.has_nothing_left_to_do() { ui.label("  Now go home ⌂", heading) }
   ui.label("")
 
-  if today.errands.first_where(errand => errand.shop.mat == today.basilisk.at) is some(here)
-      and today.can_still_do(here) {
-    conversation(today, here)
+  if Shop.all.first_where(shop => shop.mat == today.basilisk.at) is some(here)
+      and not today.is_keeper_stone(here) {
+    keeper(today, here)
   } else {
     legend()
   }
@@ -41,18 +42,24 @@ fn errand_line(today: Day, errand: Errand) {
   }
 }
 
-// She can tell from a keeper's voice which way they're turning, even with her eyes shut.
-fn conversation(today: Day, errand: Errand) {
-  next_glance = day.keeper_facing(errand.shop, today.beat + 1)
-  ui.label(errand.shop.keeper, heading)
-  ui.label("Chat      {meter(errand.lines_heard, errand.lines.size)}")
-  ui.label("Patience  {meter(errands.patience - errand.silence, errands.patience)}")
-  ui.label("Facing {arrow(day.keeper_facing(errand.shop, today.beat))}  next {arrow(next_glance)}")
+// She can tell from a keeper's voice which way they're turning, even with her eyes shut. They're in
+// just as much danger when they have nothing to tell her.
+fn keeper(today: Day, shop: Shop) {
+  chat = today.errands.first_where(errand => errand.shop == shop and not errand.is_done())
+  next_glance = day.keeper_facing(shop, today.beat + 1)
+  ui.label(shop.keeper, heading)
+  if chat is some(errand) {
+    ui.label("Chat      {meter(errand.lines_heard, errand.lines.size)}")
+    ui.label("Patience  {meter(errands.patience - errand.silence, errands.patience)}")
+  }
+
+  ui.label("Facing {arrow(day.keeper_facing(shop, today.beat))}  next {arrow(next_glance)}")
   ui.label("")
-  match today.fatal_glance(errand.shop) {
-    none => ui.text("Rest your gaze on them, but not on their face.", quiet)
+  match today.fatal_glance(shop) {
     some(fatal) if fatal == next_glance =>
       ui.text("About to catch your eye! Look elsewhere.", alarm)
+    _ if chat is none => ui.text("Nothing to get here. Look away as you go.", quiet)
+    none => ui.text("Rest your gaze on them, but not on their face.", quiet)
     some(_) => ui.text("Space to listen.", good)
   }
 }
