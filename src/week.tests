@@ -17,6 +17,14 @@ test "nobody is in her gaze when the day begins" (seed: u32, weekday: Weekday) {
   expect week.today.news.is_empty()
 }
 
+// On these days, the first puddles to fall lead from her doorstep into the hat shop.
+test "the day's first step doesn't turn a keeper across town to stone" {
+  (seed, weekday) = each<(u32, Weekday)>((370, :tuesday), (647, :friday))
+  var week = Week(seed, weekday)
+  week.play(:step(:north))
+  expect not week.today.victims.has(shops.Shop.hats.keeper)
+}
+
 test "a day spent at home earns nothing, and one errand done harmlessly earns a star" {
   var week = Week(1, :monday)
   goes_out = each(false, true)
