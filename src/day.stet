@@ -64,6 +64,11 @@ pub fn Day.new(plan: Plan, take memory: Memory, take rng: Rng) -> Day {
   claim result.beat == 0 and not result.is_over and result.errands == plan.errands
   claim result.victims.is_empty() and every person in result.crowd { not person.is_stone }
 
+  // Nobody starts in her gaze, since the player could have done nothing about it.
+  claim every person in result.crowd {
+    not sight.gaze_rests_on(result.scene(), result.basilisk, person.pose.at)
+  }
+
   tiles = town.after_rain(plan.puddles, edit rng)
   basilisk = Pose { at: town.home, facing: :north }
   crowd = Shop.all.map(people.keeper_of)
