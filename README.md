@@ -39,6 +39,7 @@ It needs a terminal of at least 80 by 24, and looks best in 256 colors. It saves
 - Her field of view takes in the whole of her gaze, and all that it would reach after a quarter turn. Which other squares are in it is only tested.
 
 **The day**
+- Nobody starts the day in her gaze. That's checked every morning, and the town is laid out afresh until it's so.
 - A statue stays stone while the day lasts, and moves only if she changes places with it.
 - A move takes just the time that it should. The day ends when its time is up, or as she comes home with every errand done or spoiled, and never sooner. Then everybody wakes, and no move does anything more. That the clock then says six is only tested.
 - The day's list of victims starts empty, and each move adds exactly those who have just met her eye and weren't stone. That includes the move that ends the day.
@@ -50,7 +51,7 @@ It needs a terminal of at least 80 by 24, and looks best in 256 colors. It saves
 
 The proofs stop short of the screen and the keys. The tests read the map back with their own key to its marks, and check each square against her memory, the gold line against the slants as they're drawn, and that nothing but her own mark changes while her eyes are shut. On every shop's mat, they check that the sidebar warns her exactly when a wait would turn the keeper to stone. The rest of the sidebar, the news and the evening's page have examples.
 
-How people choose their way and turn toward noises is only tested too, and so is that they do just the same whether her eyes are shut or open, and that nobody starts the day in her gaze.
+How people choose their way and turn toward noises is only tested too, and so is that they do just the same whether her eyes are shut or open.
 
 That a day can be won is tested, and isn't proved:
 - A player who knows only what the screen has shown, and not even the plan of the town, earns three stars on six seeds of each day and through one whole week. It also harms nobody in the first part of generated Fridays. In one longer trial, of 500 other seeds of each day, it harmed nobody, and earned three stars on 2,492 of the 2,500 days. It ran out of time on the other eight, four of them with an errand undone.

@@ -69,16 +69,25 @@ pub fn Day.new(plan: Plan, take memory: Memory, take rng: Rng) -> Day {
     not sight.gaze_rests_on(result.scene(), result.basilisk, person.pose.at)
   }
 
+  // Walkers are set down clear of it, but now and then the puddles lead it to a keeper.
+  var today = Day.at_dawn(plan, memory, rng)
+  while today.is_gazing_at_anyone() { today = Day.at_dawn(plan, today.memory, today.rng) }
+  today.look()
+  today
+}
+
+fn Day.at_dawn(plan: Plan, take memory: Memory, take rng: Rng) -> Day {
   tiles = town.after_rain(plan.puddles, edit rng)
   basilisk = Pose { at: town.home, facing: :north }
   crowd = Shop.all.map(people.keeper_of)
   var today = Day { basilisk, memory, errands: plan.errands, tiles, crowd, rng }
-
-  // Nobody starts in her gaze, since the player could have done nothing about it.
   in_gaze = today.gaze().map(ray => ray.at)
   today.crowd += people.scatter(plan.walkers, plan.porters, in_gaze, edit today.rng)
-  today.look()
   today
+}
+
+fn Day.is_gazing_at_anyone(self) -> Bool {
+  @scene().target(@basilisk) is some(target) and @crowd.any(person => person.pose.at == target.at)
 }
 
 fn Day.scene(self) -> Scene {
