@@ -6,7 +6,7 @@ A full-screen terminal game. You're a well-meaning basilisk, new in town, and an
     tmp/main                          # a new week
     tmp/main --day friday --seed 7    # one particular Friday
 
-It needs a terminal of at least 80 by 24, and looks best in 256 colors. It saves nothing.
+It needs a terminal of at least 80 by 24, and looks best in 256 colors. With `NO_COLOR`, what she sees is bold, and what she only remembers isn't. It saves nothing.
 
 ## Playing
 
@@ -49,7 +49,7 @@ It needs a terminal of at least 80 by 24, and looks best in 256 colors. It saves
 
 ## What's only tested
 
-The proofs stop short of the screen and the keys. The tests read the map back with their own key to its marks, and check each square against her memory, the gold line against the slants as they're drawn, and that nothing but her own mark changes while her eyes are shut. On every shop's mat, they check that the sidebar warns her exactly when a wait would turn the keeper to stone. The rest of the sidebar, the news and the evening's page have examples.
+The proofs stop short of the screen and the keys. The tests read the map back with their own key to its marks, and check each square against her memory, the gold line against the slants as they're drawn, and that nothing but her own mark changes while her eyes are shut. They check that what she only remembers looks different in 16 colors and in none, too. On every shop's mat, they check that the sidebar warns her exactly when a wait would turn the keeper to stone. The rest of the sidebar, the news and the evening's page have examples.
 
 How people choose their way and turn toward noises is only tested too, and so is that they do just the same whether her eyes are shut or open.
 

@@ -26,7 +26,7 @@ table Paint | lit: u8 | faded: u8 {
   ink       | 16      | 248
   white     | 231     | 248
   cobble    | 237     | 233
-  mortar    | 242     | 238
+  mortar    | 248     | 238
   brick     | 137     | 238
   wood      | 179     | 94
   carpet    | 88      | 52
@@ -54,7 +54,7 @@ pub fn Glyph.run(self, is_lit: Bool = true) -> Run {
   style = Style {
     color: @color.shade(is_lit),
     background: @background.shade(is_lit),
-    bold: is_lit and @color is :ink | :white,
+    bold: is_lit,  // With no colors, this is all that tells sight from memory.
   }
 
   Run { text: @text, style }
