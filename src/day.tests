@@ -231,6 +231,15 @@ test "someone that she bumps into turns to look at her, and she can hear where h
   expect today.gus().pose == pose(9, 12, :west) and today.footsteps() == [:east]
 }
 
+test "someone that she keeps bumping into stays in her way, but walks on if she waits" {
+  var today = day_with_gus(pose(8, 12, :east), pose(9, 12, :east))
+  for _ in 0..10 { today.play(:step(:east)) }
+  expect today.basilisk == pose(8, 12, :east)
+  for _ in 0..5 { today.play(:wait) }
+  today.play(:step(:east))
+  expect today.basilisk == pose(9, 12, :east)
+}
+
 test "the bell creaks, and a beat later the whole town turns to it" {
   var today = busy_day(1)
   while not today.news.has(:bell_creaked) { today.play(:wait) }

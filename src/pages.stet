@@ -48,7 +48,11 @@ pub fn help() {
     "is the gold line. Anyone who faces back along it turns to stone. Windows, puddles and "
       + "mirrors bend it, and people turn toward noises.",
   )
-  topic("w a s d", "take a step, without turning you. The town moves when you do.")
+  topic(
+    "w a s d",
+    "take a step, without turning you. The town moves when you do. Anyone you bump or splash "
+      + "stops to stare, so wait or go round.",
+  )
   topic("Arrows", "or i j k l turn you, and take no time. What's dim on the map is only a memory.")
   topic(
     "e",
