@@ -5,6 +5,8 @@
 - **Is she on the map while her eyes are shut?** Here she is, since she knows where her feet are. Her own mark moves, her gaze isn't drawn, and nothing else changes.
 - **How does a flat puddle bend a gaze around a corner?** Here each puddle has a slant, and turns a gaze by a right angle, as a window does.
 - **Must every day be winnable in time, whatever the crowd does?** Here she can always avoid harm, but nothing limits how long walkers can stand in her way. So on a rare day, a crowd can hold up even a careful player until six. Making rule 7 certain would take a new rule, such as that walkers give way to her.
+- **Should the dog keep barking while she stands still?** Here it does, and each bark stops the walkers and turns them toward the kennel. So waiting near it gathers a crowd, which can shut her into the clock shop for hours. In 3,000 trial days spent waiting in a doorway among Friday's crowd, the way out was blocked for 40 minutes or more on 106, and once for 160. With the dog silent, that happened on 2. It could instead bark only when she takes a step.
+- **Is she home by six if her last step would end at 18:02?** Here she is: a step with shut eyes that begins at 17:58 is cut short, and earns the star. It could instead be too late.
 
 ## Rules that must always hold
 1. Nobody turns to stone unless her eyes are open, and she and they face each other along one clear path of sight. Anybody who does meet her eye turns to stone.
@@ -27,7 +29,7 @@
 - She remembers a person where she last saw them, until she sees that square or that person again. The same goes for a carried mirror, apart from its porter. Overnight she forgets people, and remembers streets and yesterday's puddles.
 - In two minutes a walker steps straight ahead or turns, and never both. A porter's mirror follows onto the square that they left.
 - Walkers turn toward the nearest noise that they hear, and stop for a moment. Only she splashes. Keepers turn only for the bell and the cuckoo clock.
-- The belfry creaks two minutes before the bell. Sneezes and barks come with no warning.
+- The belfry creaks two minutes before the bell. Sneezes and barks come with no warning, and the dog barks only while she's within four squares of it.
 - Walking into someone costs the step, and makes those nearby look at her. Walking into a statue, or its mirror, changes places with it.
 - A keeper starts again after more than eight minutes without her attention.
 - With her eyes open or shut, she hears footsteps within four squares, and can tell from any mat which way the keeper faces, whether or not she has an errand there.

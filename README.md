@@ -41,7 +41,7 @@ It needs a terminal of at least 80 by 24, and looks best in 256 colors. With `NO
 **The day**
 - Nobody starts the day in her gaze. That's checked every morning, and the town is laid out afresh until it's so.
 - A statue stays stone while the day lasts, and moves only if she changes places with it.
-- A move takes just the time that it should. The day ends when its time is up, or as she comes home with every errand done or spoiled, and never sooner. Then everybody wakes, and no move does anything more. That the clock then says six is only tested.
+- A move takes just the time that it should, unless evening cuts it short. The day ends when its time is up, or as she comes home with every errand done or spoiled, and never sooner. Then everybody wakes, and no move does anything more. That the clock then says six is only tested.
 - The day's list of victims starts empty, and each move adds exactly those who have just met her eye and weren't stone. That includes the move that ends the day.
 - An errand advances by one line exactly when she listens on the shop's mat, with her open eyes resting on the keeper's square, and the keeper isn't stone after that move. Once done, it stays done. That keepers stay on their squares, and when they start again, are only tested.
 - A finished day's stars follow from its errands, its victims and whether she was home and done, so a day with a victim never earns all three. No move changes another day's stars.

@@ -346,6 +346,14 @@ test "coming home ends the day only if there's nothing left to do" {
   expect today.is_over == has_shopped and today.was_home_in_time == has_shopped
 }
 
+test "a slow step that's begun before six still gets her home in time" {
+  var today = day_at_bakery(:east)
+  today.play_all([:wait, :wait, :wait, :toggle_eyes])
+  (today.basilisk, today.beat) = (pose(14, 13, :south), evening - 1)
+  today.play(:step(:south))
+  expect today.beat == evening and today.was_home_in_time
+}
+
 test "coming home to spoiled errands ends the day, but sitting at home doesn't" {
   var today = day_at_bakery(:north)
   today.play_all([:wait, :wait, :toggle_eyes])
