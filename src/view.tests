@@ -66,6 +66,19 @@ test "with her eyes shut, each cell of the map is as she last saw it" (
 
 fn Player.read_after(edit self, keys: Str) -> Screen { screen_reader.read(@press(keys)) }
 
+test "someone that she has bumped lets her by when she tries the step again" {
+  var player = Player(:monday, 1)
+  bumped = player.read_after("ewwwwwww")
+  expect bumped.text.contains("You bump into Jonah") and bumped.text.contains("Oof!")
+  expect bumped.basilisk.at == Spot { x: 14, y: 8 } and bumped.clock() == "10:28"
+
+  past = player.read_after("w")
+  expect past.basilisk.at == Spot { x: 14, y: 7 } and past.clock() == "10:32"
+  expect past.text.contains("Jonah lets you by.") and not past.text.contains("Oof!")
+  expect grid.spots.filter(spot => past.marks.at(spot) != bumped.marks.at(spot))
+    == [past.basilisk.at, bumped.basilisk.at]
+}
+
 // A Friday some minutes old, with her out among the crowd and her eyes open.
 fn player_in_crowd(seed: u32) -> Player {
   var player = Player(:friday, seed)
