@@ -240,6 +240,44 @@ test "someone that she keeps bumping into stays in her way, but walks on if she 
   expect today.basilisk == pose(9, 12, :east)
 }
 
+// Each free square that's next to a walker or a mirror, with the way to step into them.
+fn Day.ways_to_bump(self) -> List<(Spot, Direction)> {
+  taken = @taken_squares()
+  taken.filter(spot => spot != @basilisk.at and @tiles.at(spot).is_street()).flat_map(spot => {
+    Direction.all.filter_map(way => {
+      from = try spot.next(way.opposite())
+      if @tiles.at(from).is_walkable() and not taken.has(from) { (from, way) } else { none }
+    })
+  })
+}
+
+fn Day.would_stay_put(self, action: Action) -> Bool {
+  :step(way) = action else return true
+  not @tiles.at(@basilisk.at.next(way) else return true).is_walkable()
+}
+
+test "two tries at a square get her there, whoever is on it and however she idles in between" (
+  seed: u64,
+  has_eyes_open: Bool,
+  between: [Action; 4],
+) {
+  morning = busy_day(seed)
+  for (from, way) in morning.ways_to_bump() {
+    var today = Day { ..morning, has_eyes_open }
+    today.basilisk.at = from
+    today.play(:step(way))
+    expect today.basilisk.at == from and today.news.any(event => event is :bumped(_))
+
+    for action in between {
+      if today.would_stay_put(action) { today.play(action) }
+    }
+
+    today.play(:step(way))
+    expect today.basilisk.at == from.next(way)
+    expect not today.news.any(event => event is :bumped(_) | :heard(Noise { sound: :yelp, .. }))
+  }
+}
+
 test "the bell creaks, and a beat later the whole town turns to it" {
   var today = busy_day(1)
   while not today.news.has(:bell_creaked) { today.play(:wait) }
