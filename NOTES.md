@@ -18,6 +18,8 @@
 7. A careful player, who knows only what the screen has shown, can finish a day's errands without harming anyone.
 8. While her eyes are open, what's lit on the map is as it is now, and each arrow and slant is drawn the way that it lies.
 9. The day's victims and stars say what really happened, and the day never ends before its time.
+10. Two tries in a row at a square that she could stand on always get her there, unless the day ends first.
+11. Getting past someone never loses a person or a mirror, or leaves two things on one square.
 
 ## Other rules that a player would notice
 - A day runs from 10:00 to 18:00. A step or a wait takes two minutes, and a step with shut eyes takes four. Turning, blinking and walking into a wall take no time.
@@ -27,9 +29,12 @@
 - People, statues, walls and trees stop a gaze. Counters and the flower bed don't. Whoever stands in a puddle covers it.
 - She sees more than she gazes at: what's ahead of her or level with her, even past other people, and what's reflected from ahead or either side.
 - She remembers a person where she last saw them, until she sees that square or that person again. The same goes for a carried mirror, apart from its porter. Overnight she forgets people, and remembers streets and yesterday's puddles.
-- In two minutes a walker steps straight ahead or turns, and never both. A porter's mirror follows onto the square that they left.
+- In two minutes a walker steps straight ahead or turns, and never both, apart from letting her by. A porter's mirror follows onto the square that they left.
 - Walkers turn toward the nearest noise that they hear, and stop for a moment. Only she splashes. Keepers turn only for the bell and the cuckoo clock.
 - The belfry creaks two minutes before the bell. Sneezes and barks come with no warning, and the dog barks only while she's within four squares of it.
-- Walking into someone costs the step, and makes those nearby look at her. Walking into a statue, or its mirror, changes places with it.
+- Walking into someone, or their mirror, costs the step, and makes those nearby look at her. Walking into a statue, or its mirror, changes places with it.
+- If her next step after a bump is toward the same square, she changes places with whoever or whatever is on it by then. It takes a step's usual time, and nobody yelps, though a puddle splashes. Turning, blinking, waiting and walls between the two tries make no difference. A step or a bump toward another square starts afresh, and so does a new day.
+- Someone who lets her by keeps their facing as they change places, and then spends the step's minutes as any walker does, so they may turn into her gaze. A mirror keeps its slant, and rejoins its porter at their next stride.
+- A walker who's left in a doorway or on her home square walks back out to the street, and never further in.
 - A keeper starts again after more than eight minutes without her attention.
 - With her eyes open or shut, she hears footsteps within four squares, and can tell from any mat which way the keeper faces, whether or not she has an errand there.

@@ -21,6 +21,7 @@ It needs a terminal of at least 80 by 24, and looks best in 256 colors. With `NO
 
 - **Your gaze** is the gold line. You can look at people and they can look at you, but not both at once.
 - **The town moves** when you step or wait. People turn toward splashes, sneezes, the dog and the hourly bell.
+- **If you bump into someone,** try the step again, and they'll change places with you.
 - **With your eyes shut** you're harmless, but you walk at half speed, by a map that's going out of date.
 - **Keepers** talk only while your gaze rests on them. The sidebar says where they'll face next, so change mirrors or shut your eyes in time. Ignore one for too long, and they start again.
 - **Each day has three stars:** for getting everything, for harming nobody, and for being home by six.

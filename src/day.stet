@@ -26,6 +26,7 @@ pub type Action = step(Direction) | face(Direction) | toggle_eyes | wait
 pub type Event =
   | petrified(name: Text, by_reflection: Bool)
   | bumped(name: Text)
+  | gave_way(name: Text)
   | moved_statue(name: Text)
   | felt_wall
   | heard(Noise)
@@ -56,6 +57,7 @@ pub type Day {
   pub readonly was_home_in_time: Bool = false,
   tiles: Grid<Tile>,
   crowd: List<Person>,
+  bumped_at: Spot? = none,  // the square that she was trying for, if her last step was a bump
   rng: Rng,
 }
 
@@ -336,15 +338,18 @@ fn Day.step(edit self, direction: Direction) {
 
 // Returns the noise that she causes, if any.
 fn Day.move_to(edit self, to: Spot) -> Noise? {
+  is_second_try = @bumped_at.take() == to
   if edit @crowd.first_where(person => person.takes_up(to)) is some(in_the_way) {
-    if not in_the_way.is_stone {
+    if not in_the_way.is_stone and not is_second_try {
+      @bumped_at = to
       @news.push(:bumped(in_the_way.name))
       return Noise { sound: :yelp, at: @basilisk.at }  // It's her that everyone looks at.
     }
 
-    // She changes places with a statue, so that one can never shut her into a shop or out of it.
+    // They change places, so that nobody can ever shut her into a shop or out of it.
     in_the_way.shift(to, @basilisk.at)
-    @news.push(:moved_statue(in_the_way.name))
+    name = in_the_way.name
+    @news.push(if in_the_way.is_stone { :moved_statue(name) } else { :gave_way(name) })
   }
 
   @basilisk.at = to

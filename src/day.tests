@@ -58,20 +58,24 @@ test "a slow step doesn't run past evening" {
   expect today.is_over and today.beat == evening
 }
 
-test "walkers keep to the streets, and no two things share a square" (
+test "walkers keep to the streets unless she moves them, and no two things share a square" (
   seed: u64,
   actions: List<Action>,
 ) {
-  var today = busy_day(seed)
+  var today = busy_day(seed), passed = Set<Text>()
   for action in actions {
     today.play(action)
     taken = today.taken_squares()
     expect Set.of(taken).size == taken.size
 
-    // She can shuffle a statue into a doorway.
+    // She can shuffle a statue into a doorway, or leave someone there who has let her by.
     for person in today.crowd {
       if not person.is_walking() or today.victims.has(person.name) { continue }
-      expect taken.all(spot => not person.takes_up(spot) or today.tiles.at(spot).is_street())
+      if today.news.has(:gave_way(person.name)) { passed.add(person.name) }
+      for spot in taken.filter(spot => person.takes_up(spot)) {
+        tile = today.tiles.at(spot)
+        expect tile.is_street() or (passed.has(person.name) and tile is :door | :home)
+      }
     }
   }
 }
@@ -139,6 +143,10 @@ fn day_with_gus(hers: Pose, his: Pose) -> Day {
 }
 
 fn Day.gus(self) -> Person { @crowd[@crowd.size - 1] }
+
+fn Day.named(self, name: Str) -> Person {
+  @crowd.first_where(person => person.name == name) else panic("nobody has that name")
+}
 
 test "eyes that meet in a window turn him to stone, whichever end she's at" {
   ends = [pose(1, 9, :north), pose(7, 5, :west)]
@@ -231,13 +239,111 @@ test "someone that she bumps into turns to look at her, and she can hear where h
   expect today.gus().pose == pose(9, 12, :west) and today.footsteps() == [:east]
 }
 
-test "someone that she keeps bumping into stays in her way, but walks on if she waits" {
+test "someone that she has bumped walks on if she waits" {
   var today = day_with_gus(pose(8, 12, :east), pose(9, 12, :east))
-  for _ in 0..10 { today.play(:step(:east)) }
+  today.play(:step(:east))
   expect today.basilisk == pose(8, 12, :east)
   for _ in 0..5 { today.play(:wait) }
   today.play(:step(:east))
+  expect today.basilisk == pose(9, 12, :east) and not today.news.has(:gave_way("Gus"))
+}
+
+fn Day.has_bumped(self, name: Str) -> Bool { @news.has(:bumped(name)) }
+
+// Someone who has been bumped soon walks on, unless they're kept where they are.
+fn Day.hold_everyone_still(edit self) {
+  for edit person in @crowd { person.pause = evening }
+}
+
+test "whoever is on the square by her second try gives way, quietly and without turning" {
+  var today = day_with_gus(pose(8, 12, :north), pose(9, 12, :east))
+  today.play(:step(:east))
+  (facing, has_eyes_open) = (each(Direction.all), each(false, true))
+  today.crowd[today.crowd.size - 1].pose = pose(9, 1, :north)
+  today.crowd.push(Person { name: "Ida", initial: 'I', pose: pose(9, 12, facing) })
+  today.hold_everyone_still()
+  if has_eyes_open { today.play(:toggle_eyes) }
+
+  today.play(:step(:east))
+  expect today.basilisk == pose(9, 12, :north) and today.named("Ida").pose == pose(8, 12, facing)
+  expect today.news == [:gave_way("Ida")] and today.beat == if has_eyes_open { 3 } else { 4 }
+}
+
+test "a walker that she leaves in a doorway or on her doorstep walks back out, and never in" {
+  hers = each(
+    pose(3, 4, :south),
+    pose(6, 11, :south),
+    pose(24, 5, :south),
+    pose(3, 14, :north),
+    pose(23, 14, :north),
+    pose(14, 14, :north),
+  )
+
+  way = hers.facing
+  outside = hers.at.next(way) else panic("each opens on a street")
+  var today = day_with_gus(hers, Pose { at: outside, facing: way })
+  today.rng = random.new(each(0..5))
+  today.play(:step(way))
+  expect today.has_bumped("Gus")
+  today.play_all([:face(:east), :face(:west), :step(:east), :step(way)])
+  expect today.basilisk.at == outside and today.gus().pose.at == hers.at
+
+  today.play_all([:step(:east), :step(:east)])
+  while today.gus().pose.at == hers.at {
+    expect today.beat < beats_per_hour
+    today.play(:wait)
+  }
+
+  while not today.is_over {
+    expect today.tiles.at(today.gus().pose.at).is_street()
+    today.play(:wait)
+  }
+}
+
+test "a mirror that she gets past keeps its slant, and still follows its porter" {
+  slant = each(grid.Slant.all)
+  var today = day_with_gus(pose(8, 12, :east), pose(10, 12, :east))
+  today.crowd[today.crowd.size - 1].mirror = Mirror { at: Spot { x: 9, y: 12 }, slant }
+  today.play(:step(:east))
+  expect today.has_bumped("Gus")
+  today.hold_everyone_still()
+  today.play(:step(:east))
+  expect today.basilisk == pose(9, 12, :east) and today.news.has(:gave_way("Gus"))
+  expect today.gus().mirror == Mirror { at: Spot { x: 8, y: 12 }, slant }
+
+  today.crowd[today.crowd.size - 1].pause = 0
+  while today.gus().pose.at == Spot { x: 10, y: 12 } and not today.is_over { today.play(:wait) }
+  expect today.gus().mirror == Mirror { at: Spot { x: 10, y: 12 }, slant }
+}
+
+test "a bump toward another square starts afresh" {
+  var today = day_with_gus(pose(8, 12, :east), pose(9, 12, :east))
+  today.crowd.push(Person { name: "Ida", initial: 'I', pose: pose(8, 13, :east), pause: evening })
+  for (way, name) in [(Direction.east, "Gus"), (:south, "Ida"), (:east, "Gus")] {
+    today.play(:step(way))
+    expect today.has_bumped(name) and today.basilisk == pose(8, 12, :east)
+  }
+
+  today.play(:step(:east))
   expect today.basilisk == pose(9, 12, :east)
+}
+
+test "and so does a step, even the one that gets her past" {
+  var today = day_with_gus(pose(8, 12, :east), pose(9, 12, :east))
+  today.play(:step(:east))
+  today.hold_everyone_still()
+  today.play_all(
+    each<List<Action>>([:step(:west), :step(:east), :step(:east)], [:step(:east), :step(:west)])
+  )
+  expect today.has_bumped("Gus")
+}
+
+test "a puddle splashes as she gets past, and her gaze is as dangerous as ever" {
+  var today = day_with_gus(pose(8, 12, :west), pose(9, 12, :east))
+  today.tiles.set(Spot { x: 9, y: 12 }, :puddle(:rising))
+  today.play_all([:step(:east), :toggle_eyes, :step(:east)])
+  splash = Noise { sound: :splash, at: Spot { x: 9, y: 12 } }
+  expect today.news == [:gave_way("Gus"), :heard(splash), :petrified("Gus", false)]
 }
 
 // Each free square that's next to a walker or a mirror, with the way to step into them.
@@ -263,7 +369,7 @@ test "two tries at a square get her there, whoever is on it and however she idle
 ) {
   morning = busy_day(seed)
   for (from, way) in morning.ways_to_bump() {
-    var today = Day { ..morning, has_eyes_open }
+    var today = Day { ..morning, has_eyes_open, bumped_at: none }
     today.basilisk.at = from
     today.play(:step(way))
     expect today.basilisk.at == from and today.news.any(event => event is :bumped(_))

@@ -50,8 +50,8 @@ pub fn help() {
   )
   topic(
     "w a s d",
-    "take a step, without turning you. The town moves when you do. Anyone you bump or splash "
-      + "stops to stare, so wait or go round.",
+    "take a step, without turning you. The town moves when you do. If you bump into someone, "
+      + "try the step again, and they'll let you by.",
   )
   topic("Arrows", "or i j k l turn you, and take no time. What's dim on the map is only a memory.")
   topic(

@@ -157,7 +157,7 @@ table emphasis(event: Event) -> (Int, Style) {
   :said(_, _)                         => (1, plain)
   :bell_creaked                       => (2, alarm)
   :received(_)                        => (3, good)
-  :bumped(_) or :moved_statue(_) or :felt_wall or :home_too_soon => (4, plain)
+  :bumped(_) or :gave_way(_) or :moved_statue(_) or :felt_wall or :home_too_soon => (4, plain)
   :heard(_)                           => (5, heading)
 }
 

@@ -302,7 +302,7 @@ test "the help fits, and holds the game still" {
   var player = Player()
   screen = player.press("?w").text()
   expect screen.contains("Your gaze") and screen.contains("seed is 1")
-  expect screen.contains("wait or go round")
+  expect screen.contains("try the step again")
   expect player.app.game.today.beat == 0
 }
 

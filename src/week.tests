@@ -51,6 +51,25 @@ test "a day tried again starts as it did, and its stars replace the last try's" 
   expect week.stars.get(:tuesday) == 0
 }
 
+test "a bump doesn't count as a first try on a new day" {
+  var week = Week(1, :friday)
+  for _ in 0..2 {
+    // She waits at home until somebody is just outside.
+    week.play(:toggle_eyes)
+    loop {
+      var tried = copy week.today
+      tried.play(:step(:north))
+      if tried.news.any(event => event is :bumped(_) | :gave_way(_)) { break }
+      expect not week.today.is_over
+      week.play(:wait)
+    }
+
+    week.play(:step(:north))
+    expect week.today.news.any(event => event is :bumped(_))
+    week.begin(:friday)
+  }
+}
+
 test "on a new morning she remembers the streets, but not where people were" {
   var week = Week(1, :monday)
   for _ in 0..30 { week.play_carefully() }

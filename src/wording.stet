@@ -10,6 +10,7 @@ pub fn event_text(event: Event, listener: Spot) -> Text {
     :petrified(name, false) => "Oh dear. You meet {name}'s eye. Stone until evening."
     :petrified(name, true) => "Oh dear. You meet {name}'s eye in a reflection. Stone until evening."
     :bumped(name) => "You bump into {name}, and apologize."
+    :gave_way(name) => "{name} lets you by."
     :moved_statue(name) => "You shuffle {name} aside, minding the paintwork."
     :felt_wall => "You feel something solid in the way."
     :heard(made) => noise_text(made, listener)
