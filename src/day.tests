@@ -403,6 +403,17 @@ test "the dog barks only when she's near" {
   expect has_barked == (x == 23)
 }
 
+fn Day.has_heard_bark(self) -> Bool { @news.has(:heard(Noise { sound: :bark, at: town.kennel })) }
+
+test "the dog never barks while she waits in the clock shop's doorway" {
+  var today = busy_day(1)
+  (today.basilisk, today.beat) = (pose(23, 14, :north), beats_per_hour)
+  while not today.is_over {
+    today.play(:wait)
+    expect not today.has_heard_bark()
+  }
+}
+
 table paths_to_keeper(shop: Shop) -> Int {
   :bakery or :hats => 3
   :tea or :clocks  => 2
