@@ -414,6 +414,33 @@ test "the dog never barks while she waits in the clock shop's doorway" {
   }
 }
 
+fn Day.can_set_off_dog(self, action: Action) -> Bool {
+  for seed in 0..20 {
+    var tried = Day { ..self, rng: random.new(seed) }
+    tried.act(action)
+    if tried.has_heard_bark() { return true }
+  }
+
+  false
+}
+
+test "on any square, the dog can bark just when she steps or bumps within four squares of it" {
+  has_eyes_open = each(false, true)
+  var empty = Day { ..quiet_day(), has_eyes_open }
+  for at in grid.spots.filter(spot => town.dry.at(spot).is_street()) {
+    way = Direction.all.first_where(way => at.next(way) is some(to) and town.dry.at(to).is_street())
+      else panic("no street is on its own")
+    to = at.next(way) else panic("it was just found")
+    empty.basilisk.at = at
+    var blocked = copy empty
+    blocked.crowd.push(Person { name: "Gus", initial: 'G', pose: Pose { at: to, facing: way } })
+
+    expect not empty.can_set_off_dog(:wait)
+    expect empty.can_set_off_dog(:step(way)) == (to.distance(town.kennel) <= 4)
+    expect blocked.can_set_off_dog(:step(way)) == (at.distance(town.kennel) <= 4)
+  }
+}
+
 table paths_to_keeper(shop: Shop) -> Int {
   :bakery or :hats => 3
   :tea or :clocks  => 2
