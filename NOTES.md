@@ -5,7 +5,6 @@
 - **Is she on the map while her eyes are shut?** Here she is, since she knows where her feet are. Her own mark moves, her gaze isn't drawn, and nothing else changes.
 - **How does a flat puddle bend a gaze around a corner?** Here each puddle has a slant, and turns a gaze by a right angle, as a window does.
 - **Must every day be winnable in time, whatever the crowd does?** Here she can always avoid harm, but nothing limits how long walkers can stand in her way. So on a rare day, a crowd can hold up even a careful player until six. Making rule 7 certain would take a new rule, such as that walkers give way to her.
-- **Should the dog keep barking while she stands still?** Here it does, and each bark stops the walkers and turns them toward the kennel. So waiting near it gathers a crowd, which can shut her into the clock shop for hours. In 3,000 trial days spent waiting in a doorway among Friday's crowd, the way out was blocked for 40 minutes or more on 106, and once for 160. With the dog silent, that happened on 2. It could instead bark only when she takes a step.
 - **Is she home by six if her last step would end at 18:02?** Here she is: a step with shut eyes that begins at 17:58 is cut short, and earns the star. It could instead be too late.
 
 ## Rules that must always hold
@@ -31,7 +30,7 @@
 - She remembers a person where she last saw them, until she sees that square or that person again. The same goes for a carried mirror, apart from its porter. Overnight she forgets people, and remembers streets and yesterday's puddles.
 - In two minutes a walker steps straight ahead or turns, and never both, apart from letting her by. A porter's mirror follows onto the square that they left.
 - Walkers turn toward the nearest noise that they hear, and stop for a moment. Only she splashes. Keepers turn only for the bell and the cuckoo clock.
-- The belfry creaks two minutes before the bell. Sneezes and barks come with no warning, and the dog barks only while she's within four squares of it.
+- The belfry creaks two minutes before the bell. Sneezes and barks come with no warning, and the dog barks only as she steps or bumps within four squares of it, never while she waits.
 - Walking into someone, or their mirror, costs the step, and makes those nearby look at her. Walking into a statue, or its mirror, changes places with it.
 - If her next step after a bump is toward the same square, she changes places with whoever or whatever is on it by then. It takes a step's usual time, and nobody yelps, though a puddle splashes. Turning, blinking, waiting and walls between the two tries make no difference. A step or a bump toward another square starts afresh, and so does a new day.
 - Someone who lets her by keeps their facing as they change places, and then spends the step's minutes as any walker does, so they may turn into her gaze. A mirror keeps its slant, and rejoins its porter at their next stride.

@@ -316,7 +316,7 @@ fn Day.act(edit self, action: Action) {
     :toggle_eyes => @has_eyes_open = not @has_eyes_open
     :wait => {
       @news.clear()
-      @pass_beat(none)
+      @pass_beat(:waiting)
     }
   }
 }
@@ -330,10 +330,10 @@ fn Day.step(edit self, direction: Direction) {
 
   @news.clear()
   her_noise = @move_to(to)
-  @pass_beat(her_noise)
+  @pass_beat(:stepping, her_noise)
 
   // Feeling her way is slow. Otherwise she'd never need to open her eyes in the street.
-  if not @has_eyes_open and @beat < evening { @pass_beat(none) }
+  if not @has_eyes_open and @beat < evening { @pass_beat(:stepping) }
 }
 
 // Returns the noise that she causes, if any.
@@ -356,9 +356,12 @@ fn Day.move_to(edit self, to: Spot) -> Noise? {
   if @tiles.at(to) is :puddle(_) { Noise { sound: :splash, at: to } } else { none }
 }
 
-fn Day.pass_beat(edit self, her_noise: Noise?) {
+// How she spends a beat. A bump counts as a step.
+type Activity = stepping | waiting
+
+fn Day.pass_beat(edit self, activity: Activity, her_noise: Noise? = none) {
   @beat += 1
-  var noises = chimes(@beat) + @chance_noises()
+  var noises = chimes(@beat) + @chance_noises(activity)
   if her_noise is some(made) { noises.push(made) }
 
   // She hears twice as far as a human does.
@@ -397,10 +400,10 @@ pub fn keeper_facing(shop: Shop, beat: Size) -> Direction {
   noise.turn_toward(chimes(beat), shop.keeper_at) else shop.glance(beat)
 }
 
-// The dog may bark while she's near enough to smell, and now and then somebody sneezes.
-fn Day.chance_noises(edit self) -> List<Noise> {
+// The dog may bark while she's moving about near it, and now and then somebody sneezes.
+fn Day.chance_noises(edit self, activity: Activity) -> List<Noise> {
   var noises = List<Noise>()
-  if @basilisk.at.distance(town.kennel) <= 4 and @rng.below(4) == 0 {
+  if activity is :stepping and @basilisk.at.distance(town.kennel) <= 4 and @rng.below(4) == 0 {
     noises.push(Noise { sound: :bark, at: town.kennel })
   }
 

@@ -101,12 +101,12 @@ test "the town does just the same whether her eyes are shut or open" (
 ) {
   var blind = busy_day(seed)
   for step in moves {
-    // Her twin has open eyes that turn nobody to stone, and idles while a blind step drags on.
+    // Her twin has open eyes that turn nobody to stone, and marks time while a blind step drags on.
     var twin = Day { ..blind, has_eyes_open: true }
     action: Action = if step is some(way) { :step(way) } else { :wait }
     blind.play(action)
     twin.act(action)
-    if twin.beat < blind.beat { twin.act(:wait) }
+    if twin.beat < blind.beat { twin.pass_beat(:stepping) }
     expect blind.crowd == twin.crowd and blind.basilisk == twin.basilisk
   }
 }
@@ -392,18 +392,18 @@ test "the bell creaks, and a beat later the whole town turns to it" {
   expect today.crowd.all(person => person.pose.facing == person.pose.at.direction_to(town.belfry))
 }
 
-test "the dog barks only when she's near" {
+fn Day.has_heard_bark(self) -> Bool { @news.has(:heard(Noise { sound: :bark, at: town.kennel })) }
+
+test "the dog barks as she steps to and fro, but only when she's near" {
   x = each<Column>(5, 23)
   var today = day_with_gus(pose(x, 12, :north), pose(9, 1, :north)), has_barked = false
   while not today.is_over {
-    today.play(:wait)
-    if today.news.has(:heard(Noise { sound: :bark, at: town.kennel })) { has_barked = true }
+    today.play(:step(if today.basilisk.at.x == x { :east } else { :west }))
+    if today.has_heard_bark() { has_barked = true }
   }
 
   expect has_barked == (x == 23)
 }
-
-fn Day.has_heard_bark(self) -> Bool { @news.has(:heard(Noise { sound: :bark, at: town.kennel })) }
 
 test "the dog never barks while she waits in the clock shop's doorway" {
   var today = busy_day(1)
