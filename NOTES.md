@@ -1,39 +1,36 @@
 # Notes
 
 ## Open questions about the spec
-- **What does it take to keep a keeper talking?** Here she has to look at them, directly or in a mirror, without meeting their eye. If she could shop with her eyes shut, no keeper would ever be in danger.
-- **Is she on the map while her eyes are shut?** Here she is, since she knows where her feet are. Her own mark moves, her gaze isn't drawn, and nothing else changes.
-- **How does a flat puddle bend a gaze around a corner?** Here each puddle has a slant, and turns a gaze by a right angle, as a window does.
-- **Must every day be winnable in time, whatever the crowd does?** Here she can always avoid harm, but nothing limits how long walkers can stand in her way. So on a rare day, a crowd can hold up even a careful player until six. Making rule 7 certain would take a new rule, such as that walkers give way to her.
-- **Is she home by six if her last step would end at 18:02?** Here she is: a step with shut eyes that begins at 17:58 is cut short, and earns the star. It could instead be too late.
+There are none.
 
 ## Rules that must always hold
 1. Nobody turns to stone unless her eyes are open, and she and they face each other along one clear path of sight. Anybody who does meet her eye turns to stone.
 2. A reflection works the same both ways: if she can see you by some path, you can see her by it.
-3. While her eyes are shut, the map shows precisely what she last saw.
+3. While her eyes are shut, the map shows precisely what she last saw, except that her own mark moves and her gaze isn't drawn.
 4. The townspeople go on moving while her eyes are shut.
 5. A statue stays stone until evening, and at evening everybody wakes.
 6. An errand gets done only by hearing out a keeper who isn't stone.
-7. A careful player, who knows only what the screen has shown, can finish a day's errands without harming anyone.
+7. A careful player, who knows only what the screen has shown, can do a day's errands without harming anyone. People give way to her, but a day needn't be winnable in time whatever the crowd does.
 8. While her eyes are open, what's lit on the map is as it is now, and each arrow and slant is drawn the way that it lies.
 9. The day's victims and stars say what really happened, and the day never ends before its time.
 10. Two tries in a row at a square that she could stand on always get her there, unless the day ends first.
 11. Getting past someone never loses a person or a mirror, or leaves two things on one square.
+12. What the screen says that she hears is true.
 
 ## Other rules that a player would notice
 - A day runs from 10:00 to 18:00. A step or a wait takes two minutes, and a step with shut eyes takes four. Turning, blinking and walking into a wall take no time.
 - Evening comes early if she reaches home with every errand either done or spoiled by a stone keeper.
-- The star for being home by six needs every errand done or spoiled. A day on which she finishes no errand earns no stars. Trying a day again replaces its stars, and brings back the same puddles and starting places.
-- Everyone faces one of four ways. Every reflector is slanted and works on both sides, so she can never meet her own eye.
+- The star for being home by six needs every errand done or spoiled. A step home that begins before six is in time. A day on which she finishes no errand earns no stars. Trying a day again replaces its stars, and brings back the same puddles and starting places.
+- Everyone faces one of four ways. Every reflector is slanted and works on both sides, so she can never meet her own eye. A puddle has a slant too, and turns a gaze by a right angle, as a window does.
 - People, statues, walls and trees stop a gaze. Counters and the flower bed don't. Whoever stands in a puddle covers it.
 - She sees more than she gazes at: what's ahead of her or level with her, even past other people, and what's reflected from ahead or either side.
 - She remembers a person where she last saw them, until she sees that square or that person again. The same goes for a carried mirror, apart from its porter. Overnight she forgets people, and remembers streets and yesterday's puddles.
 - In two minutes a walker steps straight ahead or turns, and never both, apart from letting her by. A porter's mirror follows onto the square that they left.
 - Walkers turn toward the nearest noise that they hear, and stop for a moment. Only she splashes. Keepers turn only for the bell and the cuckoo clock.
-- The belfry creaks two minutes before the bell. Sneezes and barks come with no warning, and the dog barks only as she steps or bumps within four squares of it, never while she waits.
+- The belfry creaks two minutes before the bell, and no other noise pushes that off the screen. If one slow step takes in both, the news has just the bell. Sneezes and barks come with no warning, and the dog barks only as she steps or bumps within four squares of it, never while she waits.
 - Walking into someone, or their mirror, costs the step, and makes those nearby look at her. Walking into a statue, or its mirror, changes places with it.
 - If her next step after a bump is toward the same square, she changes places with whoever or whatever is on it by then. It takes a step's usual time, and nobody yelps, though a puddle splashes. Turning, blinking, waiting and walls between the two tries make no difference. A step or a bump toward another square starts afresh, and so does a new day.
 - Someone who lets her by keeps their facing as they change places, and then spends the step's minutes as any walker does, so they may turn into her gaze. A mirror keeps its slant, and rejoins its porter at their next stride.
 - A walker who's left in a doorway or on her home square walks back out to the street, and never further in.
-- A keeper starts again after more than eight minutes without her attention.
+- A keeper talks only while she looks at them, directly or in a mirror, and starts again after more than eight minutes without her attention.
 - With her eyes open or shut, she hears footsteps within four squares, and can tell from any mat which way the keeper faces, whether or not she has an errand there.
