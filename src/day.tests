@@ -1,7 +1,8 @@
 import ./grid { Column, Row }
 import ./memory { Figure }
+import ./noise { Sound }
 
-fn pose(x: Column, y: Row, facing: Direction) -> Pose { Pose { at: Spot { x, y }, facing } }
+pub fn pose(x: Column, y: Row, facing: Direction) -> Pose { Pose { at: Spot { x, y }, facing } }
 
 // A dry day with nobody in the streets.
 fn quiet_day() -> Day { Day.new(Plan {}, Memory(), random.new(1)) }
@@ -134,7 +135,7 @@ test "the news names each new victim, and says whether it was by reflection" {
 }
 
 // She has her eyes shut, and Gus is standing still.
-fn day_with_gus(hers: Pose, his: Pose) -> Day {
+pub fn day_with_gus(hers: Pose, his: Pose) -> Day {
   var today = quiet_day()
   today.play(:toggle_eyes)
   today.basilisk = hers
@@ -146,6 +147,24 @@ fn Day.gus(self) -> Person { @crowd[@crowd.size - 1] }
 
 fn Day.named(self, name: Str) -> Person {
   @crowd.first_where(person => person.name == name) else panic("nobody has that name")
+}
+
+pub fn set_clock(edit today: Day, beat: Size) { today.beat = beat }
+
+pub fn add_puddle(edit today: Day, at: Spot) { today.tiles.set(at, :puddle(:rising)) }
+
+// Plays a move with whatever luck it takes for her to hear all of these sounds.
+pub fn play_hearing(edit today: Day, action: Action, sounds: [Sound]) {
+  for seed in 0..1000 {
+    var tried = Day { ..today, rng: random.new(seed) }
+    tried.play(action)
+    if sounds.all(sound => tried.news.any(event => event is :heard(made) and made.sound == sound)) {
+      today = tried
+      return
+    }
+  }
+
+  panic("that move can't bring those sounds")
 }
 
 test "eyes that meet in a window turn him to stone, whichever end she's at" {

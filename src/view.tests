@@ -2,8 +2,10 @@
 import random
 import extra/tui { Frame }
 import ./careful_player
+import ./day { day_with_gus, pose }
 import ./grid { Direction, Spot }
 import ./memory { Memory }
+import ./noise
 import ./people
 import ./screen_player { ScreenPlayer }
 import ./screen_reader { Mark, Screen }
@@ -168,6 +170,39 @@ test "nobody shares a mark with anyone else" {
   crowd = shops.Shop.all.map(people.keeper_of) + people.scatter(18, 0, [], edit rng)
   expect Set.of(crowd.map(person => person.initial)).size == crowd.size
   expect Set.of(crowd.map(person => person.name)).size == crowd.size
+}
+
+fn screen_of(today: Day) -> Text {
+  var player = Player { app: App(week.week_at(today)), session: ui.Session.new((80, 24)) }
+  player.press("\r\r").text()
+}
+
+fn news_lines(screen: Str) -> List<Text> {
+  screen.lines()[grid.height + 1..grid.height + 1 + news_rows].map(line => Text(line.trim()))
+}
+
+const bell_warning = "The belfry creaks. Everyone is about to look at it!"
+
+test "the bell's warning isn't pushed off the screen by a splash, a sneeze and a bark" {
+  var today = day_with_gus(pose(24, 12, :north), pose(20, 12, :north))
+  day.add_puddle(edit today, Spot { x: 23, y: 12 })
+  day.set_clock(edit today, 27)
+  day.play_hearing(edit today, :step(:west), [:splash, :sneeze, :bark])
+  screen = screen_of(today)
+  expect screen.contains("10:58") and news_lines(screen).has(bell_warning)
+}
+
+test "nor by a bump or by getting past, and it's there at no other time" {
+  // Her slow step ends at 10:56, 10:58, 11:00, 11:58 or 17:58.
+  beat = each(26, 27, 28, 57, 237)
+  var today = day_with_gus(pose(24, 12, :north), pose(23, 12, :north))
+  day.add_puddle(edit today, Spot { x: 23, y: 12 })
+  for sound in [noise.Sound.yelp, :splash] {
+    day.set_clock(edit today, beat)
+    day.play_hearing(edit today, :step(:west), [sound, :sneeze, :bark])
+    screen = screen_of(today)
+    expect news_lines(screen).has(bell_warning) == screen.contains(":58")
+  }
 }
 
 test "every line of the story fits on the screen" {

@@ -1,6 +1,9 @@
 import ./careful_player
 import ./shops
 
+// A game that's in the middle of this day.
+pub fn week_at(take today: Day) -> Week { Week { seed: 1, weekday: :monday, today } }
+
 fn Week.play_carefully(edit self) {
   for action in careful_player.next_actions(@today) { @play(action) }
 }
