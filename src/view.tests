@@ -10,6 +10,7 @@ import ./people
 import ./screen_player { ScreenPlayer }
 import ./screen_reader { Mark, Screen }
 import ./shops
+import ./town
 
 type Player { app: App, session: ui.Session }
 
@@ -202,6 +203,46 @@ test "nor by a bump or by getting past, and it's there at no other time" {
     day.play_hearing(edit today, :step(:west), [sound, :sneeze, :bark])
     screen = screen_of(today)
     expect news_lines(screen).has(bell_warning) == screen.contains(":58")
+  }
+}
+
+// What follows these words on the screen, to the end of their line.
+fn rest_of_line(screen: Str, words: Str) -> Text? {
+  (_, after) = screen.cut_text(words)
+  Text((try after).cut('\n').0.trim())
+}
+
+test "she hears footsteps four squares away, but not five" {
+  hers = pose(8, 12, :north)
+  expect screen_of(day_with_gus(hers, pose(12, 12, :north))).contains("Footsteps near: →")
+  expect not screen_of(day_with_gus(hers, pose(13, 12, :north))).contains("Footsteps")
+}
+
+// The way that something lies from her: along the longer side, or east or west on a diagonal.
+fn bearing(from: Spot, to: Spot) -> (Str, Str) {
+  (right, down) = (to.x - from.x, to.y - from.y)
+  if down > right.abs() { return ("south", "↓") }
+  if -down > right.abs() { return ("north", "↑") }
+  if right > 0 { ("east", "→") } else { ("west", "←") }
+}
+
+fn squares_apart(one: Spot, other: Spot) -> Int {
+  (one.x - other.x).abs() + (one.y - other.y).abs()
+}
+
+fn streets_around(here: Spot, squares: Int) -> List<Spot> {
+  grid.spots.filter(
+    spot => 0 < squares_apart(here, spot) <= squares and town.dry.at(spot).is_street()
+  )
+}
+
+test "wherever a walker is, the sidebar says truly whether he's near, and which way" {
+  hers = pose(13, 10, :north)
+  for at in streets_around(hers.at, 6) {
+    screen = screen_of(day_with_gus(hers, pose(at.x, at.y, :north)))
+    shown = rest_of_line(screen, "Footsteps near:")
+    expect shown
+      == if squares_apart(hers.at, at) <= 4 { Text(bearing(hers.at, at).1) } else { none }
   }
 }
 
