@@ -246,6 +246,38 @@ test "wherever a walker is, the sidebar says truly whether he's near, and which 
   }
 }
 
+test "the news says that the dog is to the north, and a sneeze to the west" {
+  var today = day_with_gus(pose(24, 12, :north), pose(20, 12, :north))
+  day.play_hearing(edit today, :step(:west), [:bark, :sneeze])
+  lines = news_lines(screen_of(today))
+  expect lines.has("WOOF! The dog barks, to the north.")
+  expect lines.has("ATCHOO! Somebody sneezes, to the west.")
+}
+
+test "wherever somebody sneezes, the news says truly which way" {
+  hers = pose(13, 10, :north)
+  for at in streets_around(hers.at, 8) {
+    var today = day_with_gus(hers, pose(at.x, at.y, :north))
+    day.play_hearing(edit today, :wait, [:sneeze])
+    expect news_lines(screen_of(today))[0]
+      == "ATCHOO! Somebody sneezes, to the {bearing(hers.at, at).0}."
+  }
+}
+
+test "the way to the dog is told from where her step ends" {
+  for to in streets_around(town.kennel, 4) {
+    for way in Direction.all {
+      from = to.next(way.opposite()) else continue
+      if not town.dry.at(from).is_walkable() { continue }
+
+      var today = day_with_gus(pose(from.x, from.y, :north), pose(9, 1, :north))
+      day.play_hearing(edit today, :step(way), [:bark])
+      expect news_lines(screen_of(today))
+        .has("WOOF! The dog barks, to the {bearing(to, town.kennel).0}.")
+    }
+  }
+}
+
 test "every line of the story fits on the screen" {
   for errand in story.plan(each(Weekday.all)).errands {
     expect errand.lines.all(line => {
