@@ -64,6 +64,7 @@ pub type Day {
 pub fn Day.new(plan: Plan, take memory: Memory, take rng: Rng) -> Day {
   claim result.has_eyes_open and result.has_just_looked()
   claim result.beat == 0 and not result.is_over and result.errands == plan.errands
+  claim result.bumped_at is none
   claim result.victims.is_empty() and every person in result.crowd { not person.is_stone }
 
   // Nobody starts in her gaze, since the player could have done nothing about it.
@@ -135,6 +136,23 @@ spec fn Day.has_caught(self, before: Day, i: Int) -> Bool {
     and @meets_her_eye(@crowd[i])
 }
 
+// The square that this move is a try at, if it's a step toward one that she could stand on.
+spec fn Day.square_tried(self, action: Action) -> Spot? {
+  :step(direction) = action else return none
+  to = try @basilisk.at.next(direction)
+  if @tiles.at(to).is_walkable() { to } else { none }
+}
+
+// A try gets her there, unless it's her first and somebody is in the way. Then the next one will.
+spec fn Day.has_tried_for(self, before: Day, to: Spot) -> Bool {
+  if @basilisk.at == to { return @bumped_at is none }
+
+  @basilisk.at == before.basilisk.at
+    and before.bumped_at != to
+    and @bumped_at == to
+    and any person in before.crowd { person.takes_up(to) and not person.is_stone }
+}
+
 spec fn Day.beats_for(self, action: Action) -> Int {
   match action {
     :face(_) | :toggle_eyes => 0
@@ -183,6 +201,15 @@ pub fn Day.play(edit self, action: Action) {
   claim every i, before in old @crowd {
     if before.is_stone and not before.takes_up(@basilisk.at) {
       @crowd[i].pose == before.pose and @crowd[i].mirror == before.mirror
+    }
+  }
+
+  // Two tries in a row at a square get her there, whatever else she does in between.
+  claim if not old @is_over {
+    if (old self).square_tried(action) is some(to) {
+      @has_tried_for(old self, to)
+    } else {
+      @basilisk.at == old @basilisk.at and @bumped_at == old @bumped_at
     }
   }
 
@@ -295,6 +322,12 @@ pub fn Day.play(edit self, action: Action) {
 }
 
 fn Day.act(edit self, action: Action) {
+  claim if (old self).square_tried(action) is some(to) {
+    @has_tried_for(old self, to)
+  } else {
+    @basilisk.at == old @basilisk.at and @bumped_at == old @bumped_at
+  }
+
   claim if old @beat < evening {
     @beat == min(old @beat + (old self).beats_for(action), evening)
   }
