@@ -113,6 +113,11 @@ fn Day.scene(self) -> Scene {
 }
 
 fn Day.taken_squares(self) -> List<Spot> {
+  claim result.has(@basilisk.at)
+  claim every person in @crowd, spot: Spot {
+    if person.takes_up(spot) { result.has(spot) }
+  }
+
   scene = @scene()
   scene.bodies + scene.mirrors.map(mirror => mirror.at)
 }
@@ -153,6 +158,8 @@ spec fn Day.has_tried_for(self, before: Day, to: Spot) -> Bool {
     and any person in before.crowd { person.takes_up(to) and not person.is_stone }
 }
 
+spec fn Day.has_no_overlap(self) -> Bool { people.are_apart(@crowd, @basilisk.at) }
+
 spec fn Day.beats_for(self, action: Action) -> Int {
   match action {
     :face(_) | :toggle_eyes => 0
@@ -184,6 +191,8 @@ spec fn Day.is_attending_to(self, shop: Shop) -> Bool {
 }
 
 spec fn Day.has_just_looked(self) -> Bool {
+  opaque  // The proof of a move runs out of time if it looks in here.
+
   identical(@memory.in_view, memory.field_of_view(@scene(), @basilisk))
     and @memory.is_up_to_date(@scene(), @crowd, @basilisk)
 }
@@ -212,6 +221,10 @@ pub fn Day.play(edit self, action: Action) {
       @basilisk.at == old @basilisk.at and @bumped_at == old @bumped_at
     }
   }
+
+  // No move leaves two things on one square, or takes anyone's mirror away or tilts it.
+  claim if (old self).has_no_overlap() { @has_no_overlap() }
+  claim every i, before in old @crowd { @crowd[i].mirror?.slant == before.mirror?.slant }
 
   // The new victims are exactly those who have just met her eye, even as the day ends.
   claim every i, before in old @crowd { @crowd[i].name == before.name }
@@ -306,6 +319,9 @@ pub fn Day.play(edit self, action: Action) {
   // Naming the catch before the evening can wake anyone keeps the count's proof quick.
   prove @victims.size
     == (old @victims).size + range_list(0, @crowd.size).count(i => moved.has_caught(moved, i))
+  prove every name in @victims[(old @victims).size..] {
+    any i in 0..@crowd.size { moved.has_caught(moved, i) and moved.crowd[i].name == name }
+  }
 
   @converse(action is :wait, @beat - started_at)
   has_come_home = was_out and @basilisk.at == town.home
@@ -343,6 +359,9 @@ fn Day.act(edit self, action: Action) {
       and @crowd[i].is_stone == before.is_stone
   }
 
+  claim if (old self).has_no_overlap() { @has_no_overlap() }
+  claim every i, before in old @crowd { @crowd[i].mirror?.slant == before.mirror?.slant }
+
   match action {
     :step(direction) => @step(direction)
     :face(direction) => @basilisk.facing = direction
@@ -371,6 +390,10 @@ fn Day.step(edit self, direction: Direction) {
 
 // Returns the noise that she causes, if any.
 fn Day.move_to(edit self, to: Spot) -> Noise? {
+  claim @crowd.size == (old @crowd).size
+  claim if (old self).has_no_overlap() { @has_no_overlap() }
+  claim every i, before in old @crowd { @crowd[i].mirror?.slant == before.mirror?.slant }
+
   is_second_try = @bumped_at.take() == to
   if edit @crowd.first_where(person => person.takes_up(to)) is some(in_the_way) {
     if not in_the_way.is_stone and not is_second_try {
@@ -393,6 +416,10 @@ fn Day.move_to(edit self, to: Spot) -> Noise? {
 type Activity = stepping | waiting
 
 fn Day.pass_beat(edit self, activity: Activity, her_noise: Noise? = none) {
+  claim @crowd.size == (old @crowd).size
+  claim if (old self).has_no_overlap() { @has_no_overlap() }
+  claim every i, before in old @crowd { @crowd[i].mirror?.slant == before.mirror?.slant }
+
   @beat += 1
   var noises = chimes(@beat) + @chance_noises(activity)
   if her_noise is some(made) { noises.push(made) }
@@ -407,6 +434,8 @@ fn Day.pass_beat(edit self, activity: Activity, her_noise: Noise? = none) {
   if is_on_the_hour(@beat + 1) { @news.push(:bell_creaked) }
 
   for i in 0..@crowd.size {
+    invariant if (old self).has_no_overlap() { @has_no_overlap() }
+
     if @crowd[i].shop is some(shop) {
       @crowd[i].turn(keeper_facing(shop, @beat))
     } else if noise.turn_toward(noises, @crowd[i].pose.at) is some(way) {
@@ -459,6 +488,7 @@ pub fn Day.footsteps(self) -> List<Direction> {
 
 fn Day.petrify(edit self) {
   require @has_eyes_open
+  claim if (old self).has_no_overlap() { @has_no_overlap() }
   claim identical(self, Day { ..old self, crowd: @crowd, victims: @victims, news: @news })
   claim identical(@scene(), old @scene())
   claim @crowd.size == (old @crowd).size
@@ -558,6 +588,7 @@ fn Day.end(edit self) {
   claim identical(@scene(), old @scene())
   claim @crowd.size == (old @crowd).size
   claim every i, before in old @crowd { @crowd[i] == Person { ..before, is_stone: false } }
+  claim if (old self).has_no_overlap() { @has_no_overlap() }
   claim @was_home_in_time == (@basilisk.at == town.home and (old self).has_nothing_left_to_do())
 
   @was_home_in_time = @basilisk.at == town.home and @has_nothing_left_to_do()

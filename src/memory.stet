@@ -41,6 +41,8 @@ pub spec fn Memory.is_up_to_date(self, scene: Scene, crowd: [Person], viewer: Po
 
 // Whether what's out of view is as she remembered it, but for what she now sees elsewhere.
 pub spec fn Memory.keeps_the_rest_of(self, before: Memory) -> Bool {
+  opaque  // The proof of a move runs out of time if it looks in here.
+
   every spot: Spot {
     if not @in_view.at(spot) { @tiles.at(spot) == before.tiles.at(spot) }
   }

@@ -24,6 +24,18 @@ pub type WalkerCount = Int where 0 <= it <= walker_names.size
 
 pub fn Person.takes_up(self, spot: Spot) -> Bool { @pose.at == spot or @mirror?.at == spot }
 
+// Whether the basilisk, each of these people and each of their mirrors is on a different square.
+pub spec fn are_apart(crowd: [Person], basilisk_at: Spot) -> Bool {
+  opaque
+
+  every person in crowd {
+    person.mirror?.at != person.pose.at and not person.takes_up(basilisk_at)
+  }
+    and every i in 0..crowd.size, j in 0..crowd.size, spot: Spot {
+      if crowd[i].takes_up(spot) and crowd[j].takes_up(spot) { i == j }
+    }
+}
+
 // Moves whichever of their body and their mirror is on `from`.
 pub fn Person.shift(edit self, from: Spot, to: Spot) {
   if @pose.at == from { @pose.at = to }
@@ -77,6 +89,13 @@ pub fn Person.stroll(edit self, taken: [Spot], edit rng: Rng) {
       and (old @pose.at).next(@pose.facing) == @pose.at
       and (if @mirror is some(mirror) { mirror.at == old @pose.at })
   }
+
+  // A stride ends on a street that nobody else is on, so it never leads further into a shop.
+  claim if @pose.at != old @pose.at {
+    town.dry.at(@pose.at).is_street() and ((old self).takes_up(@pose.at) or not taken.has(@pose.at))
+  }
+
+  claim @mirror?.slant == old @mirror?.slant
 
   if @is_stone { return }
 
