@@ -477,12 +477,26 @@ fn Day.chance_noises(edit self, activity: Activity) -> List<Noise> {
 }
 
 fn Day.walker_spots(self) -> List<Spot> {
+  claim every at in result {
+    any person in @crowd { person.is_walking() and person.pose.at == at }
+  }
+
   @crowd.filter(person => person.is_walking()).map(person => person.pose.at)
 }
 
 // The directions in which she hears people close by, which tell her when to open her eyes.
 pub fn Day.footsteps(self) -> List<Direction> {
+  claim every way: Direction {
+    result.has(way) == any person in @crowd {
+      person.shop is none
+        and not person.is_stone
+        and @basilisk.at.distance(person.pose.at) <= 4
+        and @basilisk.at.direction_to(person.pose.at) == way
+    }
+  }
+
   near = @walker_spots().filter(at => @basilisk.at.distance(at) <= 4)
+  prove every at in near { @walker_spots().has(at) and @basilisk.at.distance(at) <= 4 }
   Direction.all.filter(way => near.any(at => @basilisk.at.direction_to(at) == way))
 }
 

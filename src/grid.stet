@@ -64,6 +64,11 @@ pub fn Spot.distance(self, other: Spot) -> Int { (other.x - @x).abs() + (other.y
 
 // The nearest of the four directions. On a diagonal, it's east or west.
 pub fn Spot.direction_to(self, other: Spot) -> Direction {
+  // No direction leads further toward the other square.
+  claim every way: Direction {
+    (other.x - @x) * (result.dx - way.dx) + (other.y - @y) * (result.dy - way.dy) >= 0
+  }
+
   (dx, dy) = (other.x - @x, other.y - @y)
   if dx.abs() >= dy.abs() {
     return if dx > 0 { :east } else { :west }
