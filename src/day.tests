@@ -1,3 +1,4 @@
+import ./careful_player
 import ./grid { Column, Row }
 import ./memory { Figure }
 import ./noise { Sound }
@@ -400,6 +401,37 @@ test "two tries at a square get her there, whoever is on it and however she idle
     today.play(:step(way))
     expect today.basilisk.at == from.next(way)
     expect not today.news.any(event => event is :bumped(_) | :heard(Noise { sound: :yelp, .. }))
+  }
+}
+
+test "pushing in and out of a shop or her home, she's never held up or followed inside" (
+  seed: u64,
+  shop: Shop?,
+) {
+  // She goes to and fro between the inside and the street, where the crowd can get in her way.
+  inside = shop?.mat else town.home
+  steps_in = careful_player.steps_to(inside)
+  var today = busy_day(seed), is_going_in = true
+  while not today.is_over {
+    here = today.basilisk.at
+    remaining = steps_in.get(here) else panic("the town is connected")
+    is_going_in = remaining >= 3 or (is_going_in and remaining > 0)
+    wanted = if is_going_in { remaining - 1 } else { remaining + 1 }
+    way = Direction.all.first_where(way => {
+      here.next(way) is some(to) and steps_in.get(to) == wanted and town.dry.at(to) is not :floor
+    }) else panic("there's a way on")
+
+    today.play(:step(way))
+    if today.basilisk.at == here { today.play(:step(way)) }
+    expect today.basilisk.at == here.next(way) or today.is_over
+
+    taken = today.taken_squares()
+    expect Set.of(taken).size == taken.size
+    for person in today.crowd.filter(person => person.shop is none) {
+      for spot in taken.filter(spot => person.takes_up(spot)) {
+        expect town.dry.at(spot) is :street | :door | :home
+      }
+    }
   }
 }
 

@@ -1,6 +1,7 @@
 import ./grid { Direction }
+import ./shops { Shop }
 
-test "every street and every shop's mat can be reached from home" {
+test "every street and every shop's mat can be reached from home, but no keeper can" {
   var reached: List<Spot> = [home], done = 0
   while done < reached.size {
     for direction in Direction.all {
@@ -13,6 +14,7 @@ test "every street and every shop's mat can be reached from home" {
   }
 
   expect grid.spots.filter(spot => dry.at(spot) is :street | :mat).all(spot => reached.has(spot))
+  expect not Shop.all.any(shop => reached.has(shop.keeper_at))
 }
 
 test "rain leaves puddles on the streets, and changes nothing else" (seed: u64) {
