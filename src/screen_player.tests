@@ -13,7 +13,6 @@ pub type ScreenPlayer {
   faced: List<Direction> = [],  // the ways that she has looked since the clock last moved
   seen: Set<Spot> = Set(),      // and the squares that those looks took in
   stepped_toward: Spot? = none,
-  bumps: List<Spot> = [],     // where she has walked into people since she last looked
   barred: Set<Spot> = Set(),  // where a step has come to nothing
 }
 
@@ -43,14 +42,14 @@ fn gaze_keys(screen: Screen, facing: Direction?) -> Text {
 
 // Returns what to type before looking at the screen again.
 pub fn ScreenPlayer.next_keys(edit self, screen: Screen) -> Text {
+  // As the help says, someone that she has bumped will let her by. She daren't look meanwhile.
+  if screen.text.contains("You bump into") and @stepped_toward is some(spot) {
+    return gaze_keys(screen, none) + step_key(screen.basilisk.at.direction_to(spot))
+  }
+
   @take_notes(screen)
   if screen.text.contains("Chat") and screen.glances() is some(glances) {
     return @listen(screen, glances)
-  }
-
-  // Someone who's jostled stops to stare, and needs time to turn away and walk on.
-  if screen.text.contains("You bump into") {
-    return gaze_keys(screen, none) + " ".repeat(min(2 * @bumps.size, 5))
   }
 
   here = screen.basilisk.at
@@ -62,7 +61,6 @@ fn ScreenPlayer.take_notes(edit self, screen: Screen) {
   tried = @stepped_toward.take()
   if screen.clock() != @clock {
     (@clock, @faced, @seen) = (screen.clock(), [], Set())
-    if tried is some(spot) and spot != screen.basilisk.at { @bumps.push(spot) }
   } else if tried is some(spot) {
     @barred.add(spot)
   }
@@ -78,7 +76,6 @@ fn ScreenPlayer.take_notes(edit self, screen: Screen) {
   }
 
   if screen.has_eyes_open() {
-    @bumps.clear()
     @faced.push_unique(screen.basilisk.facing)
     @seen.extend(grid.spots.filter(spot => not screen.is_dim.at(spot)))
   }
@@ -183,14 +180,12 @@ fn ScreenPlayer.cost_to_enter(self, spot: Spot) -> Int {
   if @barred.has(spot) { return far }
 
   is_by_wall = neighbors(spot).any(next => @is_solid(next))
-  effort = match @notes.at(spot) {
+  match @notes.at(spot) {
     :ground(:puddle(_)) => 6  // A splash holds up everyone near, in her way.
     :ground(:street | :door | :floor | :mat | :home) => if is_by_wall { 1 } else { 2 }
     :ground(_) => far
     else => if @is_taken(spot) { 6 } else { 2 }
   }
-
-  effort + 3 * @bumps.count(bump => bump == spot)
 }
 
 // The cost of stepping onto each square, and going on from there to the nearest goal.
