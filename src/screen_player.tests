@@ -13,7 +13,8 @@ pub type ScreenPlayer {
   faced: List<Direction> = [],  // the ways that she has looked since the clock last moved
   seen: Set<Spot> = Set(),      // and the squares that those looks took in
   stepped_toward: Spot? = none,
-  barred: Set<Spot> = Set(),  // where a step has come to nothing
+  trodden: Set<Spot> = Set(),  // where she has stood, whether or not she saw it
+  barred: Set<Spot> = Set(),   // where a step has come to nothing
 }
 
 pub fn ScreenPlayer.new(morning: Screen) -> ScreenPlayer {
@@ -58,6 +59,7 @@ pub fn ScreenPlayer.next_keys(edit self, screen: Screen) -> Text {
 }
 
 fn ScreenPlayer.take_notes(edit self, screen: Screen) {
+  @trodden.add(screen.basilisk.at)
   tried = @stepped_toward.take()
   if screen.clock() != @clock {
     (@clock, @faced, @seen) = (screen.clock(), [], Set())
@@ -158,7 +160,9 @@ fn ScreenPlayer.goals(self, screen: Screen) -> List<Spot> {
   quarters.flat_map(quarter => {
     squares = grid.spots.filter(spot => spot != screen.basilisk.at and is_in(quarter, spot))
     for wanted in [Mark.ground(:mat), :ground(:door), :unseen] {
-      found = squares.filter(spot => @notes.at(spot) == wanted)
+      found = squares.filter(
+        spot => @notes.at(spot) == wanted and not (wanted is :unseen and @trodden.has(spot))
+      )
       if not found.is_empty() { return found }
     }
 
