@@ -46,15 +46,20 @@ It needs a terminal of at least 80 by 24, and looks best in 256 colors. With `NO
 - The day's list of victims starts empty, and each move adds exactly those who have just met her eye and weren't stone. That includes the move that ends the day.
 - An errand advances by one line exactly when she listens on the shop's mat, with her open eyes resting on the keeper's square, and the keeper isn't stone after that move. Once done, it stays done. That keepers stay on their squares, and when they start again, are only tested.
 - A finished day's stars follow from its errands, its victims and whether she was home and done, so a day with a victim never earns all three. No move changes another day's stars.
-- In one stride, a walker steps straight ahead or turns, and never both.
+
+**The crowd**
+- Two tries in a row at a square that she could stand on get her there, unless the day ends first. Turns, blinks, waits and walls in between make no difference, and only someone who isn't stone, or their mirror, can stop the first try. That they do stop it, and where they land when they give way, are only tested.
+- No move loses a person or a mirror, changes a mirror's slant, or leaves two things on one square if each had its own. That each has its own in the morning is only tested.
+- In one stride, a walker steps straight ahead or turns, and never both. A step always ends on a street. That someone who's left in a doorway does come out is only tested.
+- She hears footsteps in just the directions where there's a walker within four squares, each taken as the nearest of the four. Counting those squares is only tested.
 
 ## What's only tested
 
-The proofs stop short of the screen and the keys. The tests read the map back with their own key to its marks, and check each square against her memory, the gold line against the slants as they're drawn, and that nothing but her own mark changes while her eyes are shut. They check that what she only remembers looks different in 16 colors and in none, too. On every shop's mat, they check that the sidebar warns her exactly when a wait would turn the keeper to stone. The rest of the sidebar, the news and the evening's page have examples.
+The proofs stop short of the screen and the keys. The tests read the map back with their own key to its marks, and check each square against her memory, the gold line against the slants as they're drawn, and that nothing but her own mark changes while her eyes are shut. They check that what she only remembers looks different in 16 colors and in none, too. On every shop's mat, they check that the sidebar warns her exactly when a wait would turn the keeper to stone. They put a walker on each street around her, and check what the screen says of his footsteps and his sneezes, and likewise the way to the dog. They check that other noises leave the bell's warning on the screen. The rest of the sidebar, the news and the evening's page have examples.
 
-How people choose their way and turn toward noises is only tested too, and so is that they do just the same whether her eyes are shut or open.
+How people choose their way and turn toward noises is only tested too, and so is that they do just the same whether her eyes are shut or open. On every street, the tests check that only a step or a bump within four squares can set the dog off.
 
 That a day can be won is tested, and isn't proved:
-- A player who knows only what the screen has shown, and not even the plan of the town, earns three stars on six seeds of each day and through one whole week. It also harms nobody in the first part of generated Fridays. In one longer trial, of 500 other seeds of each day, it harmed nobody, and earned three stars on 2,492 of the 2,500 days. It ran out of time on the other eight, four of them with an errand undone.
+- A player who knows only what the screen has shown, and not even the plan of the town, earns three stars on six seeds of each day and through one whole week. It also harms nobody in the first part of generated Fridays. In one longer trial, of 500 other seeds of each day, it earned three stars on all 2,500 days.
 - A player that tries each move before making it earns three stars on ten seeds of each day.
 - Every keeper can be heard out by what the sidebar tells you, whenever she arrives with 40 minutes to spare.
