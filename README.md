@@ -50,7 +50,7 @@ It needs a terminal of at least 80 by 24, and looks best in 256 colors. With `NO
 **The crowd**
 - Two tries in a row at a square that she could stand on get her there, unless the day ends first. Turns, blinks, waits and walls in between make no difference, and only someone who isn't stone, or their mirror, can stop the first try. That they do stop it, and where they land when they give way, are only tested.
 - No move loses a person or a mirror, changes a mirror's slant, or leaves two things on one square if each had its own. That each has its own in the morning is only tested.
-- In one stride, a walker steps straight ahead or turns, and never both. A step always ends on a street. That someone who's left in a doorway does come out is only tested.
+- In one stride, a walker steps straight ahead or turns, and never both. Their step always ends on a street. That someone who's left in a doorway does come out is only tested.
 - She hears footsteps in just the directions where there's a walker within four squares, each taken as the nearest of the four. Counting those squares is only tested.
 
 ## What's only tested
