@@ -16,21 +16,33 @@ There are none.
 10. Two tries in a row at a square that she could stand on always get her there, unless the day ends first.
 11. Getting past someone never loses a person or a mirror, or leaves two things on one square.
 12. What the screen says that she hears is true.
+13. She makes a friend only by a call that they heard, with her open eyes resting on them, and nobody that she has turned to stone since is still a friend.
+14. The hellos, friends and stars on the screen say what really happened.
+15. A careful player, who knows only what the screen has shown, can earn all four stars, as far as the crowd allows.
 
 ## Other rules that a player would notice
-- A day runs from 10:00 to 18:00. A step or a wait takes two minutes, and a step with shut eyes takes four. Turning, blinking and walking into a wall take no time.
-- Evening comes early if she reaches home with every errand either done or spoiled by a stone keeper.
+- A day runs from 10:00 to 18:00. A step, a wait or a call takes two minutes, and a step with shut eyes takes four. Turning, blinking and walking into a wall take no time.
+- Evening comes early if she reaches home with every errand either done or spoiled by a stone keeper, however few hellos she has. The sidebar says "Now go home" only once she has enough.
 - The star for being home by six needs every errand done or spoiled. A step home that begins before six is in time. A day on which she finishes no errand earns no stars. Trying a day again replaces its stars, and brings back the same puddles and starting places.
 - Everyone faces one of four ways. Every reflector is slanted and works on both sides, so she can never meet her own eye. A puddle has a slant too, and turns a gaze by a right angle, as a window does.
 - People, statues, walls and trees stop a gaze. Counters and the flower bed don't. Whoever stands in a puddle covers it.
 - She sees more than she gazes at: what's ahead of her or level with her, even past other people, and what's reflected from ahead or either side.
 - She remembers a person where she last saw them, until she sees that square or that person again. The same goes for a carried mirror, apart from its porter. Overnight she forgets people, and remembers streets and yesterday's puddles.
 - In two minutes a walker steps straight ahead or turns, and never both, apart from letting her by. A porter's mirror follows onto the square that they left.
-- Walkers turn toward the nearest noise that they hear, and stop for a moment. Only she splashes. Keepers turn only for the bell and the cuckoo clock.
-- The belfry creaks two minutes before the bell, and no other noise pushes that off the screen. If one slow step takes in both, the news has just the bell. Sneezes and barks come with no warning, and the dog barks only as she steps or bumps within four squares of it, never while she waits.
+- Walkers turn toward her call if they hear it, or else toward the nearest noise that they hear, and stop for a moment. Only she splashes. Keepers turn only for the bell and the cuckoo clock.
+- The belfry creaks two minutes before the bell, and no other noise pushes that off the screen. If one slow step takes in both, the news has just the bell. Sneezes and barks come with no warning, and the dog barks only as she steps or bumps within four squares of it, never while she waits or calls.
 - Walking into someone, or their mirror, costs the step, and makes those nearby look at her. Walking into a statue, or its mirror, changes places with it.
-- If her next step after a bump is toward the same square, she changes places with whoever or whatever is on it by then. It takes a step's usual time, and nobody yelps, though a puddle splashes. Turning, blinking, waiting and walls between the two tries make no difference. A step or a bump toward another square starts afresh, and so does a new day.
+- If her next step after a bump is toward the same square, she changes places with whoever or whatever is on it by then. It takes a step's usual time, and nobody yelps, though a puddle splashes. Turning, blinking, waiting, calling and walls between the two tries make no difference. A step or a bump toward another square starts afresh, and so does a new day.
 - Someone who lets her by keeps their facing as they change places, and then spends the step's minutes as any walker does, so they may turn into her gaze. A mirror keeps its slant, and rejoins its porter at their next stride.
 - A walker who's left in a doorway or on her home square walks back out to the street, and never further in.
-- A keeper talks only while she looks at them, directly or in a mirror, and starts again after more than eight minutes without her attention.
+- A keeper talks only while she looks at them, directly or in a mirror, and starts again after more than eight minutes without her attention. A call isn't listening.
 - With her eyes open or shut, she hears footsteps within four squares, and can tell from any mat which way the keeper faces, whether or not she has an errand there.
+- Her call carries ten squares, counted along rows and columns and through walls, to where each walker stands as it begins. Keepers and statues take no notice.
+- A walker is greeted if they heard the call, aren't stone after it, and her open eyes then rest on them, by any path. A carried mirror isn't its porter. A call that ends at six still counts.
+- A walker answers with a line of their own every time that they're greeted, and counts once a day. A call that greets nobody says so. No noise pushes either off the screen, and neither pushes off the bell's warning.
+- While the day lasts and her gaze rests on a walker who isn't stone, even from a shop's mat, the sidebar names them, and gives the first of these that applies: they're too far to hear, a call would make them meet her eye, they've been greeted today, or `g` will greet them. That's right unless someone who doesn't hear the call changes the path of her gaze.
+- The fourth star is for one hello on Monday, two on Tuesday and Wednesday, and three on Thursday and Friday. The count may go past that.
+- Turning someone to stone ends their friendship and takes back today's hello to them, but no earlier day's star. She can win them back on a later day.
+- Trying a day again puts her friends back as they were that morning. A game started with `--day` begins with none.
+- With every star of the days that she has played, the whole town comes to the party. Otherwise it's Miss Tansy and just her friends.
+- Every page and the sidebar fit whole at 80 by 24, however many friends and victims there are.
