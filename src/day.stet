@@ -20,7 +20,7 @@ pub fn clock_time(beat: Size) -> Text {
   "{first_hour + beat / beats_per_hour}:{minutes.zero_pad(2)}"
 }
 
-pub type Action = step(Direction) | face(Direction) | toggle_eyes | wait
+pub type Action = step(Direction) | face(Direction) | toggle_eyes | wait | call
 
 // Something to tell the player.
 pub type Event =
@@ -52,7 +52,8 @@ pub type Day {
   pub readonly errands: List<Errand>,
   pub readonly beat: Size = 0,
   pub readonly is_over: Bool = false,
-  pub readonly news: List<Event> = [],    // all that has happened since her last step or wait began
+  // all that has happened since her last step, wait or call began
+  pub readonly news: List<Event> = [],
   pub readonly victims: List<Text> = [],  // who has been turned to stone today
   pub readonly was_home_in_time: Bool = false,
   tiles: Grid<Tile>,
@@ -163,7 +164,7 @@ spec fn Day.has_no_overlap(self) -> Bool { people.are_apart(@crowd, @basilisk.at
 spec fn Day.beats_for(self, action: Action) -> Int {
   match action {
     :face(_) | :toggle_eyes => 0
-    :wait => 1
+    :wait | :call => 1
     :step(direction) => {
       to = @basilisk.at.next(direction) else return 0
       if not @tiles.at(to).is_walkable() { 0 } else if @has_eyes_open { 1 } else { 2 }
@@ -370,8 +371,14 @@ fn Day.act(edit self, action: Action) {
       @news.clear()
       @pass_beat(:waiting)
     }
+    :call => {
+      @news.clear()
+      @pass_beat(:waiting, @her_call())
+    }
   }
 }
+
+fn Day.her_call(self) -> Noise { Noise { sound: :hello, at: @basilisk.at } }
 
 fn Day.step(edit self, direction: Direction) {
   to = @basilisk.at.next(direction) else return
@@ -412,7 +419,7 @@ fn Day.move_to(edit self, to: Spot) -> Noise? {
   if @tiles.at(to) is :puddle(_) { Noise { sound: :splash, at: to } } else { none }
 }
 
-// How she spends a beat. A bump counts as a step.
+// How she spends a beat. A bump counts as a step, and a call as a wait.
 type Activity = stepping | waiting
 
 fn Day.pass_beat(edit self, activity: Activity, her_noise: Noise? = none) {

@@ -152,6 +152,8 @@ fn Day.named(self, name: Str) -> Person {
 
 pub fn set_clock(edit today: Day, beat: Size) { today.beat = beat }
 
+pub fn set_errands(edit today: Day, list: [Errand]) { today.errands = copy list }
+
 pub fn add_puddle(edit today: Day, at: Spot) { today.tiles.set(at, :puddle(:rising)) }
 
 // Plays a move with whatever luck it takes for her to hear all of these sounds.
@@ -486,7 +488,7 @@ test "on any square, the dog can bark just when she steps or bumps within four s
     var blocked = copy empty
     blocked.crowd.push(Person { name: "Gus", initial: 'G', pose: Pose { at: to, facing: way } })
 
-    expect not empty.can_set_off_dog(:wait)
+    expect not empty.can_set_off_dog(:wait) and not empty.can_set_off_dog(:call)
     expect empty.can_set_off_dog(:step(way)) == (to.distance(town.kennel) <= 4)
     expect blocked.can_set_off_dog(:step(way)) == (at.distance(town.kennel) <= 4)
   }
@@ -525,7 +527,7 @@ test "a keeper's glance is always as foretold" (seed: u64, actions: List<Action>
 }
 
 // She's on the mat, and Mrs Bloomer will look north, south, west, west, south, east and east.
-fn day_at_bakery(facing: Direction) -> Day {
+pub fn day_at_bakery(facing: Direction) -> Day {
   buns = Errand(:bakery, "buns", "One.\nTwo.\nThree.")
   var today = Day.new(Plan { errands: [buns] }, Memory(), random.new(1))
   today.basilisk = Pose { at: Shop.bakery.mat, facing }
@@ -644,4 +646,63 @@ test "knowing a keeper's next glance is enough to hear them out, whenever she ar
 
     expect today.victims.is_empty()
   }
+}
+
+// A crowded day, with her on some street at some time, and with any statues that her arrival made.
+pub fn day_in_crowd(seed: u64, place: u16, facing: Direction, beat: u8) -> Day {
+  var today = busy_day(seed)
+  taken = today.taken_squares()
+  free = grid.spots.filter(spot => town.dry.at(spot).is_street() and not taken.has(spot))
+  today.basilisk = Pose { at: free[Int(place) % free.size], facing }
+  today.beat = Int(beat) % evening
+  today.play_all([:toggle_eyes, :face(facing.opposite()), :face(facing)])
+  today
+}
+
+fn squares_between(one: Pose, other: Pose) -> Int {
+  (one.at.x - other.at.x).abs() + (one.at.y - other.at.y).abs()
+}
+
+test "a call turns every walker within ten squares to her, and no keeper or statue" (
+  seed: u64,
+  place: u16,
+  facing: Direction,
+  beat: u8,
+) {
+  var before = day_in_crowd(seed, place, facing, beat)
+  before.play(:toggle_eyes)
+  var called = copy before, waited = copy before
+  called.play(:call)
+  waited.play(:wait)
+  expect called.beat == before.beat + 1 and called.basilisk == before.basilisk
+  for i, person in before.crowd {
+    if not person.is_walking() {
+      expect called.crowd[i] == waited.crowd[i]
+    } else if squares_between(person.pose, before.basilisk) <= 10 {
+      toward_her = Pose { ..person.pose, facing: person.pose.at.direction_to(before.basilisk.at) }
+      expect called.crowd[i] == Person { ..person, pose: toward_her, pause: 1 }
+    }
+  }
+}
+
+test "a walker who's too far to hear a call does just as he would for a wait" {
+  var called = day_with_gus(pose(8, 12, :east), pose(18, 13, each(Direction.all)))
+  (called.rng, called.beat) = (random.new(each(0..10)), each(0, beats_per_hour - 1))
+  called.crowd[called.crowd.size - 1].pause = 0
+  var waited = copy called
+  called.play(:call)
+  waited.play(:wait)
+  expect called.crowd == waited.crowd
+}
+
+test "a call makes no difference between two tries at a square" {
+  var today = day_with_gus(pose(8, 12, :east), pose(9, 12, :east))
+  today.play_all([:step(:east), :call, :step(:east)])
+  expect today.basilisk == pose(9, 12, :east) and today.news.has(:gave_way("Gus"))
+}
+
+test "a call isn't listening, even with her gaze on the keeper" {
+  var today = day_at_bakery(:north)
+  today.play_all([:wait, :face(:west), :call])
+  expect today.errands[0].lines_heard == 1 and today.errands[0].silence == 1
 }

@@ -8,16 +8,21 @@ pub table Sound | earshot: Int {
   sneeze        | 4
   bark          | 8
   cuckoo        | 3
+  hello         | 10
   bell          | grid.width + grid.height
 }
 
 pub data Noise { sound: Sound, at: Spot }
 
-// A listener turns toward the nearest noise that they hear, unless they made it themselves.
+// Nobody is startled by a noise that they made themselves.
+pub fn Noise.reaches(self, listener: Spot) -> Bool { 0 < listener.distance(@at) <= @sound.earshot }
+
+// A listener turns toward a hello if they hear one, or else toward the nearest noise that they
+// hear.
 pub fn turn_toward(noises: [Noise], listener: Spot) -> Direction? {
-  heard = noises.filter(noise => 0 < listener.distance(noise.at) <= noise.sound.earshot)
-  nearest = try heard.min_by(noise => listener.distance(noise.at))
-  listener.direction_to(nearest.at)
+  heard = noises.filter(noise => noise.reaches(listener))
+  chosen = try heard.min_by(noise => (noise.sound is not :hello, listener.distance(noise.at)))
+  listener.direction_to(chosen.at)
 }
 
 test "people turn toward the nearest noise within earshot" {

@@ -32,6 +32,7 @@ const action_keys: List<(Key, Action)> = [
   (:char('l'), :face(:east)),
   (:char('e'), :toggle_eyes),
   (:char(' '), :wait),
+  (:char('g'), :call),
 ]
 
 pub type App {
@@ -148,7 +149,7 @@ fn board(game: Week) {
   })
 
   ui.column(height: :fixed(news_rows), () => news(today))
-  ui.label("wasd step   arrows look   e eyes   Space wait or listen   ? help   q quit", quiet)
+  ui.label("wasd step  arrows look  e eyes  Space wait or listen  g hello  ? help  q quit", quiet)
 }
 
 // If there's more news than room, what has the lowest rank is shown.

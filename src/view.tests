@@ -173,9 +173,16 @@ test "nobody shares a mark with anyone else" {
   expect Set.of(crowd.map(person => person.name)).size == crowd.size
 }
 
-fn screen_of(today: Day) -> Text {
+// A player in the middle of this day, which is a Monday.
+fn player_at(today: Day) -> Player {
   var player = Player { app: App(week.week_at(today)), session: ui.Session.new((80, 24)) }
-  player.press("\r\r").text()
+  _ = player.press("\r\r")
+  player
+}
+
+fn screen_of(today: Day, keys: Str = "") -> Text {
+  var player = player_at(today)
+  player.press(keys).text()
 }
 
 fn news_lines(screen: Str) -> List<Text> {
@@ -419,4 +426,25 @@ test "q asks before it quits" {
   expect player.press("qnw").text().contains("10:02") and not player.session.has_quit()
   _ = player.press("qy")
   expect player.session.has_quit()
+}
+
+test "a keeper's patience runs down while she calls out" {
+  var today = day.day_at_bakery(:north)
+  day.set_errands(edit today, story.plan(:monday).errands)
+  var player = player_at(today)
+  before = player.press(" e").text()
+  expect before.contains("Chat      ●○○○") and before.contains("Patience  ●●●●")
+  after = player.press("g").text()
+  expect after.contains("Chat      ●○○○") and after.contains("Patience  ●●●○")
+}
+
+test "she still hears sneezes as she waits in the square on market day" {
+  var player = Player(:thursday, 1), has_heard_sneeze = false
+  _ = player.press("e")
+  while player.app.game.today.basilisk.at != Spot { x: 14, y: 12 } { _ = player.press("w") }
+  while not player.app.game.today.is_over {
+    if player.press(" ").text().contains("ATCHOO!") { has_heard_sneeze = true }
+  }
+
+  expect has_heard_sneeze
 }

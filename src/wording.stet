@@ -30,6 +30,7 @@ fn noise_text(made: Noise, listener: Spot) -> Text {
     :sneeze => "ATCHOO! Somebody sneezes, to the {way}."
     :bark => "WOOF! The dog barks, to the {way}."
     :cuckoo => "CUCKOO! goes Mr Cogg's clock."
+    :hello => "Your HELLO! makes any walkers nearby turn to look at you."
     :bell => "BONG! The whole town turns to the belfry."
   }
 }
