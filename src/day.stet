@@ -35,6 +35,8 @@ pub type Event =
   | received(item: Text)
   | lost_thread(Shop)
   | home_too_soon
+  | greeted(name: Text)
+  | greeted_nobody
 
 // What a day has in store.
 pub data Plan {
@@ -55,6 +57,7 @@ pub type Day {
   // all that has happened since her last step, wait or call began
   pub readonly news: List<Event> = [],
   pub readonly victims: List<Text> = [],  // who has been turned to stone today
+  pub readonly greeted: List<Text> = [],  // who has answered her today, even if they're now stone
   pub readonly was_home_in_time: Bool = false,
   tiles: Grid<Tile>,
   crowd: List<Person>,
@@ -313,6 +316,7 @@ pub fn Day.play(edit self, action: Action) {
   if @is_over { return }
 
   (started_at, was_out) = (@beat, @basilisk.at != town.home)
+  could_hear = @crowd.map(person => @would_hear_call(person))
   @act(action)
   spec moved = self
   if @has_eyes_open { @petrify() }
@@ -324,6 +328,7 @@ pub fn Day.play(edit self, action: Action) {
     any i in 0..@crowd.size { moved.has_caught(moved, i) and moved.crowd[i].name == name }
   }
 
+  if action is :call { @greet(could_hear) }
   @converse(action is :wait, @beat - started_at)
   has_come_home = was_out and @basilisk.at == town.home
   if @beat >= evening or (has_come_home and @has_nothing_left_to_do()) {
@@ -538,6 +543,35 @@ fn Day.petrify(edit self) {
   }
 }
 
+fn Day.would_hear_call(self, person: Person) -> Bool {
+  person.is_walking() and @her_call().reaches(person.pose.at)
+}
+
+// If her open eyes rest on this square, returns the way to face there to meet them.
+fn Day.fatal_facing(self, at: Spot) -> Direction? {
+  target = try @scene().target(@basilisk)
+  if @has_eyes_open and target.at == at { target.facing } else { none }
+}
+
+// `has_heard` says which of the crowd were in earshot as she called. Others may have come near
+// since.
+fn Day.greet(edit self, has_heard: [Bool]) {
+  require has_heard.size == @crowd.size
+
+  for i, person in @crowd {
+    if has_heard[i] and not person.is_stone and @fatal_facing(person.pose.at) is not none {
+      @greeted.push_unique(person.name)
+      @news.push(:greeted(person.name))
+      return
+    }
+  }
+
+  @news.push(:greeted_nobody)
+}
+
+// The walkers who count today. Turning someone to stone takes back her hello to them.
+pub fn Day.hellos(self) -> List<Text> { @greeted.filter(name => not @victims.has(name)) }
+
 fn Day.look(edit self) {
   claim identical(self, Day { ..old self, memory: @memory })
   claim @has_just_looked() and @memory.keeps_the_rest_of(old @memory)
@@ -554,10 +588,7 @@ pub fn Day.can_still_do(self, errand: Errand) -> Bool {
 }
 
 // If her gaze rests on this shop's keeper, returns the way that they'd have to face to meet it.
-pub fn Day.fatal_glance(self, shop: Shop) -> Direction? {
-  target = try @scene().target(@basilisk)
-  if @has_eyes_open and target.at == shop.keeper_at { target.facing } else { none }
-}
+pub fn Day.fatal_glance(self, shop: Shop) -> Direction? { @fatal_facing(shop.keeper_at) }
 
 fn Day.converse(edit self, is_listening: Bool, beats: Size) {
   claim identical(self, Day { ..old self, errands: @errands, news: @news })

@@ -706,3 +706,91 @@ test "a call isn't listening, even with her gaze on the keeper" {
   today.play_all([:wait, :face(:west), :call])
   expect today.errands[0].lines_heard == 1 and today.errands[0].silence == 1
 }
+
+// Her eyes are open, and the window at (9, 11) turns her gaze south, onto Gus's back.
+pub fn day_at_window(row: Row = 13) -> Day {
+  var today = day_with_gus(pose(11, 11, :west), pose(9, row, :south))
+  today.play(:toggle_eyes)
+  today
+}
+
+pub fn add_walker(edit today: Day, name: Str, at: Pose, mirror: Mirror? = none) {
+  today.crowd.push(Person { name, initial: Char(name[0]), pose: at, mirror, pause: evening })
+}
+
+test "she greets a walker in a window, and he answers every time but counts once" {
+  var today = day_at_window()
+  for beat in 1..=2 {
+    today.play(:call)
+    expect today.beat == beat and today.gus().pose == pose(9, 13, :east)
+    expect today.news.has(:greeted("Gus")) and not today.news.has(:greeted_nobody)
+    expect today.hellos() == ["Gus"]
+  }
+}
+
+test "only a call greets him" {
+  var today = day_at_window()
+  today.play_all([:wait, :step(:west), :toggle_eyes, :toggle_eyes, :face(:west)])
+  expect today.hellos().is_empty() and not today.news.has(:greeted_nobody)
+}
+
+test "a call that ends at six still greets him, unless it turns him to stone" {
+  row = each<Row>(13, 14)
+  var today = day_at_window(row)
+  today.beat = evening - 1
+  today.play(:call)
+  expect today.is_over and today.hellos().size == if row == 13 { 1 } else { 0 }
+  expect today.news.has(:greeted_nobody) == (row == 14)
+}
+
+test "someone who strolls into earshot during a call didn't hear it" {
+  var arrivals = 0
+  for seed in 0..10 {
+    // He's eleven squares off, and about to step into her gaze.
+    var today = day_with_gus(pose(8, 12, :east), pose(18, 13, :north))
+    (today.rng, today.crowd[today.crowd.size - 1].pause) = (random.new(seed), 0)
+    today.play_all([:toggle_eyes, :call])
+    if today.gus().pose == pose(18, 12, :north) { arrivals += 1 }
+    expect today.hellos().is_empty() and today.news.has(:greeted_nobody)
+  }
+
+  expect arrivals > 0
+}
+
+test "a carried mirror isn't its porter, but she can greet someone in it" {
+  var today = day_with_gus(pose(5, 12, :east), pose(each<Column>(10, 11), 11, :north))
+  is_in_mirror = today.gus().pose.at.x == 10
+  mirror = Mirror { at: Spot { x: 10, y: 12 }, slant: :rising }
+  add_walker(edit today, "Ida", pose(10, 13, :south), mirror)
+  today.play_all([:toggle_eyes, :call])
+  expect today.hellos().has("Gus") == is_in_mirror and not today.hellos().has("Ida")
+}
+
+test "she can't greet a keeper or a statue" {
+  var at_bakery = day_at_bakery(:north)
+  at_bakery.play(:call)
+  expect at_bakery.hellos().is_empty() and at_bakery.news.has(:greeted_nobody)
+
+  var today = day_at_window()
+  today.crowd[today.crowd.size - 1].is_stone = true
+  today.play(:call)
+  expect today.greeted.is_empty() and today.news.has(:greeted_nobody)
+}
+
+test "turning someone to stone takes back her hello to them, and no other" {
+  var today = day_at_window()
+  add_walker(edit today, "Ida", pose(11, 12, :south))
+  today.greeted.push("Ida")
+  today.play(:call)
+  expect today.hellos() == ["Ida", "Gus"]
+  today.play(:face(:south))
+  expect today.victims == ["Ida"] and today.hellos() == ["Gus"]
+}
+
+// She has left a keeper waiting for as long as they will.
+pub fn try_patience(edit today: Day) {
+  var errand = Errand(:bakery, "buns", "One.\nTwo.")
+  _ = errand.hear_line()
+  _ = errand.neglect(errands.patience)
+  today.errands = [errand]
+}

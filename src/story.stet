@@ -28,6 +28,29 @@ pub fn plan(weekday: Weekday) -> Plan {
   }
 }
 
+// What each walker says when she greets them.
+pub table answer(walker: Str) -> Str {
+  "Agnes"  => "Hello, dear. At my age a little stiffness goes unnoticed."
+  "Dora"   => "Oh, it's you in the glass! I thought I'd come out in scales."
+  "Edwin"  => "Good day! I shall raise my hat to your reflection."
+  "Fern"   => "Hello! If you do slip, aim for my garden. It wants a statue."
+  "Gus"    => "Afternoon! Or morning. I never look at anything, me."
+  "Ida"    => "Hello, love! Don't mind my sneezing. It's only the feathers."
+  "Jonah"  => "Ahoy! I was swallowed once, so I don't hold with grudges."
+  "Kit"    => "Hello! Could you do my teacher? Only until Friday."
+  "Lottie" => "Cooee! I'm waving. You'll have to take my word for it."
+  "Milo"   => "Hello! I'm a sculptor. Do leave a little work for me."
+  "Nell"   => "Hello yourself! They say you've lovely eyes. Briefly."
+  "Otto"   => "Good day. I took you for a draught excluder. Forgive me."
+  "Rosa"   => "Hello, petal! Could you have a stern look at my slugs?"
+  "Silas"  => "Hm. Forty years here, and you're the first to say hello."
+  "Una"    => "Hello! We needn't see eye to eye to get along."
+  "Vera"   => "How do you do? If I must be marble, this is my good side."
+  "Wilf"   => "Wotcher! Staring contest? No, you're right. Best not."
+  "Zara"   => "Hello! On reflection, I like you very much."
+  else     => panic("every walker has an answer")
+}
+
 const monday: List<Errand> = [
   Errand(
     :bakery,

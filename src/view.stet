@@ -155,15 +155,25 @@ fn board(game: Week) {
 // If there's more news than room, what has the lowest rank is shown.
 table emphasis(event: Event) -> (Int, Style) {
   :petrified(_, _) or :lost_thread(_) => (0, alarm)
-  :said(_, _)                         => (1, plain)
+  :said(_, _) or :greeted(_)          => (1, plain)
   :bell_creaked                       => (2, alarm)
   :received(_)                        => (3, good)
+  :greeted_nobody                     => (3, plain)
   :bumped(_) or :gave_way(_) or :moved_statue(_) or :felt_wall or :home_too_soon => (4, plain)
   :heard(_)                           => (5, heading)
 }
 
 fn news(today: Day) {
-  for event in today.news.sorted_by(item => emphasis(item).0).first_items(news_rows) {
-    ui.label(wording.event_text(event, today.basilisk.at), emphasis(event).1)
+  ranked = today.news.sorted_by(item => emphasis(item).0)
+  for event in ranked.first_items(news_rows) {
+    var line = wording.event_text(event, today.basilisk.at)
+
+    // One call can make a statue, lose a keeper's thread and end as the belfry creaks. Then two
+    // lines have to share a row.
+    if event is :bell_creaked and ranked.find(:greeted_nobody) is some(row) and row >= news_rows {
+      line.add(" {wording.event_text(:greeted_nobody, today.basilisk.at)}")
+    }
+
+    ui.label(line, emphasis(event).1)
   }
 }

@@ -448,3 +448,37 @@ test "she still hears sneezes as she waits in the square on market day" {
 
   expect has_heard_sneeze
 }
+
+const gus_answers = "Gus: \"Afternoon! Or morning. I never look at anything, me.\""
+const nobody_answers = "Nobody answers your hello."
+
+test "every walker has an answer of their own, and it fits on the screen" {
+  var rng = random.new(1)
+  names = people.scatter(18, 0, [], edit rng).map(person => person.name)
+  expect Set.of(names.map(name => Text(story.answer(name)))).size == names.size
+  expect names.all(name => wording.event_text(:greeted(name), town.home).size <= min_columns)
+}
+
+test "with her eyes shut, a call greets nobody and leaves the map as it was" {
+  var player = player_at(day.day_at_window())
+  before = player.press("e")
+  after = player.press("g")
+  expect map_cells(after) == map_cells(before) and not after.text().contains("Gus")
+  expect news_lines(after.text()).has(nobody_answers) and player.app.game.today.hellos().is_empty()
+  expect player.read_after("e").marks.at(Spot { x: 9, y: 13 }) == :figure('G', :person(:east))
+}
+
+test "nothing that a call brings pushes its outcome, an alarm or the bell's warning off the screen" {
+  // Gus answers from one row, and turns to stone on the next. The call ends at 10:58 or 11:00.
+  (row, beat, loses_thread) = (each<grid.Row>(13, 14), each(28, 29), each(false, true))
+  var today = day.day_at_window(row)
+  day.set_clock(edit today, beat)
+  if loses_thread { day.try_patience(edit today) }
+  day.play_hearing(edit today, :call, [:sneeze])
+  shown = news_lines(screen_of(today)).join(" ")
+  expect shown.contains(gus_answers) == (row == 13)
+  expect shown.count(nobody_answers) == if row == 14 { 1 } else { 0 }
+  expect shown.contains("You meet Gus's eye") == (row == 14)
+  expect shown.contains("You weren't attending") == loses_thread
+  expect shown.contains(bell_warning) == (beat == 28)
+}

@@ -19,6 +19,8 @@ pub fn event_text(event: Event, listener: Spot) -> Text {
     :received(item) => "Into the basket: {item}."
     :lost_thread(shop) => "{shop.keeper}: \"You weren't attending. Where was I? I'll start again.\""
     :home_too_soon => "Home already? There's still shopping on your list."
+    :greeted(name) => "{name}: \"{story.answer(name)}\""
+    :greeted_nobody => "Nobody answers your hello."
   }
 }
 
