@@ -572,6 +572,28 @@ fn Day.greet(edit self, has_heard: [Bool]) {
 // The walkers who count today. Turning someone to stone takes back her hello to them.
 pub fn Day.hellos(self) -> List<Text> { @greeted.filter(name => not @victims.has(name)) }
 
+// What a call would do to a walker that her gaze rests on.
+pub type Prospect = too_far | would_meet_eye | already_greeted | would_greet
+
+// If her gaze rests on a walker who isn't stone, returns their name and what a call would do.
+pub fn Day.walker_in_gaze(self) -> (Text, Prospect)? {
+  if @is_over { return none }
+
+  for person in @crowd {
+    if person.is_walking() and @fatal_facing(person.pose.at) is some(fatal) {
+      return (person.name, @prospect(person, fatal))
+    }
+  }
+
+  none
+}
+
+fn Day.prospect(self, walker: Person, fatal: Direction) -> Prospect {
+  if not @would_hear_call(walker) { return :too_far }
+  if walker.pose.at.direction_to(@basilisk.at) == fatal { return :would_meet_eye }
+  if @greeted.has(walker.name) { :already_greeted } else { :would_greet }
+}
+
 fn Day.look(edit self) {
   claim identical(self, Day { ..old self, memory: @memory })
   claim @has_just_looked() and @memory.keeps_the_rest_of(old @memory)

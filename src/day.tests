@@ -718,6 +718,26 @@ pub fn add_walker(edit today: Day, name: Str, at: Pose, mirror: Mirror? = none) 
   today.crowd.push(Person { name, initial: Char(name[0]), pose: at, mirror, pause: evening })
 }
 
+// Her eyes are open, and Gus is straight ahead with his back to her.
+pub fn day_behind_gus(column: Column) -> Day {
+  var today = day_with_gus(pose(8, 12, :east), pose(column, 12, :east))
+  today.play(:toggle_eyes)
+  today
+}
+
+// Sets Ida down, with whatever luck it takes for her to sneeze during the next call.
+pub fn let_ida_sneeze(edit today: Day, hers: Pose) {
+  add_walker(edit today, "Ida", hers)
+  for seed in 0..1000 {
+    today.rng = random.new(seed)
+    var tried = copy today
+    tried.play(:call)
+    if tried.news.has(:heard(Noise { sound: :sneeze, at: hers.at })) { return }
+  }
+
+  panic("she never sneezes")
+}
+
 test "she greets a walker in a window, and he answers every time but counts once" {
   var today = day_at_window()
   for beat in 1..=2 {
@@ -741,6 +761,7 @@ test "a call that ends at six still greets him, unless it turns him to stone" {
   today.play(:call)
   expect today.is_over and today.hellos().size == if row == 13 { 1 } else { 0 }
   expect today.news.has(:greeted_nobody) == (row == 14)
+  expect today.walker_in_gaze() is none
 }
 
 test "someone who strolls into earshot during a call didn't hear it" {
@@ -785,6 +806,27 @@ test "turning someone to stone takes back her hello to them, and no other" {
   expect today.hellos() == ["Ida", "Gus"]
   today.play(:face(:south))
   expect today.victims == ["Ida"] and today.hellos() == ["Gus"]
+}
+
+// The walker at the end of her gaze, unless they're stone.
+pub fn walker_at_end_of_gaze(today: Day) -> Person? {
+  last = try today.gaze().last()
+  end = try last.at.next(last.facing)
+  today.crowd.first_where(person => person.pose.at == end and person.is_walking())
+}
+
+// Whether anyone out of earshot, or their mirror, has stepped into or out of her gaze.
+pub fn has_stranger_crossed_gaze(before: Day, after: Day) -> Bool {
+  path = before.gaze().filter_map(ray => ray.at.next(ray.facing))
+  for i, person in before.crowd {
+    if squares_between(person.pose, before.basilisk) > 10
+        and after.crowd[i].pose.at != person.pose.at
+        and path.any(spot => person.takes_up(spot) or after.crowd[i].takes_up(spot)) {
+      return true
+    }
+  }
+
+  false
 }
 
 // She has left a keeper waiting for as long as they will.

@@ -1,7 +1,8 @@
-// The column beside the map: her list, the keeper before her or a legend, and what she hears.
+// The column beside the map: her list, the keeper before her or a legend, the walker in her gaze,
+// and what she hears.
 import extra/term_ui as ui
 import extra/tui { Run, Style }
-import ./day { Day }
+import ./day { Day, Prospect }
 import ./errands { Errand }
 import ./map_view { Glyph, arrow, figure_glyph, tile_glyph }
 import ./shops { Shop }
@@ -25,6 +26,7 @@ pub fn show(today: Day) {
   }
 
   ui.spacer()
+  if today.walker_in_gaze() is some((name, prospect)) { walker(name, prospect) }
   if not today.victims.is_empty() { ui.label("Turned to stone: {today.victims.size}", alarm) }
   footsteps = today.footsteps()
   if not footsteps.is_empty() {
@@ -54,13 +56,21 @@ fn keeper(today: Day, shop: Shop) {
   }
 
   ui.label("Facing {arrow(day.keeper_facing(shop, today.beat))}  next {arrow(next_glance)}")
-  ui.label("")
   match today.fatal_glance(shop) {
     some(fatal) if fatal == next_glance =>
       ui.text("About to catch your eye! Look elsewhere.", alarm)
     _ if chat is none => ui.text("Nothing to get here. Look away as you go.", quiet)
     none => ui.text("Rest your gaze on them, but not on their face.", quiet)
     some(_) => ui.text("Space to listen.", good)
+  }
+}
+
+fn walker(name: Str, prospect: Prospect) {
+  match prospect {
+    :too_far => ui.text("{name} is\ntoo far to hear.", quiet)
+    :would_meet_eye => ui.text("Don't call! {name}\nwould meet your eye.", alarm)
+    :already_greeted => ui.text("{name} has been\ngreeted today.", quiet)
+    :would_greet => ui.text("You see {name}.\ng will greet them.", good)
   }
 }
 

@@ -58,3 +58,48 @@ test "on any mat, the sidebar warns her exactly when a wait would turn the keepe
 
   expect warnings > 0
 }
+
+// Checks what the sidebar says of a call against what one does, and returns the words that it used.
+fn check_call(before: Day) -> Text? {
+  shown = text_for(before)
+  said = ["too far to hear", "would meet your eye", "greeted today", "g will greet"].filter(
+    words => shown.contains(words)
+  )
+  gazed_at = day.walker_at_end_of_gaze(before) else {
+    expect said.is_empty()
+    return none
+  }
+
+  name = gazed_at.name
+  expect shown.contains(name) and said.size == 1
+  var after = copy before
+  after.play(:call)
+  if gazed_at.pose.at.distance(before.basilisk.at) > 10 {
+    expect said[0] == "too far to hear" and not after.news.has(:greeted(name))
+  } else if day.has_stranger_crossed_gaze(before, after) {
+    expect said[0] != "too far to hear"
+  } else if after.victims.has(name) {
+    expect said[0] == "would meet your eye" and after.news.has(:greeted_nobody)
+  } else {
+    expect said[0] == if before.hellos().has(name) { "greeted today" } else { "g will greet" }
+    expect after.news.has(:greeted(name)) and after.hellos().has(name)
+    expect after.victims == before.victims
+  }
+
+  Text(said[0])
+}
+
+test "anywhere in a crowd, the sidebar names the walker in her gaze and says what a call will do" {
+  var rng = random.new(each(0..3)), kinds_seen = Set<Text>()
+  for _ in 0..400 {
+    (seed, place, beat) = (u64(rng.below(1000)), u16(rng.below(1000)), u8(rng.below(day.evening)))
+    var today = day.day_in_crowd(seed, place, Direction.all[rng.below(4)], beat)
+    for _ in 0..2 {
+      if today.is_over { break }
+      kinds_seen.add(check_call(today) else break)
+      today.play(:call)
+    }
+  }
+
+  expect kinds_seen.size == 4
+}

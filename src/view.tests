@@ -463,7 +463,8 @@ test "with her eyes shut, a call greets nobody and leaves the map as it was" {
   var player = player_at(day.day_at_window())
   before = player.press("e")
   after = player.press("g")
-  expect map_cells(after) == map_cells(before) and not after.text().contains("Gus")
+  expect map_cells(after) == map_cells(before)
+  expect not before.text().contains("Gus") and not after.text().contains("Gus")
   expect news_lines(after.text()).has(nobody_answers) and player.app.game.today.hellos().is_empty()
   expect player.read_after("e").marks.at(Spot { x: 9, y: 13 }) == :figure('G', :person(:east))
 }
@@ -481,4 +482,38 @@ test "nothing that a call brings pushes its outcome, an alarm or the bell's warn
   expect shown.contains("You meet Gus's eye") == (row == 14)
   expect shown.contains("You weren't attending") == loses_thread
   expect shown.contains(bell_warning) == (beat == 28)
+}
+
+test "the sidebar says that g will greet Gus in the window, and it does, whatever else he hears" {
+  var today = day.day_at_window()
+  if each(false, true) { day.set_clock(edit today, 29) }
+  if each(false, true) { day.let_ida_sneeze(edit today, pose(8, 13, :west)) }
+  var player = player_at(today)
+  before = player.press("").text()
+  expect before.contains("You see Gus.") and before.contains("g will greet them.")
+
+  for calls in 1..=2 {
+    after = player.read_after("g")
+    expect after.clock() == day.clock_time(today.beat + calls)
+    expect after.marks.at(Spot { x: 9, y: 13 }) == :figure('G', :person(:east))
+    expect news_lines(after.text).has(gus_answers)
+    expect after.text.contains("Gus has been") and after.text.contains("greeted today.")
+  }
+}
+
+test "it warns her if a call would turn him to face the window, or straight back at her" {
+  var player = player_at(each(day.day_at_window(14), day.day_behind_gus(18)))
+  before = player.press("").text()
+  expect before.contains("Don't call! Gus") and before.contains("would meet your eye.")
+  after = player.press("g").text()
+  expect after.contains("You meet Gus's eye") and not after.contains("Don't call!")
+  expect player.app.game.today.victims == ["Gus"]
+}
+
+test "it says that he's too far to hear at eleven squares, and he is" {
+  var player = player_at(day.day_behind_gus(19))
+  before = player.press("").text()
+  expect before.contains("Gus is") and before.contains("too far to hear.")
+  expect news_lines(player.press("g").text()).has(nobody_answers)
+  expect player.app.game.today.victims.is_empty()
 }
