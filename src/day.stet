@@ -44,6 +44,7 @@ pub data Plan {
   walkers: WalkerCount = 0,
   porters: Size = 0,  // how many of the walkers carry mirrors
   puddles: Size = 0,
+  hellos_wanted: Size = 0,
 }
 
 // The town as it really is stays private, so that the screen can't show more than she has seen.
@@ -52,6 +53,7 @@ pub type Day {
   pub readonly has_eyes_open: Bool = true,
   pub readonly memory: Memory,
   pub readonly errands: List<Errand>,
+  pub readonly hellos_wanted: Size,
   pub readonly beat: Size = 0,
   pub readonly is_over: Bool = false,
   // all that has happened since her last step, wait or call began
@@ -87,7 +89,8 @@ fn Day.at_dawn(plan: Plan, take memory: Memory, take rng: Rng) -> Day {
   tiles = town.after_rain(plan.puddles, edit rng)
   basilisk = Pose { at: town.home, facing: :north }
   crowd = Shop.all.map(people.keeper_of)
-  var today = Day { basilisk, memory, errands: plan.errands, tiles, crowd, rng }
+  hellos_wanted = plan.hellos_wanted
+  var today = Day { basilisk, memory, errands: plan.errands, hellos_wanted, tiles, crowd, rng }
   in_gaze = today.gaze().map(ray => ray.at)
   today.crowd += people.scatter(plan.walkers, plan.porters, in_gaze, edit today.rng)
   today
@@ -571,6 +574,8 @@ fn Day.greet(edit self, has_heard: [Bool]) {
 
 // The walkers who count today. Turning someone to stone takes back her hello to them.
 pub fn Day.hellos(self) -> List<Text> { @greeted.filter(name => not @victims.has(name)) }
+
+pub fn Day.has_enough_hellos(self) -> Bool { @hellos().size >= @hellos_wanted }
 
 // What a call would do to a walker that her gaze rests on.
 pub type Prospect = too_far | would_meet_eye | already_greeted | would_greet

@@ -6,7 +6,7 @@ import ./noise { Sound }
 pub fn pose(x: Column, y: Row, facing: Direction) -> Pose { Pose { at: Spot { x, y }, facing } }
 
 // A dry day with nobody in the streets.
-fn quiet_day() -> Day { Day.new(Plan {}, Memory(), random.new(1)) }
+fn quiet_day() -> Day { Day.new(Plan { hellos_wanted: 1 }, Memory(), random.new(1)) }
 
 // A crowded day, with her out in the square. She got there with her eyes shut, so nobody is stone.
 // She has an errand, so that a random step onto her doorstep doesn't end the day.
@@ -153,6 +153,8 @@ fn Day.named(self, name: Str) -> Person {
 pub fn set_clock(edit today: Day, beat: Size) { today.beat = beat }
 
 pub fn set_errands(edit today: Day, list: [Errand]) { today.errands = copy list }
+
+pub fn set_basilisk(edit today: Day, hers: Pose) { today.basilisk = hers }
 
 pub fn add_puddle(edit today: Day, at: Spot) { today.tiles.set(at, :puddle(:rising)) }
 
@@ -748,6 +750,13 @@ test "she greets a walker in a window, and he answers every time but counts once
   }
 }
 
+test "one square further off, the call turns him to the window, and to stone" {
+  var today = day_at_window(14)
+  today.play(:call)
+  expect today.gus().pose == pose(9, 14, :north) and today.gus().is_stone
+  expect today.greeted.is_empty()
+}
+
 test "only a call greets him" {
   var today = day_at_window()
   today.play_all([:wait, :step(:west), :toggle_eyes, :toggle_eyes, :face(:west)])
@@ -798,12 +807,29 @@ test "she can't greet a keeper or a statue" {
   expect today.greeted.is_empty() and today.news.has(:greeted_nobody)
 }
 
+// Puts her before the window with this walker in it, in place of any earlier one.
+pub fn show_in_window(edit today: Day, name: Str) {
+  in_window = pose(9, 13, :south)
+  today.crowd.retain(person => person.name != name and person.pose.at != in_window.at)
+  add_walker(edit today, name, in_window)
+  today.basilisk = pose(11, 11, :west)
+}
+
+// Stands this walker just to the south of her, and facing her.
+pub fn stand_beside_her(edit today: Day, name: Str) {
+  today.crowd.retain(person => person.name != name)
+  add_walker(edit today, name, pose(today.basilisk.at.x, today.basilisk.at.y + 1, :north))
+}
+
 test "turning someone to stone takes back her hello to them, and no other" {
   var today = day_at_window()
-  add_walker(edit today, "Ida", pose(11, 12, :south))
-  today.greeted.push("Ida")
-  today.play(:call)
+  for name in ["Ida", "Gus"] {
+    show_in_window(edit today, name)
+    today.play(:call)
+  }
+
   expect today.hellos() == ["Ida", "Gus"]
+  stand_beside_her(edit today, "Ida")
   today.play(:face(:south))
   expect today.victims == ["Ida"] and today.hellos() == ["Gus"]
 }
@@ -835,4 +861,20 @@ pub fn try_patience(edit today: Day) {
   _ = errand.hear_line()
   _ = errand.neglect(errands.patience)
   today.errands = [errand]
+}
+
+test "coming home ends the day, however few hellos she has" {
+  var today = quiet_day()
+  today.play_all([:step(:north), :step(:south)])
+  expect today.is_over and today.was_home_in_time and not today.has_enough_hellos()
+}
+
+// She's on the post office's mat on a Friday, and looking out of its door at Lottie, whose
+// footsteps she can hear. There's a statue in town, too.
+pub fn day_with_full_sidebar(list: [Errand]) -> Day {
+  var today = quiet_day()
+  (today.errands, today.basilisk) = (copy list, Pose { at: Shop.post.mat, facing: :north })
+  (today.victims, today.greeted) = (["Gus"], ["Ida"])
+  add_walker(edit today, "Lottie", pose(3, 13, :north))
+  today
 }

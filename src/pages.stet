@@ -10,6 +10,10 @@ pub fn morning(game: Week) {
   ui.text(story.morning_note(game.weekday))
   items = game.today.errands.map(errand => errand.item)
   ui.text("On your list: {items.join(", ")}. Be home by six.", heading)
+  ui.text(
+    "Say hello to {game.today.hellos_wanted.with_noun("neighbor", "neighbors")} on your way.",
+    heading,
+  )
 }
 
 pub fn evening(game: Week) {

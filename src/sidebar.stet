@@ -15,7 +15,12 @@ pub const alarm = Style { color: :numbered(203), bold: true }
 pub fn show(today: Day) {
   ui.label("Errands", heading)
   for errand in today.errands { errand_line(today, errand) }
-  if today.has_nothing_left_to_do() { ui.label("  Now go home ⌂", heading) }
+  has_enough = today.has_enough_hellos()
+  ui.label(
+    "Hellos {today.hellos().size} of {today.hellos_wanted}",
+    if has_enough { good } else { heading },
+  )
+  if today.has_nothing_left_to_do() and has_enough { ui.label("  Now go home ⌂", heading) }
   ui.label("")
 
   if Shop.all.first_where(shop => shop.mat == today.basilisk.at) is some(here)

@@ -4,6 +4,7 @@ import ./day { Plan }
 import ./grid { Direction }
 import ./memory { Memory }
 import ./shops { Shop }
+import ./story
 
 fn text_for(today: Day) -> Text {
   var session = ui.Session.new((22, grid.height))
@@ -102,4 +103,38 @@ test "anywhere in a crowd, the sidebar names the walker in her gaze and says wha
   }
 
   expect kinds_seen.size == 4
+}
+
+test "the count may pass what's wanted, and she's sent home only with enough and nothing to get" {
+  has_shopping = each(false, true)
+  var today = day.day_at_window()
+  if has_shopping { day.set_errands(edit today, story.plan(:monday).errands) }
+  for count, name in ["Gus", "Ida", "Kit"] {
+    shown = text_for(today)
+    expect shown.contains("Hellos {count} of 1")
+    expect shown.contains("Now go home") == (count >= 1 and not has_shopping)
+    day.show_in_window(edit today, name)
+    today.play(:call)
+  }
+}
+
+test "the sidebar fits with five errands, a keeper, a walker, a statue and footsteps" {
+  is_done = each(false, true)
+  list = story.plan(:friday).errands.map(errand => {
+    if is_done { Errand(errand.shop, errand.item, "") } else { errand }
+  })
+
+  var today = day.day_with_full_sidebar(list)
+  is_on_mat = each(false, true)
+  if not is_on_mat { day.set_basilisk(edit today, day.pose(3, 14, :north)) }
+  shown = text_for(today)
+  expect not shown.contains("…")
+  for words in ["Errands", "Hellos 1 of 1", "Lottie", "meet your eye.", "stone: 1", "near: ↑"] {
+    expect shown.contains(words)
+  }
+
+  expect shown.contains("Now go home") == is_done
+  expect shown.contains(
+    if not is_on_mat { "dog" } else if is_done { "as you go." } else { "face." }
+  )
 }

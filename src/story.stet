@@ -20,11 +20,11 @@ pub table morning_note(weekday: Weekday) -> Str {
 
 pub fn plan(weekday: Weekday) -> Plan {
   match weekday {
-    :monday => Plan { errands: monday, walkers: 7 }
-    :tuesday => Plan { errands: tuesday, walkers: 9, puddles: 14 }
-    :wednesday => Plan { errands: wednesday, walkers: 11, porters: 5, puddles: 4 }
-    :thursday => Plan { errands: thursday, walkers: 16, porters: 2, puddles: 6 }
-    :friday => Plan { errands: friday, walkers: 16, porters: 4, puddles: 16 }
+    :monday => Plan { errands: monday, walkers: 7, hellos_wanted: 1 }
+    :tuesday => Plan { errands: tuesday, walkers: 9, puddles: 14, hellos_wanted: 2 }
+    :wednesday => Plan { errands: wednesday, walkers: 11, porters: 5, puddles: 4, hellos_wanted: 2 }
+    :thursday => Plan { errands: thursday, walkers: 16, porters: 2, puddles: 6, hellos_wanted: 3 }
+    :friday => Plan { errands: friday, walkers: 16, porters: 4, puddles: 16, hellos_wanted: 3 }
   }
 }
 

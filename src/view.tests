@@ -491,12 +491,13 @@ test "the sidebar says that g will greet Gus in the window, and it does, whateve
   var player = player_at(today)
   before = player.press("").text()
   expect before.contains("You see Gus.") and before.contains("g will greet them.")
+  expect before.contains("Hellos 0 of 1")
 
   for calls in 1..=2 {
     after = player.read_after("g")
     expect after.clock() == day.clock_time(today.beat + calls)
     expect after.marks.at(Spot { x: 9, y: 13 }) == :figure('G', :person(:east))
-    expect news_lines(after.text).has(gus_answers)
+    expect news_lines(after.text).has(gus_answers) and after.text.contains("Hellos 1 of 1")
     expect after.text.contains("Gus has been") and after.text.contains("greeted today.")
   }
 }
@@ -507,7 +508,7 @@ test "it warns her if a call would turn him to face the window, or straight back
   expect before.contains("Don't call! Gus") and before.contains("would meet your eye.")
   after = player.press("g").text()
   expect after.contains("You meet Gus's eye") and not after.contains("Don't call!")
-  expect player.app.game.today.victims == ["Gus"]
+  expect player.app.game.today.victims == ["Gus"] and after.contains("Hellos 0 of 1")
 }
 
 test "it says that he's too far to hear at eleven squares, and he is" {
@@ -516,4 +517,19 @@ test "it says that he's too far to hear at eleven squares, and he is" {
   expect before.contains("Gus is") and before.contains("too far to hear.")
   expect news_lines(player.press("g").text()).has(nobody_answers)
   expect player.app.game.today.victims.is_empty()
+}
+
+test "the morning's page and the sidebar say how many hellos are wanted" {
+  (weekday, count, neighbors) = each<(Weekday, Int, Str)>(
+    (:monday, 1, "1 neighbor on"),
+    (:tuesday, 2, "2 neighbors on"),
+    (:wednesday, 2, "2 neighbors on"),
+    (:thursday, 3, "3 neighbors on"),
+    (:friday, 3, "3 neighbors on"),
+  )
+
+  var player = Player { app: App(Week(1, weekday)), session: ui.Session.new((80, 24)) }
+  morning = player.press("").text()
+  expect morning.contains("Say hello to {neighbors}") and morning.contains("Enter set out")
+  expect player.press("\r\r").text().contains("Hellos 0 of {count}")
 }
