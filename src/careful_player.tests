@@ -33,11 +33,25 @@ fn looking(today: Day, way: Direction, then: Action) -> List<Action> {
   if today.has_eyes_open { [:face(way), then] } else { [:face(way), :toggle_eyes, then] }
 }
 
-// Returns actions that take one beat: a line heard, a step nearer, or else a wait with shut eyes.
+// From here, windows show her two streets.
+const lookout = Spot { x: 11, y: 11 }
+
+// Returns actions that would add to her hellos, if there are any.
+fn greeting(today: Day) -> List<Action>? {
+  Direction.all.map(facing => looking(today, facing, :call)).first_where(actions => {
+    rehearse(today, actions) is some(after) and after.hellos().size > today.hellos().size
+  })
+}
+
+// Returns actions that take one beat: a hello that she needs, a line heard, a step nearer, or else
+// a wait with shut eyes.
 pub fn next_actions(today: Day) -> List<Action> {
   here = today.basilisk.at
+  wants_hello = not today.has_enough_hellos()
+  if wants_hello and greeting(today) is some(actions) { return actions }
+
   mats = today.errands.filter(errand => not errand.is_done()).map(errand => errand.shop.mat)
-  goal = mats.min_by(mat => here.distance(mat)) else town.home
+  goal = mats.min_by(mat => here.distance(mat)) else if wants_hello { lookout } else { town.home }
   steps = steps_to(goal)
   remaining = steps.get(here) else panic("the town is connected")
   for facing in Direction.all {

@@ -2,7 +2,8 @@
 // keepers' habits or what a move will bring. So it mustn't import the day, the town or the shops.
 //
 // It takes no chances. In the street it lets time pass with open eyes only if it has just seen that
-// nobody is where her gaze will be, so no sneeze or bark can catch it out.
+// nobody is where her gaze will be, so no sneeze or bark can catch it out. It calls out only when
+// the sidebar says to, and nobody out of earshot could get in the way.
 import ./grid { Direction, Grid, Pose, Spot }
 import ./screen_reader { Mark, Screen }
 
@@ -14,6 +15,7 @@ pub type ScreenPlayer {
   seen: Set<Spot> = Set(),      // and the squares that those looks took in
   stepped_toward: Spot? = none,
   trodden: Set<Spot> = Set(),  // where she has stood, whether or not she saw it
+  visited: Set<Spot> = Set(),  // where she has sought a hello, since she last ran out of lookouts
   barred: Set<Spot> = Set(),   // where a step has come to nothing
 }
 
@@ -51,6 +53,12 @@ pub fn ScreenPlayer.next_keys(edit self, screen: Screen) -> Text {
   @take_notes(screen)
   if screen.text.contains("Chat") and screen.glances() is some(glances) {
     return @listen(screen, glances)
+  }
+
+  if screen.wants_hello()
+      and screen.text.contains("g will greet")
+      and @is_safe_to_call(screen.basilisk) {
+    return "g"
   }
 
   here = screen.basilisk.at
@@ -121,6 +129,28 @@ fn ScreenPlayer.stays_clear(self, at: Spot, facing: Direction) -> Bool {
   })
 }
 
+// The help says how far a call carries.
+const earshot = 10
+
+// Whoever hears a call stands still, so her gaze can change only where someone who doesn't could
+// step.
+fn ScreenPlayer.is_safe_to_call(self, hers: Pose) -> Bool {
+  screen_reader.follow(@notes, hers).all(ray => {
+    neighbors(ray.at).all(spot => hers.at.distance(spot) <= earshot or @is_surely_empty(spot))
+  })
+}
+
+// The number of streets on which she could greet somebody from here, by turning alone.
+fn ScreenPlayer.outlook(self, at: Spot) -> Int {
+  Direction.all.sum(facing => {
+    screen_reader.follow(@notes, Pose { at, facing }).count(ray => {
+      @notes.at(ray.at) is :ground(:street)
+        and at.distance(ray.at) < earshot
+        and ray.at.direction_to(at) != ray.facing.opposite()
+    })
+  })
+}
+
 fn neighbors(spot: Spot) -> List<Spot> { Direction.all.filter_map(way => spot.next(way)) }
 
 fn ScreenPlayer.is_solid(self, spot: Spot) -> Bool {
@@ -133,6 +163,11 @@ fn ScreenPlayer.is_surely_empty(self, spot: Spot) -> Bool {
 
 fn ScreenPlayer.walk(edit self, screen: Screen) -> Text {
   here = screen.basilisk.at
+  if screen.quarters().is_empty() { @visited.add(here) }
+  if screen.wants_hello() and not @visited.is_empty() and @lookouts(here).is_empty() {
+    @visited.clear()
+  }
+
   distances = @distances_to(@goals(screen))
   to = neighbors(here).min_by(spot => (distances.at(spot), @safe_facing(here, spot) is none))
     else panic("every square has neighbors")
@@ -155,7 +190,9 @@ fn ScreenPlayer.is_taken(self, spot: Spot) -> Bool {
 // For each errand, that's the shop's mat, or else its door, or else wherever she has yet to look.
 fn ScreenPlayer.goals(self, screen: Screen) -> List<Spot> {
   quarters = screen.quarters()
-  if quarters.is_empty() { return [@home] }
+  if quarters.is_empty() {
+    return if screen.wants_hello() { @lookouts(screen.basilisk.at) } else { [@home] }
+  }
 
   quarters.flat_map(quarter => {
     squares = grid.spots.filter(spot => spot != screen.basilisk.at and is_in(quarter, spot))
@@ -167,6 +204,16 @@ fn ScreenPlayer.goals(self, screen: Screen) -> List<Spot> {
     }
 
     []
+  })
+}
+
+// Streets with a good outlook. She strolls from one to the next, since a new one shows new people.
+fn ScreenPlayer.lookouts(self, here: Spot) -> List<Spot> {
+  grid.spots.filter(spot => {
+    @notes.at(spot) is :ground(:street)
+      and spot != here
+      and not @visited.has(spot)
+      and @outlook(spot) >= 4
   })
 }
 

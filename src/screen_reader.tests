@@ -51,6 +51,18 @@ pub fn Screen.quarters(self) -> List<Text> {
     .filter_map(words => if words is ["·", _, quarter] { Text(quarter) } else { none })
 }
 
+// Whether the sidebar's count of hellos is short of the number that's wanted.
+pub fn Screen.wants_hello(self) -> Bool {
+  for words in @sidebar_words() {
+    if words is ["Hellos", count, "of", wanted] {
+      return (count.to_int() else panic("it's a count"))
+        < (wanted.to_int() else panic("so is this"))
+    }
+  }
+
+  panic("the sidebar counts her hellos")
+}
+
 // If she's with a keeper, returns the way that they face now, and the way that they will next.
 pub fn Screen.glances(self) -> [Direction; 2]? {
   for words in @sidebar_words() {

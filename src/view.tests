@@ -348,6 +348,7 @@ test "a newcomer who knows only what the screen shows can earn any day's three s
   var player = Player(each(Weekday.all), u32(each(0..6)))
   player.play_by_the_screen()
   expect player.app.game.stars.get(player.app.game.weekday) == 3
+  expect player.app.game.today.has_enough_hellos()
 }
 
 test "and so can a neighbor whose map still has yesterday's puddles" {
@@ -356,7 +357,7 @@ test "and so can a neighbor whose map still has yesterday's puddles" {
   for weekday in Weekday.all {
     _ = player.press("\r")
     player.play_by_the_screen()
-    expect player.app.game.stars.get(weekday) == 3
+    expect player.app.game.stars.get(weekday) == 3 and player.app.game.today.has_enough_hellos()
     _ = player.press("\r")
   }
 }

@@ -11,7 +11,7 @@ fn Week.play_carefully(edit self) {
 test "a careful player can earn every star" {
   var week = Week(u32(each(0..10)), each(Weekday.all))
   while not week.today.is_over { week.play_carefully() }
-  expect week.stars.get(week.weekday) == stars_per_day
+  expect week.stars.get(week.weekday) == stars_per_day and week.today.has_enough_hellos()
 }
 
 test "nobody is in her gaze when the day begins" (seed: u32, weekday: Weekday) {
