@@ -16,6 +16,7 @@ pub type ScreenPlayer {
   stepped_toward: Spot? = none,
   trodden: Set<Spot> = Set(),  // where she has stood, whether or not she saw it
   visited: Set<Spot> = Set(),  // where she has sought a hello, since she last ran out of lookouts
+  is_lost: Bool = false,       // she has felt her way to a mat, and has had no look since
   barred: Set<Spot> = Set(),   // where a step has come to nothing
 }
 
@@ -52,8 +53,12 @@ pub fn ScreenPlayer.next_keys(edit self, screen: Screen) -> Text {
 
   @take_notes(screen)
   if screen.text.contains("Chat") and screen.glances() is some(glances) {
-    return @listen(screen, glances)
+    ways = @ways_to_keeper(screen.basilisk.at)
+    if not ways.is_empty() { return listen(screen, ways, glances) }
+    @is_lost = true
   }
+
+  if screen.has_eyes_open() { @is_lost = false }
 
   if screen.wants_hello()
       and screen.text.contains("g will greet")
@@ -91,17 +96,25 @@ fn ScreenPlayer.take_notes(edit self, screen: Screen) {
   }
 }
 
-fn ScreenPlayer.listen(self, screen: Screen, glances: [Direction; 2]) -> Text {
+// Each way to face that shows her the keeper, with the glance that would then meet her eye.
+fn ScreenPlayer.ways_to_keeper(self, mat: Spot) -> List<(Direction, Direction)> {
+  Direction.all.filter_map(way => {
+    path = screen_reader.follow(@notes, Pose { at: mat, facing: way })
+    last = try path.last()
+    is_indoors = not path.any(ray => @notes.at(ray.at) is :ground(:door))
+    if is_indoors and @notes.at(last.at) is :figure(_, _) {
+      (way, last.facing.opposite())
+    } else {
+      none
+    }
+  })
+}
+
+fn listen(screen: Screen, ways: [(Direction, Direction)], glances: [Direction; 2]) -> Text {
   if screen.text.contains("Space to listen") { return " " }
 
-  for way in Direction.all {
-    path = screen_reader.follow(@notes, Pose { at: screen.basilisk.at, facing: way })
-    if path.last() is some(last)
-        and @notes.at(last.at) is :figure(_, _)
-        and not path.any(ray => @notes.at(ray.at) is :ground(:door))
-        and not glances.has(last.facing.opposite()) {
-      return gaze_keys(screen, way)
-    }
+  for (way, fatal) in ways {
+    if not glances.has(fatal) { return gaze_keys(screen, way) }
   }
 
   gaze_keys(screen, none) + " "
@@ -157,6 +170,10 @@ fn ScreenPlayer.is_solid(self, spot: Spot) -> Bool {
   @notes.at(spot) is :ground(_) and @notes.at(spot).passes(:north) is none
 }
 
+fn ScreenPlayer.is_by_wall(self, spot: Spot) -> Bool {
+  neighbors(spot).any(next => @is_solid(next))
+}
+
 fn ScreenPlayer.is_surely_empty(self, spot: Spot) -> Bool {
   @notes.at(spot) is :ground(tile) and (@seen.has(spot) or tile is not :street | :puddle(_))
 }
@@ -188,7 +205,12 @@ fn ScreenPlayer.is_taken(self, spot: Spot) -> Bool {
 }
 
 // For each errand, that's the shop's mat, or else its door, or else wherever she has yet to look.
+// If she's lost, it's any wall to open her eyes on.
 fn ScreenPlayer.goals(self, screen: Screen) -> List<Spot> {
+  if @is_lost {
+    return grid.spots.filter(spot => @notes.at(spot) is :ground(:street) and @is_by_wall(spot))
+  }
+
   quarters = screen.quarters()
   if quarters.is_empty() {
     return if screen.wants_hello() { @lookouts(screen.basilisk.at) } else { [@home] }
@@ -230,10 +252,9 @@ const far = 9999
 fn ScreenPlayer.cost_to_enter(self, spot: Spot) -> Int {
   if @barred.has(spot) { return far }
 
-  is_by_wall = neighbors(spot).any(next => @is_solid(next))
   match @notes.at(spot) {
     :ground(:puddle(_)) => 6  // A splash holds up everyone near, in her way.
-    :ground(:street | :door | :floor | :mat | :home) => if is_by_wall { 1 } else { 2 }
+    :ground(:street | :door | :floor | :mat | :home) => if @is_by_wall(spot) { 1 } else { 2 }
     :ground(_) => far
     else => if @is_taken(spot) { 6 } else { 2 }
   }

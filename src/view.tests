@@ -351,6 +351,12 @@ test "a newcomer who knows only what the screen shows can earn any day's three s
   expect player.app.game.today.has_enough_hellos()
 }
 
+test "even on a day when the newcomer reaches the tea shop's mat without a look inside" {
+  var player = Player(:thursday, u32(each(205, 221)))
+  player.play_by_the_screen()
+  expect player.app.game.stars.get(:thursday) == 3 and player.app.game.today.has_enough_hellos()
+}
+
 test "and so can a neighbor whose map still has yesterday's puddles" {
   set_time_limit(120s)
   var player = Player(:monday, 6)
