@@ -45,9 +45,9 @@ fn greeting(today: Day) -> List<Action>? {
 
 // Returns actions that take one beat: a hello that she needs, a line heard, a step nearer, or else
 // a wait with shut eyes.
-pub fn next_actions(today: Day) -> List<Action> {
+pub fn next_actions(today: Day, is_sociable: Bool = true) -> List<Action> {
   here = today.basilisk.at
-  wants_hello = not today.has_enough_hellos()
+  wants_hello = is_sociable and not today.has_enough_hellos()
   if wants_hello and greeting(today) is some(actions) { return actions }
 
   mats = today.errands.filter(errand => not errand.is_done()).map(errand => errand.shop.mat)

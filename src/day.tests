@@ -156,6 +156,12 @@ pub fn set_errands(edit today: Day, list: [Errand]) { today.errands = copy list 
 
 pub fn set_basilisk(edit today: Day, hers: Pose) { today.basilisk = hers }
 
+// Takes away the walkers and the puddles.
+pub fn clear_streets(edit today: Day) {
+  today.crowd.retain(person => person.shop is not none)
+  today.tiles = town.dry
+}
+
 pub fn add_puddle(edit today: Day, at: Spot) { today.tiles.set(at, :puddle(:rising)) }
 
 // Plays a move with whatever luck it takes for her to hear all of these sounds.

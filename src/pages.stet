@@ -31,6 +31,12 @@ pub fn evening(game: Week) {
       "You were home by six.",
       "Six o'clock came before you were done.",
     )
+    hellos = "{today.hellos().size} of {today.hellos_wanted}"
+    outcome(
+      today.has_enough_hellos(),
+      "You greeted enough neighbors: {hellos}.",
+      "You greeted too few neighbors: {hellos}.",
+    )
   })
 
   ui.column(() => {

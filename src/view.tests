@@ -302,8 +302,8 @@ test "in a terminal that's too small, the game says so and waits" {
   expect player.press("w").text().contains("10:02")
 }
 
-fn Player.play_carefully(edit self) -> Text {
-  for action in careful_player.next_actions(@app.game.today) {
+fn Player.play_carefully(edit self, is_sociable: Bool = true) -> Text {
+  for action in careful_player.next_actions(@app.game.today, is_sociable) {
     (key, _) = action_keys.first_where(((_, bound)) => bound == action) else panic("it has no key")
     @session.send_event(:key(key, :plain))
   }
@@ -324,7 +324,7 @@ test "a careful week, played by the keys, ends in a party" {
     _ = player.press("\r")
     while not player.app.game.today.is_over { expect not player.play_carefully().contains("…") }
     screen = player.press(" ").text()
-    expect screen.contains("{weekday.title} evening") and screen.count("★★★") == Int(weekday) + 1
+    expect screen.contains("{weekday.title} evening") and screen.count("★★★★") == Int(weekday) + 1
     expect screen.contains("Nobody was turned to stone")
     expect screen.contains("The whole town comes") == (weekday is :friday)
     _ = player.press("\r")
@@ -343,18 +343,17 @@ fn Player.play_by_the_screen(edit self, screens: Int = 10 * day.evening) {
   }
 }
 
-test "a newcomer who knows only what the screen shows can earn any day's three stars" {
+test "a newcomer who knows only what the screen shows can earn any day's four stars" {
   set_time_limit(120s)
   var player = Player(each(Weekday.all), u32(each(0..6)))
   player.play_by_the_screen()
-  expect player.app.game.stars.get(player.app.game.weekday) == 3
-  expect player.app.game.today.has_enough_hellos()
+  expect player.app.game.stars.get(player.app.game.weekday) == 4
 }
 
 test "even on a day when the newcomer reaches the tea shop's mat without a look inside" {
   var player = Player(:thursday, u32(each(205, 221)))
   player.play_by_the_screen()
-  expect player.app.game.stars.get(:thursday) == 3 and player.app.game.today.has_enough_hellos()
+  expect player.app.game.stars.get(:thursday) == 4
 }
 
 test "and so can a neighbor whose map still has yesterday's puddles" {
@@ -363,7 +362,7 @@ test "and so can a neighbor whose map still has yesterday's puddles" {
   for weekday in Weekday.all {
     _ = player.press("\r")
     player.play_by_the_screen()
-    expect player.app.game.stars.get(weekday) == 3 and player.app.game.today.has_enough_hellos()
+    expect player.app.game.stars.get(weekday) == 4
     _ = player.press("\r")
   }
 }
@@ -386,7 +385,7 @@ test "a careless day ends with its victims' names, and can be tried again" {
   expect screen.contains("Turned to stone: 1")
 
   evening = player.press(" ".repeat(day.evening)).text()
-  expect evening.contains("a little cross: Mr Penny") and evening.contains("☆☆☆")
+  expect evening.contains("a little cross: Mr Penny") and evening.contains("☆☆☆☆")
   expect evening.contains("went without: buns, stamps") and evening.contains("Six o'clock came")
   expect player.press("r\r").text().contains("Monday 10:00")
 }
@@ -417,7 +416,7 @@ test "a walker who's turned to stone is named at evening, and costs a star" {
   evening = player.press("").text()
   expect evening.contains("a little cross: {name}.") and not evening.contains("Nobody was")
   expect evening.contains("You got everything") and evening.contains("You were home by six")
-  expect evening.contains("★★☆")
+  expect evening.contains("★★★☆")
 }
 
 test "the help fits, and holds the game still" {
@@ -539,4 +538,33 @@ test "the morning's page and the sidebar say how many hellos are wanted" {
   morning = player.press("").text()
   expect morning.contains("Say hello to {neighbors}") and morning.contains("Enter set out")
   expect player.press("\r\r").text().contains("Hellos 0 of {count}")
+}
+
+test "a Monday that's otherwise perfect earns three stars with no hello, and four with one" {
+  is_sociable = each(false, true)
+  var player = Player()
+  while not player.app.game.today.is_over {
+    is_sent_home = player.play_carefully(is_sociable).contains("Now go home")
+    expect is_sociable or not is_sent_home
+  }
+
+  evening = player.press("").text()
+  expect evening.contains(if is_sociable { "★★★★" } else { "★★★☆" })
+  expect evening.contains("You greeted enough neighbors: 1 of 1.") == is_sociable
+  expect evening.contains("You greeted too few neighbors: 0 of 1.") != is_sociable
+}
+
+fn Player.greet(edit self, name: Str) -> Text {
+  week.edit_today(edit @app.game, (edit today) => day.show_in_window(edit today, name))
+  @press("g").text()
+}
+
+fn Player.wait_for_evening(edit self) -> Text { @press("e" + " ".repeat(day.evening)).text() }
+
+test "three hellos earn no star if no errand is finished" {
+  var player = Player()
+  week.edit_today(edit player.app.game, day.clear_streets)
+  for name in ["Gus", "Ida", "Agnes"] { _ = player.greet(name) }
+  evening = player.wait_for_evening()
+  expect evening.contains("☆☆☆☆") and evening.contains("You greeted enough neighbors: 3 of 1.")
 }

@@ -4,7 +4,7 @@ import ./day { Action, Day }
 import ./memory { Memory }
 import ./story { Weekday }
 
-pub const stars_per_day = 3
+pub const stars_per_day = 4
 
 pub type Week {
   pub readonly seed: u32,
@@ -24,7 +24,9 @@ spec fn stars_earned(today: Day) -> Int {
   for_shopping = if done == today.errands.size { 1 } else { 0 }
   for_kindness = if today.victims.size == 0 { 1 } else { 0 }
   for_timing = if today.was_home_in_time { 1 } else { 0 }
-  for_shopping + for_kindness + for_timing
+  hellos = today.greeted.count(name => not today.victims.has(name))
+  for_hellos = if hellos >= today.hellos_wanted { 1 } else { 0 }
+  for_shopping + for_kindness + for_timing + for_hellos
 }
 
 pub fn Week.new(seed: u32, weekday: Weekday) -> Week {
@@ -69,5 +71,10 @@ fn stars_for(today: Day) -> Size {
   if not today.errands.any(errand => errand.is_done()) { return 0 }
 
   has_everything = today.errands.all(errand => errand.is_done())
-  [has_everything, today.victims.is_empty(), today.was_home_in_time].count(is_earned => is_earned)
+  [
+    has_everything,
+    today.victims.is_empty(),
+    today.was_home_in_time,
+    today.has_enough_hellos(),
+  ].count(is_earned => is_earned)
 }

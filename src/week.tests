@@ -4,14 +4,16 @@ import ./shops
 // A game that's in the middle of this day.
 pub fn week_at(take today: Day) -> Week { Week { seed: 1, weekday: :monday, today } }
 
-fn Week.play_carefully(edit self) {
-  for action in careful_player.next_actions(@today) { @play(action) }
+pub fn edit_today(edit game: Week, change: fn(edit Day)) { change(edit game.today) }
+
+fn Week.play_carefully(edit self, is_sociable: Bool = true) {
+  for action in careful_player.next_actions(@today, is_sociable) { @play(action) }
 }
 
 test "a careful player can earn every star" {
   var week = Week(u32(each(0..10)), each(Weekday.all))
   while not week.today.is_over { week.play_carefully() }
-  expect week.stars.get(week.weekday) == stars_per_day and week.today.has_enough_hellos()
+  expect week.stars.get(week.weekday) == stars_per_day
 }
 
 test "nobody is in her gaze when the day begins" (seed: u32, weekday: Weekday) {
@@ -32,7 +34,7 @@ test "a day spent at home earns nothing, and one errand done harmlessly earns a 
   var week = Week(1, :monday)
   goes_out = each(false, true)
   while goes_out and not week.today.errands.any(errand => errand.is_done()) {
-    week.play_carefully()
+    week.play_carefully(is_sociable: false)
   }
 
   week.play(:toggle_eyes)
@@ -44,7 +46,7 @@ test "a day tried again starts as it did, and its stars replace the last try's" 
   var week = Week(1, :tuesday), first_try = Week(1, :tuesday)
   while not week.today.is_over { week.play_carefully() }
   week.begin(:tuesday)
-  expect week.stars.get(:tuesday) == 3
+  expect week.stars.get(:tuesday) == 4
   while not week.today.is_over {
     week.play(:wait)
     first_try.play(:wait)
@@ -81,4 +83,23 @@ test "on a new morning she remembers the streets, but not where people were" {
   expect week.today.memory.figures == newcomer.today.memory.figures
   expect week.today.memory.tiles.at(shops.Shop.post.mat) == :mat
   expect newcomer.today.memory.tiles.at(shops.Shop.post.mat) is none
+}
+
+test "a hello that's taken back earns no star" {
+  var week = Week(1, :monday)
+  while not week.today.errands.any(errand => errand.is_done()) {
+    week.play_carefully(is_sociable: false)
+  }
+
+  day.clear_streets(edit week.today)
+  day.show_in_window(edit week.today, "Gus")
+  if not week.today.has_eyes_open { week.play(:toggle_eyes) }
+  week.play(:call)
+
+  // Either victim costs her the star for kindness.
+  victim = each("Gus", "Ida")
+  day.stand_beside_her(edit week.today, victim)
+  for action in [Action.face(:south), :toggle_eyes] { week.play(action) }
+  while not week.today.is_over { week.play(:wait) }
+  expect week.stars.get(:monday) == if victim == "Gus" { 0 } else { 1 }
 }

@@ -53,7 +53,7 @@ pub fn verdict(stars: Map<Weekday, Size>) -> Str {
 }
 
 test "the party is as good as the week's stars" {
-  expect verdict(Map.of_pairs([(:thursday, 3), (:friday, 3)])).starts_with("The whole town")
-  expect verdict(Map.of_pairs([(:thursday, each(1, 2)), (:friday, 3)])).starts_with("Nearly")
-  expect verdict(Map.of_pairs([(:thursday, 0), (:friday, each(0, 3))])).starts_with("Only Miss")
+  expect verdict(Map.of_pairs([(:thursday, 4), (:friday, 4)])).starts_with("The whole town")
+  expect verdict(Map.of_pairs([(:thursday, each(2, 3)), (:friday, 4)])).starts_with("Nearly")
+  expect verdict(Map.of_pairs([(:thursday, 0), (:friday, each(0, 4))])).starts_with("Only Miss")
 }
