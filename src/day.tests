@@ -156,6 +156,10 @@ pub fn set_errands(edit today: Day, list: [Errand]) { today.errands = copy list 
 
 pub fn set_basilisk(edit today: Day, hers: Pose) { today.basilisk = hers }
 
+pub fn set_record(edit today: Day, greeted: [Text], victims: [Text]) {
+  (today.greeted, today.victims) = (copy greeted, copy victims)
+}
+
 // Takes away the walkers and the puddles.
 pub fn clear_streets(edit today: Day) {
   today.crowd.retain(person => person.shop is not none)

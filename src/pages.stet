@@ -17,7 +17,7 @@ pub fn morning(game: Week) {
 }
 
 pub fn evening(game: Week) {
-  today = game.today
+  (today, friends) = (game.today, game.friends())
   missed = today.errands.filter(errand => not errand.is_done()).map(errand => errand.item)
   ui.column(() => {
     outcome(missed.is_empty(), "You got everything.", "You went without: {missed.join(", ")}.")
@@ -37,6 +37,13 @@ pub fn evening(game: Week) {
       "You greeted enough neighbors: {hellos}.",
       "You greeted too few neighbors: {hellos}.",
     )
+    ui.text(
+      if friends.is_empty() {
+        "You have no friends yet."
+      } else {
+        "Your friends: {friends.join(", ")}."
+      }
+    )
   })
 
   ui.column(() => {
@@ -45,7 +52,7 @@ pub fn evening(game: Week) {
     }
   })
 
-  if game.tomorrow() is none { ui.text(wording.verdict(game.stars)) }
+  if game.tomorrow() is none { ui.text(wording.verdict(game.stars, friends)) }
 }
 
 fn outcome(went_well: Bool, praise: Str, regret: Str) {

@@ -559,12 +559,101 @@ fn Player.greet(edit self, name: Str) -> Text {
   @press("g").text()
 }
 
-fn Player.wait_for_evening(edit self) -> Text { @press("e" + " ".repeat(day.evening)).text() }
+fn Player.skip_to_evening(edit self) -> Text {
+  week.edit_today(edit @app.game, (edit today) => day.set_clock(edit today, day.evening - 1))
+  @press("e ").text()
+}
 
 test "three hellos earn no star if no errand is finished" {
   var player = Player()
   week.edit_today(edit player.app.game, day.clear_streets)
   for name in ["Gus", "Ida", "Agnes"] { _ = player.greet(name) }
-  evening = player.wait_for_evening()
+  evening = player.skip_to_evening()
   expect evening.contains("☆☆☆☆") and evening.contains("You greeted enough neighbors: 3 of 1.")
+}
+
+fn Player.turn_to_stone(edit self, name: Str) -> Text {
+  week.edit_today(edit @app.game, (edit today) => day.stand_beside_her(edit today, name))
+  @press("k").text()
+}
+
+// Presses a key that starts a day, and sets out into dry and empty streets.
+fn Player.set_out(edit self, key: Str = "") -> Text {
+  _ = @press(key)
+  week.edit_today(edit @app.game, day.clear_streets)
+  @press("\r").text()
+}
+
+test "friends last the week, unless they're turned to stone, and a second try brings them back" {
+  var player = Player()
+  _ = player.set_out()
+  for name in ["Ida", "Gus"] { _ = player.greet(name) }
+  expect player.turn_to_stone("Ida").contains("Hellos 1 of 1")
+  expect player.skip_to_evening().contains("Your friends: Gus.")
+
+  _ = player.set_out("\r")
+  _ = player.greet("Agnes")
+  _ = player.turn_to_stone("Gus")
+  expect player.app.game.friends() == ["Agnes"]
+
+  // She tries again from the middle of the day, or from its evening.
+  if each(false, true) {
+    _ = player.press("q")
+  } else {
+    expect player.skip_to_evening().contains("Your friends: Agnes.")
+  }
+
+  expect player.set_out("r").contains("Hellos 0 of 2")
+  expect player.skip_to_evening().contains("Your friends: Gus.")
+
+  for weekday in [Weekday.wednesday, :thursday, :friday] {
+    _ = player.set_out("\r")
+    if weekday is :wednesday { _ = player.greet("Ida") }
+    evening = player.skip_to_evening()
+    expect evening.contains("Your friends: Gus, Ida.")
+    expect evening.contains("Miss Tansy, Gus and Ida come to your party") == (weekday is :friday)
+  }
+}
+
+test "a game that starts on Friday has no friends, so only Miss Tansy comes" {
+  var player = Player(:friday)
+  evening = player.skip_to_evening()
+  expect evening.contains("You have no friends yet.") and evening.contains("Only Miss Tansy comes")
+}
+
+// The words in the box over the map, as if they were on one line. The whole box has to be in view.
+fn box_text(screen: Str) -> Text {
+  rows = screen.lines()
+  top = rows.find_where(row => row.starts_with("╭") or row.starts_with("┌")) else panic("no top")
+  bottom = rows.find_where(row => row.starts_with("╰") or row.starts_with("└")) else panic("no end")
+  rows[top + 1..bottom].join(" ").replace("│", " ").words().list().join(" ")
+}
+
+test "Friday evening's page fits, however the walkers divide into friends and victims" {
+  var rng = random.new(1)
+  walkers = people.scatter(18, 0, [], edit rng).map(person => person.name)
+  (count, harms_keepers) = (each(0..=18), each(false, true))
+  friends = walkers[..count]
+  victims = walkers[count..]
+    + if harms_keepers { shops.Shop.all.map(shop => Text(shop.keeper)) } else { [] }
+
+  var player = Player()
+  for weekday in Weekday.all[1..] {
+    _ = player.skip_to_evening()
+    expect player.press("\r").text().contains(weekday.title)
+    _ = player.press("\r")
+  }
+
+  week.edit_today(
+    edit player.app.game,
+    (edit today) => day.set_record(edit today, friends, victims),
+  )
+  page = box_text(player.skip_to_evening())
+  expect page.starts_with("You went without: cake,") and page.ends_with("r try the day again")
+  expect not page.contains("…") and page.count("☆☆☆☆") == 5
+  expect victims.is_empty() or page.contains("cross: {victims.join(", ")}.")
+  expect friends.is_empty() or page.contains("Your friends: {friends.join(", ")}.")
+  expect page.ends_with(
+    "{wording.verdict(player.app.game.stars, friends)} Enter finish r try the day again"
+  )
 }

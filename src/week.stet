@@ -1,4 +1,4 @@
-// A whole game: one day after another, and the stars that each earned.
+// A whole game: one day after another, the stars that each earned, and her friends.
 import random
 import ./day { Action, Day }
 import ./memory { Memory }
@@ -11,6 +11,7 @@ pub type Week {
   pub readonly weekday: Weekday,
   pub readonly today: Day,
   pub readonly stars: Map<Weekday, Size> = Map(),  // from the last finished try at each day
+  morning_friends: List<Text> = [],
 }
   // A finished day's stars are on the board.
   claim if @today.is_over {
@@ -49,13 +50,22 @@ pub fn Week.play(edit self, action: Action) {
   if @today.is_over { @stars[@weekday] = stars_for(@today) }
 }
 
+// Her friends, in alphabetical order.
+pub fn Week.friends(self) -> List<Text> {
+  var friends = @morning_friends.filter(name => not @today.victims.has(name))
+  for name in @today.hellos() { friends.push_unique(name) }
+  friends.sorted()
+}
+
 pub fn Week.tomorrow(self) -> Weekday? { Weekday.all.get(Int(@weekday) + 1) }
 
-// Starts a day, or starts it again. She keeps what she has learned of the streets.
+// Starts a day, or starts it again. She keeps what she has learned of the streets, but a second
+// try begins with the friends that the first did.
 pub fn Week.begin(edit self, weekday: Weekday) {
   claim @weekday == weekday and identical(@stars, old @stars)
   claim @today.beat == 0 and @today.victims.is_empty()
 
+  if weekday != @weekday { @morning_friends = @friends() }
   @weekday = weekday
   @today = morning(@seed, weekday, @today.memory)
 }

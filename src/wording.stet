@@ -41,19 +41,23 @@ pub fn stars_text(stars: Size) -> Text {
   "★".repeat(stars) + "☆".repeat(week.stars_per_day - stars)
 }
 
-pub fn verdict(stars: Map<Weekday, Size>) -> Str {
-  (earned, possible) = (stars.values().sum(), stars.size * week.stars_per_day)
-  if earned == possible {
+pub fn verdict(stars: Map<Weekday, Size>, friends: [Text]) -> Text {
+  if stars.values().sum() == stars.size * week.stars_per_day {
     "The whole town comes to your party, and nobody so much as stiffens. You are home."
-  } else if earned * 3 >= possible * 2 {
-    "Nearly everyone comes to your party. What's a little petrifaction between neighbors?"
+  } else if friends.last() is some(last) {
+    others = [Text("Miss Tansy")] + friends[..friends.size - 1]
+    "{others.join(", ")} and {last} come to your party. It's just the right size."
   } else {
     "Only Miss Tansy comes to your party. You both face the wall, and have a lovely time."
   }
 }
 
-test "the party is as good as the week's stars" {
-  expect verdict(Map.of_pairs([(:thursday, 4), (:friday, 4)])).starts_with("The whole town")
-  expect verdict(Map.of_pairs([(:thursday, each(2, 3)), (:friday, 4)])).starts_with("Nearly")
-  expect verdict(Map.of_pairs([(:thursday, 0), (:friday, each(0, 4))])).starts_with("Only Miss")
+test "every star brings the whole town to the party, and anything less just Miss Tansy and friends" {
+  perfect = Map.of_pairs<Weekday, Size>([(:thursday, 4), (:friday, 4)])
+  expect verdict(perfect, ["Gus"]).starts_with("The whole town")
+
+  stars = Map.of_pairs<Weekday, Size>([(:thursday, each(0..4)), (:friday, each(0, 4))])
+  expect verdict(stars, []).starts_with("Only Miss Tansy comes")
+  expect verdict(stars, ["Gus"]).starts_with("Miss Tansy and Gus come to")
+  expect verdict(stars, ["Gus", "Ida"]).starts_with("Miss Tansy, Gus and Ida come to")
 }
