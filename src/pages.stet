@@ -82,6 +82,11 @@ pub fn help() {
       + "directly or in a mirror. Watch where they'll face next, and change mirrors or shut your "
       + "eyes in time.",
   )
+  topic(
+    "g",
+    "calls hello, and walkers within ten squares turn to you. One straight ahead would meet "
+      + "your eye, so greet them in a reflection.",
+  )
 }
 
 fn topic(subject: Str, explanation: Str) {

@@ -424,6 +424,9 @@ test "the help fits, and holds the game still" {
   screen = player.press("?w").text()
   expect screen.contains("Your gaze") and screen.contains("seed is 1")
   expect screen.contains("try the step again")
+  page = box_text(screen)
+  expect page.starts_with("Your gaze") and page.ends_with("seed is 1.)") and not page.contains("…")
+  expect page.contains("g calls hello") and page.contains("greet them in a reflection.")
   expect player.app.game.today.beat == 0
 }
 
@@ -536,7 +539,8 @@ test "the morning's page and the sidebar say how many hellos are wanted" {
 
   var player = Player { app: App(Week(1, weekday)), session: ui.Session.new((80, 24)) }
   morning = player.press("").text()
-  expect morning.contains("Say hello to {neighbors}") and morning.contains("Enter set out")
+  expect morning.contains("Say hello to {neighbors}")
+    and box_text(morning).ends_with("Enter set out")
   expect player.press("\r\r").text().contains("Hellos 0 of {count}")
 }
 

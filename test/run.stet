@@ -34,6 +34,8 @@ fn main() {
   wait_for(terminal, edit screen, "10:02")
   terminal.add("e".bytes)
   wait_for(terminal, edit screen, "EYES SHUT")
+  terminal.add("g".bytes)
+  wait_for(terminal, edit screen, "Nobody answers your hello.")
   terminal.add("qy".bytes)
 
   // Read to the end, since it can't end while the terminal's buffer is full.
