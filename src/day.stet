@@ -71,6 +71,7 @@ pub fn Day.new(plan: Plan, take memory: Memory, take rng: Rng) -> Day {
   claim result.has_eyes_open and result.has_just_looked()
   claim result.beat == 0 and not result.is_over and result.errands == plan.errands
   claim result.bumped_at is none
+  claim result.greeted.is_empty() and result.hellos_wanted == plan.hellos_wanted
   claim result.victims.is_empty() and every person in result.crowd { not person.is_stone }
 
   // Nobody starts in her gaze, since the player could have done nothing about it.
@@ -197,6 +198,25 @@ spec fn Day.is_attending_to(self, shop: Shop) -> Bool {
     and sight.gaze_rests_on(@scene(), @basilisk, shop.keeper_at)
 }
 
+// Whether this is a walker who isn't stone, within ten squares of her.
+spec fn Day.is_in_earshot(self, person: Person) -> Bool {
+  person.shop is none and not person.is_stone and 0 < person.pose.at.distance(@basilisk.at) <= 10
+}
+
+// Whether this person was in earshot before, and her open eyes now rest on them but don't meet
+// theirs.
+spec fn Day.has_greeted(self, before: Day, i: Int) -> Bool {
+  0 <= i < min(@crowd.size, before.crowd.size)
+    and before.is_in_earshot(before.crowd[i])
+    and @has_eyes_open
+    and sight.gaze_rests_on(@scene(), @basilisk, @crowd[i].pose.at)
+    and not @meets_her_eye(@crowd[i])
+}
+
+pub spec fn has_no_repeats(names: [Text]) -> Bool {
+  every i in 0..names.size, j in 0..i { names[i] != names[j] }
+}
+
 spec fn Day.has_just_looked(self) -> Bool {
   opaque  // The proof of a move runs out of time if it looks in here.
 
@@ -315,6 +335,20 @@ pub fn Day.play(edit self, action: Action) {
         and @is_attending_to(before.shop)
         and not @has_lost_keeper(old self, before.shop))
   }
+
+  // A call greets exactly those who hear it and are then safely in her gaze, and no other move
+  // greets anyone. Nobody is on the list twice.
+  claim if action is not :call { @greeted == old @greeted }
+  claim if action is :call and not old @is_over {
+    every name: Text {
+      @greeted.has(name)
+        == ((old @greeted).has(name)
+          or any i in 0..@crowd.size { @has_greeted(old self, i) and @crowd[i].name == name })
+    }
+  }
+
+  claim if has_no_repeats(old @greeted) { has_no_repeats(@greeted) }
+  claim @hellos_wanted == old @hellos_wanted
 
   if @is_over { return }
 
@@ -560,20 +594,45 @@ fn Day.fatal_facing(self, at: Spot) -> Direction? {
 // since.
 fn Day.greet(edit self, has_heard: [Bool]) {
   require has_heard.size == @crowd.size
+  claim identical(self, Day { ..old self, greeted: @greeted, news: @news })
+  claim every name: Text {
+    @greeted.has(name)
+      == ((old @greeted).has(name) or any i in 0..@crowd.size {
+        has_heard[i] and @is_watching(@crowd[i]) and @crowd[i].name == name
+      })
+  }
 
+  claim if has_no_repeats(old @greeted) { has_no_repeats(@greeted) }
+
+  var has_answer = false
   for i, person in @crowd {
-    if has_heard[i] and not person.is_stone and @fatal_facing(person.pose.at) is not none {
+    if has_heard[i] and @is_watching(person) {
       @greeted.push_unique(person.name)
       @news.push(:greeted(person.name))
-      return
+      has_answer = true
     }
   }
 
-  @news.push(:greeted_nobody)
+  if not has_answer { @news.push(:greeted_nobody) }
+}
+
+fn Day.is_watching(self, person: Person) -> Bool {
+  claim result
+    == (not person.is_stone
+      and @has_eyes_open
+      and sight.gaze_rests_on(@scene(), @basilisk, person.pose.at))
+
+  not person.is_stone and @fatal_facing(person.pose.at) is not none
 }
 
 // The walkers who count today. Turning someone to stone takes back her hello to them.
-pub fn Day.hellos(self) -> List<Text> { @greeted.filter(name => not @victims.has(name)) }
+pub fn Day.hellos(self) -> List<Text> {
+  claim every name: Text {
+    result.has(name) == (@greeted.has(name) and not @victims.has(name))
+  }
+
+  @greeted.filter(name => not @victims.has(name))
+}
 
 pub fn Day.has_enough_hellos(self) -> Bool { @hellos().size >= @hellos_wanted }
 

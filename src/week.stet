@@ -31,6 +31,8 @@ spec fn stars_earned(today: Day) -> Int {
 }
 
 pub fn Week.new(seed: u32, weekday: Weekday) -> Week {
+  claim every name: Text { not result.is_friend(name) }
+
   Week { seed, weekday, today: morning(seed, weekday, Memory()) }
 }
 
@@ -46,12 +48,31 @@ pub fn Week.play(edit self, action: Action) {
     if other != @weekday or not @today.is_over { @stars.get(other) == (old @stars).get(other) }
   }
 
+  // Only a call makes a friend, and only being turned to stone loses one.
+  claim @morning_friends == old @morning_friends
+  claim every name: Text {
+    if @is_friend(name) and not (old self).is_friend(name) {
+      action is :call and @today.has_eyes_open
+    }
+  }
+
+  claim every name: Text {
+    if (old self).is_friend(name) and not @is_friend(name) { @today.victims.has(name) }
+  }
+
   @today.play(action)
   if @today.is_over { @stars[@weekday] = stars_for(@today) }
 }
 
+spec fn Week.is_friend(self, name: Text) -> Bool {
+  (@morning_friends.has(name) or @today.greeted.has(name)) and not @today.victims.has(name)
+}
+
 // Her friends, in alphabetical order.
 pub fn Week.friends(self) -> List<Text> {
+  claim result.is_sorted()
+  claim every name: Text { result.has(name) == @is_friend(name) }
+
   var friends = @morning_friends.filter(name => not @today.victims.has(name))
   for name in @today.hellos() { friends.push_unique(name) }
   friends.sorted()
@@ -63,7 +84,17 @@ pub fn Week.tomorrow(self) -> Weekday? { Weekday.all.get(Int(@weekday) + 1) }
 // try begins with the friends that the first did.
 pub fn Week.begin(edit self, weekday: Weekday) {
   claim @weekday == weekday and identical(@stars, old @stars)
-  claim @today.beat == 0 and @today.victims.is_empty()
+  claim @today.beat == 0 and @today.victims.is_empty() and @today.greeted.is_empty()
+
+  // A new day keeps her friends as they are, and a second try as they were that morning.
+  claim every name: Text {
+    @is_friend(name)
+      == if weekday == old @weekday {
+        (old @morning_friends).has(name)
+      } else {
+        (old self).is_friend(name)
+      }
+  }
 
   if weekday != @weekday { @morning_friends = @friends() }
   @weekday = weekday
