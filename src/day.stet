@@ -203,6 +203,17 @@ spec fn Day.is_in_earshot(self, person: Person) -> Bool {
   person.shop is none and not person.is_stone and 0 < person.pose.at.distance(@basilisk.at) <= 10
 }
 
+// Whether each walker who was in earshot has stayed where they were, and turned toward her.
+spec fn Day.has_turned_heads(self, before: Day) -> Bool {
+  @crowd.size == before.crowd.size and every i, person in before.crowd {
+    if before.is_in_earshot(person) {
+      @crowd[i].pose
+          == Pose { ..person.pose, facing: person.pose.at.direction_to(before.basilisk.at) }
+        and @crowd[i].mirror == person.mirror
+    }
+  }
+}
+
 // Whether this person was in earshot before, and her open eyes now rest on them but don't meet
 // theirs.
 spec fn Day.has_greeted(self, before: Day, i: Int) -> Bool {
@@ -336,6 +347,9 @@ pub fn Day.play(edit self, action: Action) {
         and not @has_lost_keeper(old self, before.shop))
   }
 
+  // Whatever else they hear, those who hear a call turn to her.
+  claim if action is :call and not old @is_over { @has_turned_heads(old self) }
+
   // A call greets exactly those who hear it and are then safely in her gaze, and no other move
   // greets anyone. Nobody is on the list twice.
   claim if action is not :call { @greeted == old @greeted }
@@ -404,6 +418,7 @@ fn Day.act(edit self, action: Action) {
 
   claim if (old self).has_no_overlap() { @has_no_overlap() }
   claim every i, before in old @crowd { @crowd[i].mirror?.slant == before.mirror?.slant }
+  claim if action is :call { @has_turned_heads(old self) }
 
   match action {
     :step(direction) => @step(direction)
@@ -468,6 +483,7 @@ fn Day.pass_beat(edit self, activity: Activity, her_noise: Noise? = none) {
   claim @crowd.size == (old @crowd).size
   claim if (old self).has_no_overlap() { @has_no_overlap() }
   claim every i, before in old @crowd { @crowd[i].mirror?.slant == before.mirror?.slant }
+  claim if her_noise == @her_call() { @has_turned_heads(old self) }
 
   @beat += 1
   var noises = chimes(@beat) + @chance_noises(activity)
@@ -500,6 +516,8 @@ fn is_on_the_hour(beat: Int) -> Bool { beat % beats_per_hour == 0 }
 
 // The noises that keep to the clock.
 fn chimes(beat: Int) -> List<Noise> {
+  claim every made in result { made.sound is not :hello }
+
   var noises = List<Noise>()
   if is_on_the_hour(beat) { noises.push(Noise { sound: :bell, at: town.belfry }) }
   if beat % 5 == 3 { noises.push(Noise { sound: :cuckoo, at: town.cuckoo_clock }) }
@@ -513,6 +531,8 @@ pub fn keeper_facing(shop: Shop, beat: Size) -> Direction {
 
 // The dog may bark while she's moving about near it, and now and then somebody sneezes.
 fn Day.chance_noises(edit self, activity: Activity) -> List<Noise> {
+  claim every made in result { made.sound is not :hello }
+
   var noises = List<Noise>()
   if activity is :stepping and @basilisk.at.distance(town.kennel) <= 4 and @rng.below(4) == 0 {
     noises.push(Noise { sound: :bark, at: town.kennel })
@@ -641,6 +661,24 @@ pub type Prospect = too_far | would_meet_eye | already_greeted | would_greet
 
 // If her gaze rests on a walker who isn't stone, returns their name and what a call would do.
 pub fn Day.walker_in_gaze(self) -> (Text, Prospect)? {
+  claim (result is not none)
+    == (not @is_over and any person in @crowd { person.shop is none and @is_watching(person) })
+  claim if result is some((name, prospect)) {
+    any person in @crowd {
+      person.name == name
+        and person.shop is none
+        and @is_watching(person)
+        and (prospect is :too_far) == not @is_in_earshot(person)
+        and (prospect is :would_meet_eye)
+          == (@is_in_earshot(person) and @meets_her_eye(Person {
+            ..person,
+            pose: Pose { ..person.pose, facing: person.pose.at.direction_to(@basilisk.at) },
+          }))
+        and (if prospect is :already_greeted { @greeted.has(name) })
+        and (if prospect is :would_greet { not @greeted.has(name) })
+    }
+  }
+
   if @is_over { return none }
 
   for person in @crowd {

@@ -20,6 +20,12 @@ pub fn Noise.reaches(self, listener: Spot) -> Bool { 0 < listener.distance(@at) 
 // A listener turns toward a hello if they hear one, or else toward the nearest noise that they
 // hear.
 pub fn turn_toward(noises: [Noise], listener: Spot) -> Direction? {
+  claim if any noise in noises { noise.sound is :hello and noise.reaches(listener) } {
+    any noise in noises {
+      noise.sound is :hello and result == listener.direction_to(noise.at)
+    }
+  }
+
   heard = noises.filter(noise => noise.reaches(listener))
   chosen = try heard.min_by(noise => (noise.sound is not :hello, listener.distance(noise.at)))
   listener.direction_to(chosen.at)

@@ -86,6 +86,11 @@ pub spec fn gaze_rests_on(scene: Scene, viewer: Pose, at: Spot) -> Bool {
 pub fn Scene.target(self, viewer: Pose) -> Pose? {
   require @bodies.has(viewer.at)
   claim every at: Spot { gaze_rests_on(self, viewer, at) == (result?.at == at) }
+  claim every other: Pose {
+    if @optic(other.at) is :opaque {
+      (result == other) == any squares: Int { face_along_path(self, viewer, other, squares) }
+    }
+  }
 
   path = @gaze(viewer)
   prove every squares in 0..path.size - 1 {
