@@ -39,7 +39,7 @@ There are none.
 - With her eyes open or shut, she hears footsteps within four squares, and can tell from any mat which way the keeper faces, whether or not she has an errand there.
 - Her call carries ten squares, counted along rows and columns and through walls, to where each walker stands as it begins. Keepers and statues take no notice.
 - A walker is greeted if they heard the call, aren't stone after it, and her open eyes then rest on them, by any path. A carried mirror isn't its porter. A call that ends at six still counts.
-- A walker answers with a line of their own every time that they're greeted, and counts once a day. A call that greets nobody says so. No noise pushes either off the screen, and neither pushes off the bell's warning.
+- A walker answers with a line of their own every time that they're greeted, and counts once a day. A call that greets nobody says so. No noise pushes either off the screen, and if the call ends as the belfry creaks, that's shown too.
 - While the day lasts and her gaze rests on a walker who isn't stone, even from a shop's mat, the sidebar names them, and gives the first of these that applies: they're too far to hear, a call would make them meet her eye, they've been greeted today, or `g` will greet them. That's right unless someone who doesn't hear the call changes the path of her gaze.
 - The fourth star is for one hello on Monday, two on Tuesday and Wednesday, and three on Thursday and Friday. The count may go past that.
 - Turning someone to stone ends their friendship and takes back today's hello to them, but no earlier day's star. She can win them back on a later day.

@@ -1,6 +1,6 @@
 # The Considerate Basilisk
 
-A full-screen terminal game. You're a well-meaning basilisk, new in town, and anyone who meets your eye turns to stone until evening. Run five days of errands among windows, puddles and carried mirrors, and see who comes to your housewarming.
+A full-screen terminal game. You're a well-meaning basilisk, new in town, and anyone who meets your eye turns to stone until evening. Run five days of errands among windows, puddles and carried mirrors, say hello to the neighbors, and see who comes to your housewarming.
 
     stet build
     tmp/main                          # a new week
@@ -16,15 +16,18 @@ It needs a terminal of at least 80 by 24, and looks best in 256 colors. With `NO
 | Arrows, or `i` `j` `k` `l` | Turn, without stepping |
 | `e` | Shut or open your eyes |
 | Space | Wait, or on a shop's red mat, listen |
+| `g` | Call out a hello |
 | `?` | Help |
 | `q` | Quit, or try the day again |
 
 - **Your gaze** is the gold line. You can look at people and they can look at you, but not both at once.
-- **The town moves** when you step or wait. People turn toward splashes, sneezes, the dog and the hourly bell.
+- **The town moves** when you step, wait or call. People turn toward splashes, sneezes, the dog and the hourly bell.
 - **If you bump into someone,** try the step again, and they'll change places with you.
 - **With your eyes shut** you're harmless, but you walk at half speed, by a map that's going out of date.
 - **Keepers** talk only while your gaze rests on them. The sidebar says where they'll face next, so change mirrors or shut your eyes in time. Ignore one for too long, and they start again.
-- **Each day has three stars:** for getting everything, for harming nobody, and for being home by six.
+- **A hello** turns every walker within ten squares toward you, and greets the one that your gaze then rests on. Someone straight ahead would meet your eye, so catch them in a reflection. The sidebar says what a call would do.
+- **Whoever you greet is your friend** for the rest of the week, and comes to your party, unless you turn them to stone.
+- **Each day has four stars:** for getting everything, for harming nobody, for being home by six, and for greeting enough walkers.
 
 ## What's proved
 
@@ -45,21 +48,28 @@ It needs a terminal of at least 80 by 24, and looks best in 256 colors. With `NO
 - A move takes just the time that it should, unless evening cuts it short. The day ends when its time is up, or as she comes home with every errand done or spoiled, and never sooner. Then everybody wakes, and no move does anything more. That the clock then says six is only tested.
 - The day's list of victims starts empty, and each move adds exactly those who have just met her eye and weren't stone. That includes the move that ends the day.
 - An errand advances by one line exactly when she listens on the shop's mat, with her open eyes resting on the keeper's square, and the keeper isn't stone after that move. Once done, it stays done. That keepers stay on their squares, and when they start again, are only tested.
-- A finished day's stars follow from its errands, its victims and whether she was home and done, so a day with a victim never earns all three. No move changes another day's stars.
+- A finished day's stars follow from its errands, its victims, its hellos and whether she was home and done, so a day with a victim never earns all four. No move changes another day's stars.
 
 **The crowd**
-- Two tries in a row at a square that she could stand on get her there, unless the day ends first. Turns, blinks, waits and walls in between make no difference, and only someone who isn't stone, or their mirror, can stop the first try. That they do stop it, and where they land when they give way, are only tested.
+- Two tries in a row at a square that she could stand on get her there, unless the day ends first. Turns, blinks, waits, calls and walls in between make no difference, and only someone who isn't stone, or their mirror, can stop the first try. That they do stop it, and where they land when they give way, are only tested.
 - No move loses a person or a mirror, changes a mirror's slant, or leaves two things on one square if each had its own. That each has its own in the morning is only tested.
 - In one stride, a walker steps straight ahead or turns, and never both. Their step always ends on a street. That someone who's left in a doorway does come out is only tested.
 - She hears footsteps in just the directions where there's a walker within four squares, each taken as the nearest of the four. Counting those squares is only tested.
 
+**Hellos and friends**
+- Every walker within ten squares of a call, unless they're stone, stays where they are and turns toward her, whatever else they hear. That they then pause, and that keepers and those further off take no notice, are only tested.
+- A call greets exactly those who were in earshot as it began, and on whom her open eyes then rest without meeting theirs. That includes a call that ends the day, and no other move greets anyone.
+- Her hellos are those whom she has greeted today and not turned to stone, and nobody counts twice. How many each day wants is only tested.
+- The sidebar is given a walker's name just when the day isn't over and her open eyes rest on one who isn't stone. It's told truly whether they're in earshot, whether turning toward her would meet her eye as the town now stands, and otherwise whether they've been greeted. That the call then goes as the sidebar said is only tested.
+- Her friends are that morning's and those whom she has greeted today, less today's victims, in sorted order. A game begins with none. A new day keeps them, and a second try at a day puts back the morning's.
+
 ## What's only tested
 
-The proofs stop short of the screen and the keys. The tests read the map back with their own key to its marks, and check each square against her memory, the gold line against the slants as they're drawn, and that nothing but her own mark changes while her eyes are shut. They check that what she only remembers looks different in 16 colors and in none, too. On every shop's mat, they check that the sidebar warns her exactly when a wait would turn the keeper to stone. They put a walker on each street around her, and check what the screen says of his footsteps and his sneezes, and likewise the way to the dog. They check that other noises leave the bell's warning on the screen. The rest of the sidebar, the news and the evening's page have examples.
+The proofs stop short of the screen and the keys. The tests read the map back with their own key to its marks, and check each square against her memory, the gold line against the slants as they're drawn, and that nothing but her own mark changes while her eyes are shut. They check that what she only remembers looks different in 16 colors and in none, too. On every shop's mat, they check that the sidebar warns her exactly when a wait would turn the keeper to stone. They put a walker on each street around her, and check what the screen says of his footsteps and his sneezes, and likewise the way to the dog. They check that other noises leave the bell's warning on the screen. From many places in a crowd, they check that a call does what the sidebar says, unless someone out of earshot changes the path of her gaze. They check that the fullest sidebar, the help, each morning's page and Friday evening's page, with any number of friends or victims, fit at 80 by 24. The rest of the sidebar, the news, the evening's page and the party have examples.
 
 How people choose their way and turn toward noises is only tested too, and so is that they do just the same whether her eyes are shut or open. On every street, the tests check that only a step or a bump within four squares can set the dog off.
 
 That a day can be won is tested, and isn't proved:
-- A player who knows only what the screen has shown, and not even the plan of the town, earns three stars on six seeds of each day and through one whole week. It also harms nobody in the first part of generated Fridays. In one longer trial, of 500 other seeds of each day, it earned three stars on all 2,500 days.
-- A player that tries each move before making it earns three stars on ten seeds of each day.
+- A player who knows only what the screen has shown, and not even the plan of the town, earns four stars on six seeds of each day and through one whole week. It also harms nobody in the first part of generated Fridays. In one longer trial, of 500 other seeds of each day, it earned four stars on all 2,500 days.
+- A player that tries each move before making it earns four stars on ten seeds of each day.
 - Every keeper can be heard out by what the sidebar tells you, whenever she arrives with 40 minutes to spare.
