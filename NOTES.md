@@ -1,7 +1,7 @@
 # Notes
 
 ## Open questions about the spec
-There are none.
+- Should flags come and go while her eyes are shut? The ticket for flags says that each noise that she hears gets one, until her next step, bump, wait or call. But SPEC.md and rule 3 say that with her eyes shut, the map shows precisely what she last saw, and the ticket doesn't lift that. So the rule wins: the flags stand still with the rest of the map, and catch up when she opens her eyes.
 
 ## Rules that must always hold
 1. Nobody turns to stone unless her eyes are open, and she and they face each other along one clear path of sight. Anybody who does meet her eye turns to stone.
@@ -19,6 +19,8 @@ There are none.
 13. She makes a friend only by a call that they heard, with her open eyes resting on them, and nobody that she has turned to stone since is still a friend.
 14. The hellos, friends and stars on the screen say what really happened.
 15. A careful player, who knows only what the screen has shown, can earn all four stars, as far as the crowd allows.
+16. A flag is only ever on a square where a noise that she heard was made.
+17. Flags change nothing in the town: the same seed and the same keys give the same day as they did before there were flags.
 
 ## Other rules that a player would notice
 - A day runs from 10:00 to 18:00. A step, a wait or a call takes two minutes, and a step with shut eyes takes four. Turning, blinking and walking into a wall take no time.
@@ -31,6 +33,11 @@ There are none.
 - In two minutes a walker steps straight ahead or turns, and never both, apart from letting her by. A porter's mirror follows onto the square that they left.
 - Walkers turn toward her call if they hear it, or else toward the nearest noise that they hear, and stop for a moment. Only she splashes. Keepers turn only for the bell and the cuckoo clock.
 - The belfry creaks two minutes before the bell, and no other noise pushes that off the screen. If one slow step takes in both, the news has just the bell. Sneezes and barks come with no warning, and the dog barks only as she steps or bumps within four squares of it, never while she waits or calls.
+- She hears a noise from twice as far as the townspeople do: a sneeze from eight squares, a bark from sixteen and the cuckoo from six.
+- Each sneeze, bark or cuckoo that she hears flags the square where it was made, in view or not, even if the sneezer walks on or the news has no room for its line. The bell and her own splashes, bumps and calls get no flag.
+- A flag lasts until her next step, bump, wait or call. Turning, blinking and walking into a wall leave it there. A new day, or a second try at one, starts with none.
+- While her eyes are shut, no flag comes or goes, though her own mark may cover one. When she opens them, the flags are those of her last step, bump, wait or call, with both halves of a slow step.
+- A flag stands out in 256 colors, in 16 and in none. It hides no mark, uncovers no person or ground, and still shows whether its square is in view.
 - Walking into someone, or their mirror, costs the step, and makes those nearby look at her. Walking into a statue, or its mirror, changes places with it.
 - If her next step after a bump is toward the same square, she changes places with whoever or whatever is on it by then. It takes a step's usual time, and nobody yelps, though a puddle splashes. Turning, blinking, waiting, calling and walls between the two tries make no difference. A step or a bump toward another square starts afresh, and so does a new day.
 - Someone who lets her by keeps their facing as they change places, and then spends the step's minutes as any walker does, so they may turn into her gaze. A mirror keeps its slant, and rejoins its porter at their next stride.
