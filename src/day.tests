@@ -888,3 +888,13 @@ pub fn day_with_full_sidebar(list: [Errand]) -> Day {
   add_walker(edit today, "Lottie", pose(3, 13, :north))
   today
 }
+
+// Where everyone is, what has just happened and what she has to show for the day.
+pub fn describe(today: Day) -> Text {
+  crowd = today.crowd.map(person => {
+    (person.name, person.pose, person.is_stone, person.mirror?.at else person.pose.at)
+  })
+
+  lines_heard = today.errands.map(errand => errand.lines_heard)
+  "{today.beat} {today.basilisk} {crowd} {today.news} {today.memory.figures} {lines_heard}\n"
+}

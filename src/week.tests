@@ -1,4 +1,6 @@
+import crc
 import ./careful_player
+import ./grid { Direction }
 import ./shops
 
 // A game that's in the middle of this day.
@@ -102,4 +104,24 @@ test "a hello that's taken back earns no star" {
   for action in [Action.face(:south), :toggle_eyes] { week.play(action) }
   while not week.today.is_over { week.play(:wait) }
   expect week.stars.get(:monday) == if victim == "Gus" { 0 } else { 1 }
+}
+
+// A checksum of all that happens in a day of random moves.
+fn course_of_day(seed: u32, weekday: Weekday) -> u32 {
+  moves = Direction.all.map(way => Action.step(way))
+    + Direction.all.map(way => Action.face(way))
+    + [Action.toggle_eyes, :wait, :call]
+  var week = Week(seed, weekday), rng = random.new(seed), course = ""
+  while not week.today.is_over {
+    week.play(moves[rng.below(moves.size)])
+    course.add(day.describe(week.today))
+  }
+
+  crc.crc32(0, course)
+}
+
+// These were recorded before there were flags. Only a change to the town's rules may alter them.
+test "the same seed and the same moves give the same day as they always have" {
+  expect Weekday.all.map(weekday => course_of_day(7, weekday))
+    == [3172070997, 4058000237, 282807671, 2085271416, 123340303]
 }
