@@ -58,6 +58,8 @@ pub type Day {
   pub readonly is_over: Bool = false,
   // all that has happened since her last step, wait or call began
   pub readonly news: List<Event> = [],
+  // where the sneezes, barks and cuckoos in the news were made, as of her last look
+  pub readonly flags: List<Spot> = [],
   pub readonly victims: List<Text> = [],  // who has been turned to stone today
   pub readonly greeted: List<Text> = [],  // who has answered her today, even if they're now stone
   pub readonly was_home_in_time: Bool = false,
@@ -697,10 +699,21 @@ fn Day.prospect(self, walker: Person, fatal: Direction) -> Prospect {
 }
 
 fn Day.look(edit self) {
-  claim identical(self, Day { ..old self, memory: @memory })
+  claim identical(self, Day { ..old self, memory: @memory, flags: @flags })
   claim @has_just_looked() and @memory.keeps_the_rest_of(old @memory)
 
   @memory.look(@scene(), @crowd, @basilisk)
+
+  // Flags are on the map, so like the rest of it they stand still while her eyes are shut.
+  @flags = @news.filter_map(flag_for)
+}
+
+fn flag_for(event: Event) -> Spot? {
+  :heard(made) = event else return none
+  match made.sound {
+    :sneeze | :bark | :cuckoo => made.at
+    :bell | :splash | :yelp | :hello => none
+  }
 }
 
 pub fn Day.is_keeper_stone(self, shop: Shop) -> Bool {

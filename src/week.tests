@@ -125,3 +125,10 @@ test "the same seed and the same moves give the same day as they always have" {
   expect Weekday.all.map(weekday => course_of_day(7, weekday))
     == [3172070997, 4058000237, 282807671, 2085271416, 123340303]
 }
+
+test "a new day, or a second try at one, starts with no flags" {
+  var week = week_at(day.day_after_sneeze())
+  expect week.today.flags.size == 1
+  week.begin(each<Weekday>(:monday, :tuesday))
+  expect week.today.flags.is_empty()
+}
