@@ -41,6 +41,8 @@ table Paint | lit: u8 | faded: u8 {
   gold      | 220     | 220
   scales    | 118     | 118
   eyelid    | 147     | 147
+  flag      | 201     | 165
+  flag_ink  | 16      | 231
 }
 
 // How one square is drawn.
@@ -51,10 +53,14 @@ fn Glyph.new(text: Str, color: Paint, background: Paint) -> Glyph {
 }
 
 pub fn Glyph.run(self, is_lit: Bool = true) -> Run {
+  // A flag is in reverse video, with its paints swapped to match, so that it shows with no colors.
+  reverse = @background is :flag
+  (color, background) = if reverse { (@background, @color) } else { (@color, @background) }
   style = Style {
-    color: @color.shade(is_lit),
-    background: @background.shade(is_lit),
+    color: color.shade(is_lit),
+    background: background.shade(is_lit),
     bold: is_lit,  // With no colors, this is all that tells sight from memory.
+    reverse,
   }
 
   Run { text: @text, style }
@@ -95,8 +101,13 @@ pub fn basilisk_glyph(facing: Direction, has_eyes_open: Bool) -> Glyph {
   Glyph("@{arrow(facing)}", :ink, if has_eyes_open { :scales } else { :eyelid })
 }
 
+// A flag lights up a square and fills its blanks, so it neither hides anything nor adds to it.
+fn flagged(below: Glyph) -> Glyph {
+  Glyph(below.text.replace(" ", "!"), if below.color is :gold { :gold } else { :flag_ink }, :flag)
+}
+
 // `gaze` is empty while her eyes are shut.
-pub fn draw(edit frame: Frame, memory: Memory, basilisk: Pose, gaze: [Pose]) {
+pub fn draw(edit frame: Frame, memory: Memory, basilisk: Pose, gaze: [Pose], flags: [Spot]) {
   var glyphs = Grid.new(spot => ground_glyph(memory, spot))
   for figure in memory.figures {
     glyphs.set(figure.at, figure_glyph(figure.initial, figure.shape))
@@ -106,6 +117,8 @@ pub fn draw(edit frame: Frame, memory: Memory, basilisk: Pose, gaze: [Pose]) {
     at = gaze[i].at
     glyphs.set(at, under_gaze(glyphs.at(at), at, gaze, gaze[i].facing != gaze[i - 1].facing))
   }
+
+  for at in flags { glyphs.set(at, flagged(glyphs.at(at))) }
 
   for spot in grid.spots {
     put(edit frame, spot, glyphs.at(spot).run(memory.in_view.at(spot)))

@@ -1,4 +1,5 @@
 import colors { ColorSupport }
+import ./town
 
 // What a terminal with these colors is told to show.
 fn style_on(terminal: ColorSupport, run: Run) -> Style {
@@ -31,5 +32,50 @@ test "on any terminal, what may have changed can be told from what she sees now"
     // Bold alone is hard to see, so it's only a last resort.
     expect (seen.color, seen.background) != (remembered.color, remembered.background)
     expect seen.color != seen.background and remembered.color != remembered.background
+  }
+}
+
+// All that can be on a square where a noise is made, or that she can remember there.
+fn flaggable_glyphs() -> List<Glyph> {
+  unseen = ground_glyph(Memory(), town.kennel)
+  changeable_glyphs() + [tile_glyph(:kennel), tile_glyph(:cuckoo_clock), unseen]
+}
+
+test "a flag takes the place of nothing but blanks, and leaves her gaze gold" {
+  gaze = [Pose { at: town.home, facing: each(Direction.all) }]
+  gilded = [false, true].map(is_bent => {
+    under_gaze(tile_glyph(:puddle(:rising)), town.home, gaze, is_bent)
+  })
+
+  for glyph in flaggable_glyphs() + gilded {
+    expect flagged(glyph).text.char_list()
+      == glyph.text.char_list().map(char => if char == ' ' { '!' } else { char })
+  }
+
+  expect gilded.all(glyph => flagged(glyph).color is :gold)
+}
+
+// The color that fills a cell around its character.
+fn fill(style: Style) -> Color {
+  if style.reverse { style.color } else { style.background }
+}
+
+test "on any terminal, a flag looks like nothing else, and shows whether its square is in view" {
+  terminal = each<ColorSupport>(:true_color, :ansi256, :ansi16, :no_color)
+  unflagged = Paint.all.filter(paint => paint is not :flag).flat_map(paint => {
+    [true, false].map(is_lit => style_on(terminal, Glyph("xx", paint, paint).run(is_lit)))
+  })
+
+  for flag in flaggable_glyphs().map(flagged) {
+    (seen, remembered) = (style_on(terminal, flag.run(true)), style_on(terminal, flag.run(false)))
+    expect seen.reverse and remembered.reverse and not unflagged.any(style => style.reverse)
+    expect seen != remembered
+    if terminal is :no_color { continue }
+
+    expect (seen.color, seen.background) != (remembered.color, remembered.background)
+    for style in [seen, remembered] {
+      expect style.color != style.background
+      expect not unflagged.any(other => fill(other) == fill(style))
+    }
   }
 }

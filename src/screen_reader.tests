@@ -8,13 +8,19 @@ import ./town { Tile }
 // What one square of the map shows.
 pub type Mark = unseen | ground(Tile) | figure(initial: Char, Shape) | carried(Slant) | gaze | her
 
-pub data Screen { text: Text, marks: Grid<Mark>, is_dim: Grid<Bool>, basilisk: Pose }
+pub data Screen {
+  text: Text,
+  marks: Grid<Mark>,
+  is_dim: Grid<Bool>,
+  flags: List<Spot>,  // in reading order
+  basilisk: Pose,
+}
 
 type Cell = (Char, Style)
 
 // The terminal's numbers for the backgrounds of squares that are unseen, or only remembered.
 const black = 16
-const dim_backgrounds: List<u8> = [black, 17, 22, 23, 52, 53, 233, 235, 238]
+const dim_backgrounds: List<u8> = [black, 17, 22, 23, 52, 53, 165, 233, 235, 238]
 
 pub fn read(frame: Frame) -> Screen {
   rows = frame.runs()[1..grid.height + 1].map(row => {
@@ -23,9 +29,10 @@ pub fn read(frame: Frame) -> Screen {
 
   marks = Grid.new(spot => mark_of(rows[spot.y][spot.x * 2], rows[spot.y][spot.x * 2 + 1].0))
   is_dim = Grid.new(spot => dim_backgrounds.has(background(rows[spot.y][spot.x * 2])))
+  flags = grid.spots.filter(spot => rows[spot.y][spot.x * 2].1.reverse)
   [at] = grid.spots.filter(spot => marks.at(spot) is :her) else panic("she's on the map once")
   basilisk = Pose { at, facing: pointed_way(rows[at.y][at.x * 2 + 1].0) }
-  Screen { text: frame.text(), marks, is_dim, basilisk }
+  Screen { text: frame.text(), marks, is_dim, flags, basilisk }
 }
 
 pub fn Screen.has_eyes_open(self) -> Bool { @text.contains("Eyes open") }
@@ -75,7 +82,8 @@ pub fn Screen.glances(self) -> [Direction; 2]? {
 }
 
 fn background(cell: Cell) -> u8 {
-  :numbered(number) = cell.1.background else panic("every square has a numbered color")
+  shown = if cell.1.reverse { cell.1.color } else { cell.1.background }
+  :numbered(number) = shown else panic("every square has a numbered color")
   number
 }
 
@@ -90,6 +98,7 @@ fn mark_of(left: Cell, right: Char) -> Mark {
     ('A'..='Z', '▒') => :figure(left.0, :statue)
     ('A'..='Z', _) => :figure(left.0, :person(pointed_way(right)))
     (' ', ' ') if background(left) == black => :unseen
+    ('!', '!') => :unseen  // with a flag on it
     else => :ground(plain_tile(left.0))
   }
 }

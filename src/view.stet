@@ -142,7 +142,7 @@ fn board(game: Week) {
   ])
   ui.row(height: :fixed(grid.height), gap: 2, () => {
     ui.canvas(:fixed(map_view.columns), :fill, (edit frame) => {
-      map_view.draw(edit frame, today.memory, today.basilisk, today.gaze())
+      map_view.draw(edit frame, today.memory, today.basilisk, today.gaze(), today.flags)
     })
 
     ui.column(width: :fill, () => sidebar.show(today))
