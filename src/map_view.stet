@@ -70,6 +70,8 @@ fn Paint.shade(self, is_lit: Bool) -> Color {
   :numbered(if is_lit { @lit } else { @faded })
 }
 
+pub fn unseen_glyph() -> Glyph { Glyph("  ", :black, :black) }
+
 pub fn tile_glyph(tile: Tile) -> Glyph {
   match tile {
     :street => Glyph("· ", :mortar, :cobble)
@@ -102,7 +104,7 @@ pub fn basilisk_glyph(facing: Direction, has_eyes_open: Bool) -> Glyph {
 }
 
 // A flag lights up a square and fills its blanks, so it neither hides anything nor adds to it.
-fn flagged(below: Glyph) -> Glyph {
+pub fn flagged(below: Glyph) -> Glyph {
   Glyph(below.text.replace(" ", "!"), if below.color is :gold { :gold } else { :flag_ink }, :flag)
 }
 
@@ -132,7 +134,7 @@ fn put(edit frame: Frame, spot: Spot, run: Run) {
 }
 
 fn ground_glyph(memory: Memory, spot: Spot) -> Glyph {
-  tile = memory.tiles.at(spot) else return Glyph("  ", :black, :black)
+  tile = memory.tiles.at(spot) else return unseen_glyph()
   for shop in Shop.all {
     start = (spot.x - shop.sign_at.x) * 2
     if spot.y == shop.sign_at.y and shop.sign.slice(start, start + 2) is some(letters) {

@@ -37,8 +37,7 @@ test "on any terminal, what may have changed can be told from what she sees now"
 
 // All that can be on a square where a noise is made, or that she can remember there.
 fn flaggable_glyphs() -> List<Glyph> {
-  unseen = ground_glyph(Memory(), town.kennel)
-  changeable_glyphs() + [tile_glyph(:kennel), tile_glyph(:cuckoo_clock), unseen]
+  changeable_glyphs() + [tile_glyph(:kennel), tile_glyph(:cuckoo_clock), unseen_glyph()]
 }
 
 test "a flag takes the place of nothing but blanks, and leaves her gaze gold" {

@@ -1,6 +1,7 @@
 // What the boxes over the map say.
 import extra/term_ui as ui
 import extra/tui { Run }
+import ./map_view
 import ./sidebar { alarm, good, heading }
 import ./story
 import ./week { Week }
@@ -87,6 +88,10 @@ pub fn help() {
     "calls hello, and walkers within ten squares turn to you. One straight ahead would meet "
       + "your eye, so greet them in a reflection.",
   )
+  ui.styled_text([
+    map_view.flagged(map_view.unseen_glyph()).run(),
+    Run { text: " This highlight flags where you just heard a sneeze, bark or cuckoo." },
+  ])
 }
 
 fn topic(subject: Str, explanation: Str) {

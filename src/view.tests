@@ -428,6 +428,7 @@ test "the help fits, and holds the game still" {
   page = box_text(screen)
   expect page.starts_with("Your gaze") and page.ends_with("seed is 1.)") and not page.contains("…")
   expect page.contains("g calls hello") and page.contains("greet them in a reflection.")
+  expect page.contains("!! This highlight flags where you just heard a sneeze, bark or cuckoo.")
   expect player.app.game.today.beat == 0
 }
 
