@@ -72,7 +72,7 @@ pub type Day {
 pub fn Day.new(plan: Plan, take memory: Memory, take rng: Rng) -> Day {
   claim result.has_eyes_open and result.has_just_looked()
   claim result.beat == 0 and not result.is_over and result.errands == plan.errands
-  claim result.bumped_at is none
+  claim result.bumped_at is none and result.flags.is_empty()
   claim result.greeted.is_empty() and result.hellos_wanted == plan.hellos_wanted
   claim result.victims.is_empty() and every person in result.crowd { not person.is_stone }
 
@@ -85,6 +85,7 @@ pub fn Day.new(plan: Plan, take memory: Memory, take rng: Rng) -> Day {
   var today = Day.at_dawn(plan, memory, rng)
   while today.is_gazing_at_anyone() { today = Day.at_dawn(plan, today.memory, today.rng) }
   today.look()
+  prove if today.flags.first() is some(spot) { has_noise_at(today.news, spot) }
   today
 }
 
@@ -237,6 +238,19 @@ spec fn Day.has_just_looked(self) -> Bool {
     and @memory.is_up_to_date(@scene(), @crowd, @basilisk)
 }
 
+// Whether the news has a sneeze, a bark or a cuckoo that was made on this square.
+spec fn has_noise_at(news: [Event], spot: Spot) -> Bool {
+  news.has(:heard(Noise { sound: :sneeze, at: spot }))
+    or news.has(:heard(Noise { sound: :bark, at: spot }))
+    or news.has(:heard(Noise { sound: :cuckoo, at: spot }))
+}
+
+spec fn Day.flags_match_news(self) -> Bool {
+  opaque
+
+  every spot: Spot { @flags.has(spot) == has_noise_at(@news, spot) }
+}
+
 pub fn Day.play(edit self, action: Action) {
   // Until evening, the statues are those who were stone already and those who now meet her eye.
   claim @crowd.size == (old @crowd).size
@@ -366,6 +380,11 @@ pub fn Day.play(edit self, action: Action) {
   claim if has_no_repeats(old @greeted) { has_no_repeats(@greeted) }
   claim @hellos_wanted == old @hellos_wanted
 
+  // With her eyes open, the flags are on just the squares of the sneezes, barks and cuckoos in the
+  // news. With them shut, no flag comes or goes.
+  claim if @has_eyes_open and not old @is_over { @flags_match_news() }
+  claim if not @has_eyes_open { @flags == old @flags }
+
   if @is_over { return }
 
   (started_at, was_out) = (@beat, @basilisk.at != town.home)
@@ -481,11 +500,32 @@ fn Day.move_to(edit self, to: Spot) -> Noise? {
 // How she spends a beat. A bump counts as a step, and a call as a wait.
 type Activity = stepping | waiting
 
+// Whether this noise comes from something that could make it in the next beat, and carries to her.
+spec fn Day.could_hear_next(self, made: Noise) -> Bool {
+  squares = @basilisk.at.distance(made.at)
+  match made.sound {
+    :sneeze => squares <= 8 and any person in @crowd {
+      person.shop is none and not person.is_stone and person.pose.at == made.at
+    }
+    :bark => squares <= 4 and made.at == town.kennel
+    :cuckoo => squares <= 6 and made.at == town.cuckoo_clock
+    :bell => made.at == town.belfry
+    else => false
+  }
+}
+
 fn Day.pass_beat(edit self, activity: Activity, her_noise: Noise? = none) {
   claim @crowd.size == (old @crowd).size
   claim if (old self).has_no_overlap() { @has_no_overlap() }
   claim every i, before in old @crowd { @crowd[i].mirror?.slant == before.mirror?.slant }
   claim if her_noise == @her_call() { @has_turned_heads(old self) }
+
+  // She hears nothing from the wrong place, or from too far away.
+  claim every made: Noise {
+    if @news.has(:heard(made)) and not (old @news).has(:heard(made)) {
+      made == her_noise or (old self).could_hear_next(made)
+    }
+  }
 
   @beat += 1
   var noises = chimes(@beat) + @chance_noises(activity)
@@ -700,7 +740,9 @@ fn Day.prospect(self, walker: Person, fatal: Direction) -> Prospect {
 
 fn Day.look(edit self) {
   claim identical(self, Day { ..old self, memory: @memory, flags: @flags })
+  claim identical(@scene(), old @scene())
   claim @has_just_looked() and @memory.keeps_the_rest_of(old @memory)
+  claim @flags_match_news()
 
   @memory.look(@scene(), @crowd, @basilisk)
 

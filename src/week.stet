@@ -85,6 +85,7 @@ pub fn Week.tomorrow(self) -> Weekday? { Weekday.all.get(Int(@weekday) + 1) }
 pub fn Week.begin(edit self, weekday: Weekday) {
   claim @weekday == weekday and identical(@stars, old @stars)
   claim @today.beat == 0 and @today.victims.is_empty() and @today.greeted.is_empty()
+  claim @today.flags.is_empty()
 
   // A new day keeps her friends as they are, and a second try as they were that morning.
   claim every name: Text {
