@@ -22,8 +22,9 @@ It needs a terminal of at least 80 by 24, and looks best in 256 colors. With `NO
 
 - **Your gaze** is the gold line. You can look at people and they can look at you, but not both at once.
 - **The town moves** when you step, wait or call. People turn toward splashes, sneezes, the dog and the hourly bell.
+- **A flag** marks where you've just heard a sneeze, a bark or the cuckoo, in view or not, until your next step, bump, wait or call. It's a bright magenta square, or with no colors a reversed one, with `!` in any blanks.
 - **If you bump into someone,** try the step again, and they'll change places with you.
-- **With your eyes shut** you're harmless, but you walk at half speed, by a map that's going out of date.
+- **With your eyes shut** you're harmless, but you walk at half speed, by a map that's going out of date. Its flags stand still too, until you open them.
 - **Keepers** talk only while your gaze rests on them. The sidebar says where they'll face next, so change mirrors or shut your eyes in time. Ignore one for too long, and they start again.
 - **A hello** turns every walker within ten squares toward you, and greets the one that your gaze then rests on. Someone straight ahead would meet your eye, so catch them in a reflection. The sidebar says what a call would do.
 - **Whoever you greet is your friend** for the rest of the week, and comes to your party, unless you turn them to stone.
@@ -56,6 +57,10 @@ It needs a terminal of at least 80 by 24, and looks best in 256 colors. With `NO
 - In one stride, a walker steps straight ahead or turns, and never both. Their step always ends on a street. That someone who's left in a doorway does come out is only tested.
 - She hears footsteps in just the directions where there's a walker within four squares, each taken as the nearest of the four. Counting those squares is only tested.
 
+**Flags**
+- After each move with open eyes, the flags are on exactly the squares of the sneezes, barks and cuckoos in the news. While her eyes are shut, no flag comes or goes. A new day, or a second try, starts with none.
+- As two minutes pass, any sneeze that she hears is from a walker's square within eight of her, any bark from the kennel within four, and any cuckoo from the clock within six. That she hears all such noises, that nothing else puts one in the news, and how long the news lasts, are only tested.
+
 **Hellos and friends**
 - Every walker within ten squares of a call, unless they're stone, stays where they are and turns toward her, whatever else they hear. That they then pause, and that keepers and those further off take no notice, are only tested.
 - A call greets exactly those who were in earshot as it began, and on whom her open eyes then rest without meeting theirs. That includes a call that ends the day, and no other move greets anyone.
@@ -65,9 +70,11 @@ It needs a terminal of at least 80 by 24, and looks best in 256 colors. With `NO
 
 ## What's only tested
 
-The proofs stop short of the screen and the keys. The tests read the map back with their own key to its marks, and check each square against her memory, the gold line against the slants as they're drawn, and that nothing but her own mark changes while her eyes are shut. They check that what she only remembers looks different in 16 colors and in none, too. On every shop's mat, they check that the sidebar warns her exactly when a wait would turn the keeper to stone. They put a walker on each street around her, and check what the screen says of his footsteps and his sneezes, and likewise the way to the dog. They check that other noises leave the bell's warning on the screen. From many places in a crowd, they check that a call does what the sidebar says, unless someone out of earshot changes the path of her gaze. They check that the fullest sidebar, the help, each morning's page and Friday evening's page, with any number of friends or victims, fit at 80 by 24. The rest of the sidebar, the news, the evening's page and the party have examples.
+The proofs stop short of the screen and the keys. The tests read the map back with their own key to its marks, and check each square against her memory, the gold line against the slants as they're drawn, and that nothing but her own mark changes while her eyes are shut. They check that what she only remembers looks different in 16 colors and in none, too. On every shop's mat, they check that the sidebar warns her exactly when a wait would turn the keeper to stone. They put a walker on each street around her, and check what the screen says of his footsteps and his sneezes, and likewise the way to the dog. They check that other noises leave the bell's warning on the screen. From many places in a crowd, they check that a call does what the sidebar says, unless someone out of earshot changes the path of her gaze. They check that the fullest sidebar, the help, each morning's page and Friday evening's page, with any number of friends or victims, fit at 80 by 24. They check that each flag is drawn on its square, covers no mark, and looks like nothing else in 256 colors, in 16 and in none. The rest of the sidebar, the news, the evening's page and the party have examples.
 
 How people choose their way and turn toward noises is only tested too, and so is that they do just the same whether her eyes are shut or open. On every street, the tests check that only a step or a bump within four squares can set the dog off.
+
+That flags change nothing in the town is only tested: five days of random moves go just as they did before there were flags, and in generated crowds a move does the same with a flag on every square.
 
 That a day can be won is tested, and isn't proved:
 - A player who knows only what the screen has shown, and not even the plan of the town, earns four stars on six seeds of each day and through one whole week. It also harms nobody in the first part of generated Fridays. In one longer trial, of 500 other seeds of each day, it earned four stars on all 2,500 days.
