@@ -108,6 +108,7 @@ pub fn Scene.eyes_meet(self, one: Pose, other: Pose) -> Bool {
 
   spec length = @gaze(one).size
 
+  // Her gaze goes on past every square before its last, so it meets nobody there.
   prove every squares in 0..length - 1 {
     travel(self, one, squares + 1) is not none and not face_along_path(self, one, other, squares)
   }
