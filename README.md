@@ -32,15 +32,20 @@ It needs a terminal of at least 80 by 24, and looks best in 256 colors. With `NO
 
 ## What's proved
 
+The proofs take three things on trust, and only tests check them:
+- A gaze bends at each window, puddle and mirror, and the right kinds of ground stop it.
+- Distances are counted correctly.
+- She turns, and opens or shuts her eyes, only when you tell her to.
+
 **Her gaze**
 - While a day lasts, each move turns to stone exactly those who then face her open eyes along one path of sight. With her eyes shut, she harms nobody.
-- Every person stops a gaze, and every carried mirror bends it the way that it slants. Which kinds of ground stop or bend one is only tested.
+- Her gaze is worked out from the town as it is, with every person and every carried mirror in place.
 - Eye contact is mutual, and the two gazes pass over the same squares, however many reflections there are. Following a gaze always ends, even in a ring of mirrors.
 
 **Her memory**
 - While her eyes are shut, her memory of the town doesn't change.
 - The day begins with a look, and every move with open eyes ends in one, even a turn or the day's last move. The ground, people and mirrors that she then notes in her field of view are exactly those that are there.
-- What's out of view stays as she remembered it, except for a person or a mirror that she now sees elsewhere. So a look never rubs out something that's still as she saw it, as long as no two people share an initial, which is only tested.
+- Through a day, what's out of view stays as she remembered it, except for a person or a mirror that she now sees elsewhere. So a look never rubs out something that's still as she saw it. That needs everyone to have their own initial, which is only tested.
 - Her field of view takes in the whole of her gaze, and all that it would reach after a quarter turn. Which other squares are in it is only tested.
 
 **The day**
@@ -54,18 +59,18 @@ It needs a terminal of at least 80 by 24, and looks best in 256 colors. With `NO
 **The crowd**
 - Two tries in a row at a square that she could stand on get her there, unless the day ends first. Turns, blinks, waits, calls and walls in between make no difference, and only someone who isn't stone, or their mirror, can stop the first try. That they do stop it, and where they land when they give way, are only tested.
 - No move loses a person or a mirror, changes a mirror's slant, or leaves two things on one square if each had its own. That each has its own in the morning is only tested.
-- In one stride, a walker steps straight ahead or turns, and never both. Their step always ends on a street. That someone who's left in a doorway does come out is only tested.
-- She hears footsteps in just the directions where there's a walker within four squares, each taken as the nearest of the four. Counting those squares is only tested.
+- A walker's own step goes straight ahead, doesn't turn them, and ends on a street. That they never step and turn in the same two minutes, and that someone who's left in a doorway does come out, are only tested.
+- She hears footsteps in just the directions where there's a walker within four squares who isn't stone. Each is given as the nearest of north, east, south and west.
 
 **Flags**
-- After each move with open eyes, the flags are on exactly the squares of the sneezes, barks and cuckoos in the news. While her eyes are shut, no flag comes or goes. A new day, or a second try, starts with none.
-- As two minutes pass, any sneeze that she hears is from a walker's square within eight of her, any bark from the kennel within four, and any cuckoo from the clock within six. That she hears all such noises, that nothing else puts one in the news, and how long the news lasts, are only tested.
+- After each move with open eyes, the flags are on exactly the squares of the sneezes, barks and cuckoos in the news, even those that the screen has no room for. While her eyes are shut, no flag comes or goes. A new day, or a second try, starts with none.
+- Each noise that she hears as time passes comes from the right place: a sneeze from a walker within eight squares, a bark from the kennel within four, and a cuckoo from the clock within six. That she misses none, that the news invents none, and how long a flag lasts, are only tested.
 
 **Hellos and friends**
 - Every walker within ten squares of a call, unless they're stone, stays where they are and turns toward her, whatever else they hear. That they then pause, and that keepers and those further off take no notice, are only tested.
 - A call greets exactly those who were in earshot as it began, and on whom her open eyes then rest without meeting theirs. That includes a call that ends the day, and no other move greets anyone.
 - Her hellos are those whom she has greeted today and not turned to stone, and nobody counts twice. How many each day wants is only tested.
-- The sidebar is given a walker's name just when the day isn't over and her open eyes rest on one who isn't stone. It's told truly whether they're in earshot, whether turning toward her would meet her eye as the town now stands, and otherwise whether they've been greeted. That the call then goes as the sidebar said is only tested.
+- While the day lasts, the sidebar is given a walker's name just when her open eyes rest on one who isn't stone. Its advice is right for the town as it stands: they're too far to hear, a call would make them meet her eye, they've been greeted, or they can be. **That doesn't make a call safe.** Someone out of earshot can step into her gaze as she calls, and spoil the hello or turn to stone. That the call otherwise goes as the sidebar said is only tested.
 - Her friends are that morning's and those whom she has greeted today, less today's victims, in sorted order. A game begins with none. A new day keeps them, and a second try at a day puts back the morning's.
 
 ## What's only tested
@@ -77,6 +82,6 @@ How people choose their way and turn toward noises is only tested too, and so is
 That flags change nothing in the town is only tested: five days of random moves go just as they did before there were flags, and in generated crowds a move does the same with a flag on every square.
 
 That a day can be won is tested, and isn't proved:
-- A player who knows only what the screen has shown, and not even the plan of the town, earns four stars on six seeds of each day and through one whole week. It also harms nobody in the first part of generated Fridays. In one longer trial, of 500 other seeds of each day, it earned four stars on all 2,500 days.
+- A player who knows only what the screen has shown, and not even the plan of the town, earns four stars on six seeds of each day and through one whole week. It also harms nobody in the first part of generated Fridays. In one longer trial, of 500 other seeds of each day, it earned four stars on all 2,500 days. Whole weeks go worse: in a trial of 100, it turned a keeper to stone in 27. She forgets keepers overnight, and it took their shops for empty.
 - A player that tries each move before making it earns four stars on ten seeds of each day.
 - Every keeper can be heard out by what the sidebar tells you, whenever she arrives with 40 minutes to spare.
