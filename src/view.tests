@@ -744,3 +744,39 @@ test "with her eyes shut, no flag comes onto the map or leaves it until she open
   expect later.text().contains("ATCHOO!") and map_cells(later) == map_cells(shut)
   expect player.read_after("e").flags == [Spot { x: 10, y: 12 }]
 }
+
+// What a square of the map shows, which she has to be remembering and not seeing.
+fn Screen.memory_at(self, x: grid.Column, y: grid.Row) -> Text {
+  expect @is_dim.at(Spot { x, y })
+  @text_at(Spot { x, y })
+}
+
+test "at a second try she remembers Miss Tansy, but not Ida, or a keeper that she has never seen" {
+  var player = Player(:monday, 2)
+  expect player.read_after("wwaaaaaaaa").marks.at(Spot { x: 3, y: 12 }) is :figure('I', _)
+  morning = player.read_after("qr\r")
+  expect morning.memory_at(4, 8) == "T↑" and morning.memory_at(3, 12) == "· "
+  expect morning.marks.at(shops.Shop.bakery.keeper_at) is :unseen
+  expect player.read_after("ewwaaaaaaaaa  e").memory_at(4, 8) == "T↑"
+}
+
+test "a keeper that she last saw as a statue is remembered awake, and facing as they do at ten" {
+  var player = Player(:monday, 2)
+  statue = player.read_after("wwaaaaaaaaqr\rewwaaaaaaaaa  ed")
+  expect statue.marks.at(Spot { x: 4, y: 8 }) == :figure('T', :statue)
+  expect player.read_after("qr\r").memory_at(4, 8) == "T←"
+}
+
+test "she remembers Mr Penny as she last saw him, night after night" {
+  var player = Player()
+  week.edit_today(edit player.app.game, (edit today) => {
+    day.set_basilisk(edit today, pose(3, 15, :east))
+  })
+
+  expect player.read_after("  ").text_at(Spot { x: 3, y: 17 }) == "P→"
+  for weekday in [Weekday.tuesday, :wednesday] {
+    _ = player.skip_to_evening()
+    morning = player.read_after("\r\r")
+    expect morning.text.contains("{weekday.title} 10:00") and morning.memory_at(3, 17) == "P→"
+  }
+}
