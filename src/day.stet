@@ -71,6 +71,7 @@ pub type Day {
 
 pub fn Day.new(plan: Plan, take memory: Memory, take rng: Rng) -> Day {
   claim result.has_eyes_open and result.has_just_looked()
+  claim result.memory.keeps_the_rest_of(old memory)
   claim result.beat == 0 and not result.is_over and result.errands == plan.errands
   claim result.bumped_at is none and result.flags.is_empty()
   claim result.greeted.is_empty() and result.hellos_wanted == plan.hellos_wanted

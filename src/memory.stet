@@ -1,6 +1,7 @@
 // What the basilisk can see, and what she remembers of it. The map is drawn from this alone.
 import ./grid { Direction, Grid, Pose, Slant, Spot }
 import ./people { Person }
+import ./shops { Shop }
 import ./sight { Scene }
 import ./town { Tile }
 
@@ -52,6 +53,25 @@ pub spec fn Memory.keeps_the_rest_of(self, before: Memory) -> Bool {
     and every figure in before.figures {
       if not @in_view.at(figure.at) and not @sees(figure) { @figures.has(figure) }
     }
+}
+
+// Whether she remembers each keeper that she did the night before, and nobody else who's out of
+// view.
+pub spec fn Memory.keeps_just_the_keepers_of(self, before: Memory) -> Bool {
+  every shop in Shop.all, earlier in before.figures {
+    if earlier.at == shop.keeper_at and not @in_view.at(earlier.at) and not @sees(earlier) {
+      @figures.has(woken(earlier, shop))
+    }
+  }
+    and every figure in @figures {
+      @in_view.at(figure.at) or any shop in Shop.all, earlier in before.figures {
+        earlier.at == shop.keeper_at and figure == woken(earlier, shop)
+      }
+    }
+}
+
+spec fn woken(keeper: Figure, shop: Shop) -> Figure {
+  if keeper.shape is :statue { Figure { ..keeper, shape: :person(shop.glance(0)) } } else { keeper }
 }
 
 // Whether the same person, or the same mirror, is anywhere in view.

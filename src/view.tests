@@ -359,7 +359,9 @@ test "even on a day when the newcomer reaches the tea shop's mat without a look 
 
 test "and so can a neighbor whose map still has yesterday's puddles" {
   set_time_limit(120s)
-  var player = Player(:monday, 6)
+
+  // On the last three seeds, it comes to a shop on Friday by a way that looks in at the keeper.
+  var player = Player(:monday, each<u32>(6, 9001, 9002, 9015))
   for weekday in Weekday.all {
     _ = player.press("\r")
     player.play_by_the_screen()

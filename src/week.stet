@@ -86,6 +86,7 @@ pub fn Week.begin(edit self, weekday: Weekday) {
   claim @weekday == weekday and identical(@stars, old @stars)
   claim @today.beat == 0 and @today.victims.is_empty() and @today.greeted.is_empty()
   claim @today.flags.is_empty()
+  claim @today.memory.keeps_just_the_keepers_of(old @today.memory)
 
   // A new day keeps her friends as they are, and a second try as they were that morning.
   claim every name: Text {

@@ -87,6 +87,36 @@ test "on a new morning she remembers the streets, but not where people were" {
   expect newcomer.today.memory.tiles.at(shops.Shop.post.mat) is none
 }
 
+type Doing = visit(shops.Shop, Direction) | play(Action) | sleep | try_again
+
+test "whatever she does, a keeper's square that she has seen never looks empty" (
+  seed: u32,
+  doings: [Doing; 30],
+) {
+  var week = Week(seed, :monday)
+  for doing in doings {
+    match doing {
+      :visit(shop, facing) => {
+        day.set_basilisk(edit week.today, grid.Pose { at: shop.mat, facing })
+        week.play(:wait)
+      }
+      :play(action) => week.play(action)
+      :sleep => week.begin(week.tomorrow() else continue)
+      :try_again => week.begin(week.weekday)
+    }
+
+    memory = week.today.memory
+    for shop in shops.Shop.all {
+      shown = memory.figures.filter(figure => figure.at == shop.keeper_at)
+      expect shown.size == if memory.tiles.at(shop.keeper_at) is none { 0 } else { 1 }
+      for keeper in shown {
+        expect keeper.initial == Char(shop.sign[0])
+        expect keeper.shape is :person(_) or week.today.victims.has(shop.keeper)
+      }
+    }
+  }
+}
+
 test "a hello that's taken back earns no star" {
   var week = Week(1, :monday)
   while not week.today.errands.any(errand => errand.is_done()) {
