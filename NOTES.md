@@ -10,7 +10,7 @@
 4. The townspeople go on moving while her eyes are shut.
 5. A statue stays stone until evening, and at evening everybody wakes.
 6. An errand gets done only by hearing out a keeper who isn't stone.
-7. A careful player, who knows only what the screen has shown, can do a day's errands without harming anyone. People give way to her, but a day needn't be winnable in time whatever the crowd does.
+7. A careful player, who knows only what the screen has shown, can do a day's errands, and play whole weeks, without harming anyone. People give way to her, but a day needn't be winnable in time whatever the crowd does.
 8. While her eyes are open, what's lit on the map is as it is now, and each arrow and slant is drawn the way that it lies.
 9. The day's victims and stars say what really happened, and the day never ends before its time.
 10. Two tries in a row at a square that she could stand on always get her there, unless the day ends first.
@@ -29,7 +29,8 @@
 - Everyone faces one of four ways. Every reflector is slanted and works on both sides, so she can never meet her own eye. A puddle has a slant too, and turns a gaze by a right angle, as a window does.
 - People, statues, walls and trees stop a gaze. Counters and the flower bed don't. Whoever stands in a puddle covers it.
 - She sees more than she gazes at: what's ahead of her or level with her, even past other people, and what's reflected from ahead or either side.
-- She remembers a person where she last saw them, until she sees that square or that person again. The same goes for a carried mirror, apart from its porter. Overnight she forgets people, and remembers streets and yesterday's puddles.
+- She remembers a person where she last saw them, until she sees that square or that person again. The same goes for a carried mirror, apart from its porter.
+- Overnight, and at a second try, she forgets walkers and their mirrors. She remembers the streets, yesterday's puddles, and every keeper that she has seen, facing as she last saw them. One that she last saw as a statue is drawn awake, facing as they do at ten.
 - In two minutes a walker steps straight ahead or turns, and never both, apart from letting her by. A porter's mirror follows onto the square that they left.
 - Walkers turn toward her call if they hear it, or else toward the nearest noise that they hear, and stop for a moment. Only she splashes. Keepers turn only for the bell and the cuckoo clock.
 - The belfry creaks two minutes before the bell, and no other noise pushes that off the screen. If one slow step takes in both, the news has just the bell. Sneezes and barks come with no warning, and the dog barks only as she steps or bumps within four squares of it, never while she waits or calls.

@@ -91,6 +91,9 @@ pub fn Day.new(plan: Plan, take memory: Memory, take rng: Rng) -> Day {
 }
 
 fn Day.at_dawn(plan: Plan, take memory: Memory, take rng: Rng) -> Day {
+  claim identical(result.memory, old memory)
+  claim every person in result.crowd { not person.is_stone }
+
   tiles = town.after_rain(plan.puddles, edit rng)
   basilisk = Pose { at: town.home, facing: :north }
   crowd = Shop.all.map(people.keeper_of)

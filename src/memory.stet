@@ -120,7 +120,14 @@ pub fn Memory.look(edit self, scene: Scene, crowd: [Person], viewer: Pose) {
   @figures.append(seen)
 }
 
-pub fn Memory.forget_people(edit self) { @figures.clear() }
+// By morning a walker could be anywhere. But keepers never leave their squares, and statues wake.
+pub fn Memory.sleep(edit self) {
+  @figures = @figures.filter_map(figure => {
+    shop = try Shop.all.first_where(shop => shop.keeper_at == figure.at)
+    at_ten = Shape.person(people.keeper_of(shop).pose.facing)
+    Figure { ..figure, shape: if figure.shape is :statue { at_ten } else { figure.shape } }
+  })
+}
 
 fn figures_of(person: Person) -> List<Figure> {
   claim result.size == if person.mirror is none { 1 } else { 2 }

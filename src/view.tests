@@ -757,7 +757,7 @@ test "at a second try she remembers Miss Tansy, but not Ida, or a keeper that sh
   var player = Player(:monday, 2)
   expect player.read_after("wwaaaaaaaa").marks.at(Spot { x: 3, y: 12 }) is :figure('I', _)
   morning = player.read_after("qr\r")
-  expect morning.memory_at(4, 8) == "T↑" and morning.memory_at(3, 12) == "· "
+  expect morning.memory_at(4, 8) == "T↑" and morning.text_at(Spot { x: 3, y: 12 }) == "· "
   expect morning.marks.at(shops.Shop.bakery.keeper_at) is :unseen
   expect player.read_after("ewwaaaaaaaaa  e").memory_at(4, 8) == "T↑"
 }

@@ -37,7 +37,7 @@ pub fn Week.new(seed: u32, weekday: Weekday) -> Week {
 }
 
 fn morning(seed: u32, weekday: Weekday, take memory: Memory) -> Day {
-  memory.forget_people()
+  memory.sleep()
   Day.new(story.plan(weekday), memory, random.stream(seed, Int(weekday)))
 }
 
@@ -80,8 +80,8 @@ pub fn Week.friends(self) -> List<Text> {
 
 pub fn Week.tomorrow(self) -> Weekday? { Weekday.all.get(Int(@weekday) + 1) }
 
-// Starts a day, or starts it again. She keeps what she has learned of the streets, but a second
-// try begins with the friends that the first did.
+// Starts a day, or starts it again. She keeps what she has learned of the streets and the keepers,
+// but a second try begins with the friends that the first did.
 pub fn Week.begin(edit self, weekday: Weekday) {
   claim @weekday == weekday and identical(@stars, old @stars)
   claim @today.beat == 0 and @today.victims.is_empty() and @today.greeted.is_empty()

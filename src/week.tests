@@ -2,6 +2,7 @@ import crc
 import ./careful_player
 import ./grid { Direction }
 import ./shops
+import ./town
 
 // A game that's in the middle of this day.
 pub fn week_at(take today: Day) -> Week { Week { seed: 1, weekday: :monday, today } }
@@ -77,12 +78,13 @@ test "a bump doesn't count as a first try on a new day" {
   }
 }
 
-test "on a new morning she remembers the streets, but not where people were" {
+test "on a new morning she remembers the streets, but not where walkers were" {
   var week = Week(1, :monday)
   for _ in 0..30 { week.play_carefully() }
   week.begin(:tuesday)
   newcomer = Week(1, :tuesday)
-  expect week.today.memory.figures == newcomer.today.memory.figures
+  expect week.today.memory.figures.filter(figure => town.dry.at(figure.at) is not :floor)
+    == newcomer.today.memory.figures
   expect week.today.memory.tiles.at(shops.Shop.post.mat) == :mat
   expect newcomer.today.memory.tiles.at(shops.Shop.post.mat) is none
 }
