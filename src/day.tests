@@ -1047,3 +1047,18 @@ test "in any crowd, a flag is where its noise was made, and makes no difference 
     }
   }
 }
+
+pub fn edit_walker(edit today: Day, name: Str, change: fn(edit Person)) {
+  edit walker = today.crowd.first_where(person => person.name == name) else panic("nobody has it")
+  change(edit walker)
+}
+
+// Her gaze goes east along the street to Agnes's mirror, and comes back to Gus by way of a puddle.
+pub fn day_with_porter(squares_to_agnes: Int) -> Day {
+  var today = day_with_gus(pose(16 - squares_to_agnes, 12, :east), pose(13, 11, :north))
+  mirror = Mirror { at: Spot { x: 15, y: 12 }, slant: :rising }
+  add_walker(edit today, "Agnes", pose(16, 12, :east), mirror)
+  today.tiles.set(Spot { x: 15, y: 11 }, :puddle(:falling))
+  today.play(:toggle_eyes)
+  today
+}

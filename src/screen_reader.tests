@@ -52,6 +52,9 @@ fn Screen.sidebar_words(self) -> List<List<Text>> {
   })
 }
 
+// The sidebar's words, as if they were on one line.
+pub fn Screen.sidebar_text(self) -> Text { @sidebar_words().flat_map(words => words).join(" ") }
+
 // The parts of town that her list still sends her to.
 pub fn Screen.quarters(self) -> List<Text> {
   @sidebar_words()

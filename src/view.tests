@@ -782,3 +782,38 @@ test "she remembers Mr Penny as she last saw him, night after night" {
     expect morning.text.contains("{weekday.title} 10:00") and morning.memory_at(3, 17) == "P→"
   }
 }
+
+test "the sidebar doesn't promise Dora a hello while Jonah, out of earshot, faces her gaze" {
+  var player = Player(:wednesday, 1340)
+  screen = player.read_after(" ")
+  expect screen.marks.at(Spot { x: 20, y: 6 }) == :figure('J', :person(:west))
+  expect screen.sidebar_text().contains("You see Dora, but someone may cut in.")
+  expect not screen.text.contains("g will greet")
+
+  // The call itself goes as it always did.
+  expect player.press("g").text().contains("You meet Jonah's eye")
+}
+
+test "it does if he faces away or is stone, and then g greets her and harms nobody" {
+  var player = Player(:wednesday, 1340)
+  _ = player.press(" ")
+  is_stone = each(false, true)
+  week.edit_today(edit player.app.game, (edit today) => {
+    day.edit_walker(edit today, "Jonah", (edit jonah) => {
+      if is_stone { jonah.is_stone = true } else { jonah.pose.facing = :east }
+    })
+  })
+
+  expect player.read_after("").sidebar_text().contains("You see Dora. g will greet them.")
+  _ = player.press("g")
+  expect player.app.game.today.hellos() == ["Dora"] and player.app.game.today.victims.is_empty()
+}
+
+test "it promises a hello in Agnes's mirror if she's ten squares away, but not eleven" {
+  (squares, advice) = each<(Int, Str)>(
+    (10, "You see Gus. g will greet them."),
+    (11, "You see Gus, but someone may cut in."),
+  )
+
+  expect read_day(day.day_with_porter(squares)).sidebar_text().contains(advice)
+}
