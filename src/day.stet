@@ -384,6 +384,13 @@ pub fn Day.play(edit self, action: Action) {
   claim if has_no_repeats(old @greeted) { has_no_repeats(@greeted) }
   claim @hellos_wanted == old @hellos_wanted
 
+  // When the sidebar says that a call will greet someone, it does, and nobody turns to stone.
+  claim if action is :call
+      and (old self).has_no_overlap()
+      and (old self).walker_in_gaze() is some((name, :would_greet)) {
+    @greeted.has(name) and @victims == old @victims
+  }
+
   // With her eyes open, the flags are on just the squares of the sneezes, barks and cuckoos in the
   // news. With them shut, no flag comes or goes.
   claim if @has_eyes_open and not old @is_over { @flags_match_news() }

@@ -1062,3 +1062,36 @@ pub fn day_with_porter(squares_to_agnes: Int) -> Day {
   today.play(:toggle_eyes)
   today
 }
+
+// Her gaze goes out of earshot along the street, and two puddles bring it back to Gus.
+pub fn day_with_long_gaze() -> Day {
+  var today = day_with_gus(pose(5, 12, :east), pose(13, 11, :north))
+  today.tiles.set(Spot { x: 18, y: 12 }, :puddle(:rising))
+  today.tiles.set(Spot { x: 18, y: 11 }, :puddle(:falling))
+  today.play(:toggle_eyes)
+  today
+}
+
+// The same day, for each way that Ida could be walking near her gaze, with a mirror or without.
+pub fn with_passer_by(today: Day) -> List<Day> {
+  (gaze, taken) = (today.gaze(), today.taken_squares())
+  free = grid.spots.filter(spot => town.dry.at(spot).is_street() and not taken.has(spot))
+  var days = List<Day>()
+  for at in free.filter(spot => gaze.any(ray => ray.at.distance(spot) <= 1)) {
+    var mirrors: List<Mirror?> = [none]
+    for beside in free.filter(spot => spot.distance(at) == 1) {
+      for slant in grid.Slant.all { mirrors.push(Mirror { at: beside, slant }) }
+    }
+
+    for mirror in mirrors {
+      for facing in Direction.all {
+        var tried = Day { ..today, rng: random.new(days.size) }
+        tried.crowd.push(Person { name: "Ida", initial: 'I', pose: Pose { at, facing }, mirror })
+        tried.petrify()
+        days.push(tried)
+      }
+    }
+  }
+
+  days
+}

@@ -78,7 +78,7 @@ fn check_call(before: Day) -> Text? {
   if gazed_at.pose.at.distance(before.basilisk.at) > 10 {
     expect said[0] == "too far to hear" and not after.news.has(:greeted(name))
   } else if day.has_stranger_crossed_gaze(before, after) {
-    expect said[0] != "too far to hear"
+    expect said[0] != "too far to hear" and said[0] != "g will greet"
   } else if after.victims.has(name) {
     expect said[0] == "would meet your eye" and after.news.has(:greeted_nobody)
   } else {
@@ -103,6 +103,15 @@ test "anywhere in a crowd, the sidebar names the walker in her gaze and says wha
   }
 
   expect kinds_seen.size == 4
+}
+
+test "whoever else is about, a hello that the sidebar promises comes, and nobody turns to stone" {
+  var promises = 0
+  for before in day.with_passer_by(each(day.day_with_long_gaze(), day.day_with_porter(10))) {
+    if check_call(before) == "g will greet" { promises += 1 }
+  }
+
+  expect promises > 0
 }
 
 test "the count may pass what's wanted, and she's sent home only with enough and nothing to get" {
