@@ -21,6 +21,7 @@
 15. A careful player, who knows only what the screen has shown, can earn all four stars, as far as the crowd allows.
 16. A flag is only ever on a square where a noise that she heard was made.
 17. Flags change nothing in the town: the same seed and the same keys give the same day as they did before there were flags.
+18. When the sidebar says that `g` will greet someone, it does, and nobody turns to stone.
 
 ## Other rules that a player would notice
 - A day runs from 10:00 to 18:00. A step, a wait or a call takes two minutes, and a step with shut eyes takes four. Turning, blinking and walking into a wall take no time.
@@ -48,7 +49,8 @@
 - Her call carries ten squares, counted along rows and columns and through walls, to where each walker stands as it begins. Keepers and statues take no notice.
 - A walker is greeted if they heard the call, aren't stone after it, and her open eyes then rest on them, by any path. A carried mirror isn't its porter. A call that ends at six still counts.
 - A walker answers with a line of their own every time that they're greeted, and counts once a day. A call that greets nobody says so. No noise pushes either off the screen, and if the call ends as the belfry creaks, that's shown too.
-- While the day lasts and her gaze rests on a walker who isn't stone, even from a shop's mat, the sidebar names them, and gives the first of these that applies: they're too far to hear, a call would make them meet her eye, they've been greeted today, or `g` will greet them. That's right unless someone who doesn't hear the call changes the path of her gaze.
+- While the day lasts and her gaze rests on a walker who isn't stone, even from a shop's mat, the sidebar names them, and gives the first of these that applies: they're too far to hear, a call would make them meet her eye, they've been greeted today, someone may cut in, or `g` will greet them.
+- Someone may cut in if any walker who's too far to hear, and isn't stone, either carries a mirror that bends her gaze, or is one step straight ahead from a free street or puddle that her gaze crosses. It makes no difference whether she can see them, or whether they have stopped for a moment.
 - The fourth star is for one hello on Monday, two on Tuesday and Wednesday, and three on Thursday and Friday. The count may go past that.
 - Turning someone to stone ends their friendship and takes back today's hello to them, but no earlier day's star. She can win them back on a later day.
 - Trying a day again puts her friends back as they were that morning. A game started with `--day` begins with none.

@@ -710,7 +710,7 @@ pub fn Day.hellos(self) -> List<Text> {
 pub fn Day.has_enough_hellos(self) -> Bool { @hellos().size >= @hellos_wanted }
 
 // What a call would do to a walker that her gaze rests on.
-pub type Prospect = too_far | would_meet_eye | already_greeted | would_greet
+pub type Prospect = too_far | would_meet_eye | already_greeted | may_be_cut_off | would_greet
 
 // If her gaze rests on a walker who isn't stone, returns their name and what a call would do.
 pub fn Day.walker_in_gaze(self) -> (Text, Prospect)? {
@@ -728,7 +728,10 @@ pub fn Day.walker_in_gaze(self) -> (Text, Prospect)? {
             pose: Pose { ..person.pose, facing: person.pose.at.direction_to(@basilisk.at) },
           }))
         and (if prospect is :already_greeted { @greeted.has(name) })
-        and (if prospect is :would_greet { not @greeted.has(name) })
+        and (if prospect is :may_be_cut_off | :would_greet {
+          not @greeted.has(name)
+            and (prospect is :may_be_cut_off) == any other in @crowd { @could_cut_in(other) }
+        })
     }
   }
 
@@ -746,7 +749,20 @@ pub fn Day.walker_in_gaze(self) -> (Text, Prospect)? {
 fn Day.prospect(self, walker: Person, fatal: Direction) -> Prospect {
   if not @would_hear_call(walker) { return :too_far }
   if walker.pose.at.direction_to(@basilisk.at) == fatal { return :would_meet_eye }
-  if @greeted.has(walker.name) { :already_greeted } else { :would_greet }
+  if @greeted.has(walker.name) { return :already_greeted }
+  if @crowd.any(person => @could_cut_in(person)) { :may_be_cut_off } else { :would_greet }
+}
+
+// Those who hear a call stand still. Any other walker may stride on, and change where her gaze
+// goes.
+fn Day.could_cut_in(self, person: Person) -> Bool {
+  if not person.is_walking() or @would_hear_call(person) { return false }
+
+  crossed = @gaze().map(ray => ray.at)
+  if person.mirror is some(mirror) and crossed.has(mirror.at) { return true }
+
+  ahead = person.pose.at.next(person.pose.facing) else return false
+  crossed.has(ahead) and town.dry.at(ahead).is_street() and not @taken_squares().has(ahead)
 }
 
 fn Day.look(edit self) {

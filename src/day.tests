@@ -865,6 +865,29 @@ pub fn has_stranger_crossed_gaze(before: Day, after: Day) -> Bool {
   false
 }
 
+// Whether anyone out of earshot has a mirror where her gaze bends, or faces a free street in it.
+pub fn could_stranger_cross_gaze(today: Day) -> Bool {
+  gaze = today.gaze()
+  strangers = today.crowd.filter(person => {
+    person.shop is none
+      and not person.is_stone
+      and squares_between(person.pose, today.basilisk) > 10
+  })
+
+  for i in 1..gaze.size {
+    at = gaze[i].at
+    is_bent = gaze[i].facing != gaze[i - 1].facing
+    is_free = today.tiles.at(at) is :street | :puddle(_)
+      and not today.crowd.any(person => person.takes_up(at))
+    for stranger in strangers {
+      if is_bent and stranger.mirror?.at == at { return true }
+      if is_free and stranger.pose.at.next(stranger.pose.facing) == at { return true }
+    }
+  }
+
+  false
+}
+
 // She has left a keeper waiting for as long as they will.
 pub fn try_patience(edit today: Day) {
   var errand = Errand(:bakery, "buns", "One.\nTwo.")
@@ -1066,8 +1089,8 @@ pub fn day_with_porter(squares_to_agnes: Int) -> Day {
 // Her gaze goes out of earshot along the street, and two puddles bring it back to Gus.
 pub fn day_with_long_gaze() -> Day {
   var today = day_with_gus(pose(5, 12, :east), pose(13, 11, :north))
-  today.tiles.set(Spot { x: 18, y: 12 }, :puddle(:rising))
-  today.tiles.set(Spot { x: 18, y: 11 }, :puddle(:falling))
+  today.tiles.set(Spot { x: 17, y: 12 }, :puddle(:rising))
+  today.tiles.set(Spot { x: 17, y: 11 }, :puddle(:falling))
   today.play(:toggle_eyes)
   today
 }

@@ -75,6 +75,7 @@ fn walker(name: Str, prospect: Prospect) {
     :too_far => ui.text("{name} is\ntoo far to hear.", quiet)
     :would_meet_eye => ui.text("Don't call! {name}\nwould meet your eye.", alarm)
     :already_greeted => ui.text("{name} has been\ngreeted today.", quiet)
+    :may_be_cut_off => ui.text("You see {name}, but\nsomeone may cut in.", alarm)
     :would_greet => ui.text("You see {name}.\ng will greet them.", good)
   }
 }

@@ -63,9 +63,8 @@ test "on any mat, the sidebar warns her exactly when a wait would turn the keepe
 // Checks what the sidebar says of a call against what one does, and returns the words that it used.
 fn check_call(before: Day) -> Text? {
   shown = text_for(before)
-  said = ["too far to hear", "would meet your eye", "greeted today", "g will greet"].filter(
-    words => shown.contains(words)
-  )
+  advice = ["too far to hear", "would meet your eye", "greeted today", "may cut in", "g will greet"]
+  said = advice.filter(words => shown.contains(words))
   gazed_at = day.walker_at_end_of_gaze(before) else {
     expect said.is_empty()
     return none
@@ -82,7 +81,8 @@ fn check_call(before: Day) -> Text? {
   } else if after.victims.has(name) {
     expect said[0] == "would meet your eye" and after.news.has(:greeted_nobody)
   } else {
-    expect said[0] == if before.hellos().has(name) { "greeted today" } else { "g will greet" }
+    offer = if day.could_stranger_cross_gaze(before) { "may cut in" } else { "g will greet" }
+    expect said[0] == if before.hellos().has(name) { "greeted today" } else { offer }
     expect after.news.has(:greeted(name)) and after.hellos().has(name)
     expect after.victims == before.victims
   }
@@ -106,12 +106,25 @@ test "anywhere in a crowd, the sidebar names the walker in her gaze and says wha
 }
 
 test "whoever else is about, a hello that the sidebar promises comes, and nobody turns to stone" {
-  var promises = 0
-  for before in day.with_passer_by(each(day.day_with_long_gaze(), day.day_with_porter(10))) {
-    if check_call(before) == "g will greet" { promises += 1 }
-  }
+  days = day.with_passer_by(each(day.day_with_long_gaze(), day.day_with_porter(10)))
+  said = days.filter_map(check_call)
+  expect said.has("g will greet") and said.has("may cut in")
+}
 
-  expect promises > 0
+test "the warning that someone may cut in looks like one, and leaves the other advice as it was" {
+  var today = day.day_with_porter(11), session = ui.Session.new((22, grid.height))
+  frame = session.render((edit provider) => with ui.View = edit provider { show(today) })
+  expect frame.runs().any(row => row.any(run => run.text.contains("cut in") and run.style == alarm))
+
+  // It takes two rows even with the longest name, as the other advice does.
+  day.edit_walker(edit today, "Gus", (edit gus) => gus.name = "Lottie")
+  expect text_for(today).lines().last_items(2).map(line => Text(line.trim()))
+    == ["You see Lottie, but", "someone may cut in."]
+
+  day.set_record(edit today, ["Lottie"], [])
+  expect text_for(today).contains("greeted today")
+  day.set_basilisk(edit today, day.pose(3, 12, :east))
+  expect text_for(today).contains("too far to hear")
 }
 
 test "the count may pass what's wanted, and she's sent home only with enough and nothing to get" {
