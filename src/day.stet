@@ -1,4 +1,6 @@
 // One day in town: what the basilisk can do, and what follows from it.
+part promise
+
 import random { Rng }
 import ./errands { Errand }
 import ./grid { Direction, Grid, Pose, Spot }
@@ -210,6 +212,21 @@ spec fn Day.is_in_earshot(self, person: Person) -> Bool {
   person.shop is none and not person.is_stone and 0 < person.pose.at.distance(@basilisk.at) <= 10
 }
 
+// Whether this is a walker who's too far to hear and isn't stone, and either carries a mirror in
+// her gaze or faces a free street that it crosses.
+spec fn Day.could_cut_in(self, person: Person) -> Bool {
+  if person.shop is not none or person.is_stone or @is_in_earshot(person) { return false }
+  if person.mirror is some(mirror) and sight.gaze_crosses(@scene(), @basilisk, mirror.at) {
+    return true
+  }
+
+  person.pose.at.next(person.pose.facing) is some(ahead)
+    and sight.gaze_crosses(@scene(), @basilisk, ahead)
+    and town.dry.at(ahead).is_street()
+    and ahead != @basilisk.at
+    and every other in @crowd { not other.takes_up(ahead) }
+}
+
 // Whether each walker who was in earshot has stayed where they were, and turned toward her.
 spec fn Day.has_turned_heads(self, before: Day) -> Bool {
   @crowd.size == before.crowd.size and every i, person in before.crowd {
@@ -367,8 +384,9 @@ pub fn Day.play(edit self, action: Action) {
         and not @has_lost_keeper(old self, before.shop))
   }
 
-  // Whatever else they hear, those who hear a call turn to her.
+  // Whatever else they hear, those who hear a call turn to her. The rest take one step at most.
   claim if action is :call and not old @is_over { @has_turned_heads(old self) }
+  claim if action is :call and not old @is_over { @is_after_call(old self) }
 
   // A call greets exactly those who hear it and are then safely in her gaze, and no other move
   // greets anyone. Nobody is on the list twice.
@@ -383,13 +401,6 @@ pub fn Day.play(edit self, action: Action) {
 
   claim if has_no_repeats(old @greeted) { has_no_repeats(@greeted) }
   claim @hellos_wanted == old @hellos_wanted
-
-  // When the sidebar says that a call will greet someone, it does, and nobody turns to stone.
-  claim if action is :call
-      and (old self).has_no_overlap()
-      and (old self).walker_in_gaze() is some((name, :would_greet)) {
-    @greeted.has(name) and @victims == old @victims
-  }
 
   // With her eyes open, the flags are on just the squares of the sneezes, barks and cuckoos in the
   // news. With them shut, no flag comes or goes.
@@ -411,6 +422,11 @@ pub fn Day.play(edit self, action: Action) {
     any i in 0..@crowd.size { moved.has_caught(moved, i) and moved.crowd[i].name == name }
   }
 
+  spec caught = self
+  prove every shop: Shop {
+    caught.is_keeper_stone(shop) == moved.has_lost_keeper(old self, shop)
+  }
+
   if action is :call { @greet(could_hear) }
   @converse(action is :wait, @beat - started_at)
   has_come_home = was_out and @basilisk.at == town.home
@@ -424,6 +440,16 @@ pub fn Day.play(edit self, action: Action) {
 
   // Nothing since has changed who meets her eye.
   prove every i in 0..@crowd.size { @has_caught(old self, i) == moved.has_caught(moved, i) }
+  prove every name in @victims[(old @victims).size..] {
+    any i in 0..@crowd.size { moved.has_caught(moved, i) and @crowd[i].name == name }
+  }
+
+  prove identical(@scene(), caught.scene())
+  prove every shop: Shop {
+    @has_lost_keeper(old self, shop) == caught.is_keeper_stone(shop)
+  }
+
+  prove every shop: Shop { @is_attending_to(shop) == caught.is_attending_to(shop) }
 }
 
 fn Day.act(edit self, action: Action) {
@@ -451,6 +477,7 @@ fn Day.act(edit self, action: Action) {
   claim if (old self).has_no_overlap() { @has_no_overlap() }
   claim every i, before in old @crowd { @crowd[i].mirror?.slant == before.mirror?.slant }
   claim if action is :call { @has_turned_heads(old self) }
+  claim if action is :call { @is_after_call(old self) }
 
   match action {
     :step(direction) => @step(direction)
@@ -530,6 +557,7 @@ fn Day.pass_beat(edit self, activity: Activity, her_noise: Noise? = none) {
   claim if (old self).has_no_overlap() { @has_no_overlap() }
   claim every i, before in old @crowd { @crowd[i].mirror?.slant == before.mirror?.slant }
   claim if her_noise == @her_call() { @has_turned_heads(old self) }
+  claim @has_only_strolled(old self)
 
   // She hears nothing from the wrong place, or from too far away.
   claim every made: Noise {
@@ -750,19 +778,29 @@ fn Day.prospect(self, walker: Person, fatal: Direction) -> Prospect {
   if not @would_hear_call(walker) { return :too_far }
   if walker.pose.at.direction_to(@basilisk.at) == fatal { return :would_meet_eye }
   if @greeted.has(walker.name) { return :already_greeted }
-  if @crowd.any(person => @could_cut_in(person)) { :may_be_cut_off } else { :would_greet }
+  if @could_anyone_cut_in() { :may_be_cut_off } else { :would_greet }
 }
 
-// Those who hear a call stand still. Any other walker may stride on, and change where her gaze
-// goes.
-fn Day.could_cut_in(self, person: Person) -> Bool {
-  if not person.is_walking() or @would_hear_call(person) { return false }
+// Those who hear a call stand still, but any other walker may stride on and change her gaze's path.
+fn Day.could_anyone_cut_in(self) -> Bool {
+  claim result == any person in @crowd { @could_cut_in(person) }
 
-  crossed = @gaze().map(ray => ray.at)
-  if person.mirror is some(mirror) and crossed.has(mirror.at) { return true }
+  (crossed, taken) = (@scene().gaze(@basilisk).map(ray => ray.at), @taken_squares())
+  prove every at: Spot {
+    crossed.has(at) == sight.gaze_crosses(@scene(), @basilisk, at)
+  }
 
-  ahead = person.pose.at.next(person.pose.facing) else return false
-  crossed.has(ahead) and town.dry.at(ahead).is_street() and not @taken_squares().has(ahead)
+  prove every at: Spot {
+    taken.has(at) == (at == @basilisk.at or any other in @crowd { other.takes_up(at) })
+  }
+
+  @crowd.any(person => {
+    if not person.is_walking() or @would_hear_call(person) { return false }
+    if person.mirror is some(mirror) and crossed.has(mirror.at) { return true }
+
+    ahead = person.pose.at.next(person.pose.facing) else return false
+    crossed.has(ahead) and town.dry.at(ahead).is_street() and not taken.has(ahead)
+  })
 }
 
 fn Day.look(edit self) {

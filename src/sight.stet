@@ -82,6 +82,13 @@ pub spec fn gaze_rests_on(scene: Scene, viewer: Pose, at: Spot) -> Bool {
   }
 }
 
+// Whether the viewer's gaze leaves this square, straight on or by a reflection.
+pub spec fn gaze_crosses(scene: Scene, viewer: Pose, at: Spot) -> Bool {
+  any squares: Int {
+    squares >= 0 and travel(scene, viewer, squares) is some(ray) and ray.at == at
+  }
+}
+
 // The square on which the viewer's gaze comes to rest, and the way to face there to return it.
 pub fn Scene.target(self, viewer: Pose) -> Pose? {
   require @bodies.has(viewer.at)
@@ -162,5 +169,40 @@ pub proof fn eye_contact_is_mutual(scene: Scene, one: Pose, other: Pose) {
     face_along_path(scene, one, other, squares) == face_along_path(scene, other, one, squares)
   } by {
     path_works_both_ways(scene, one, other, squares)
+  }
+}
+
+// A gaze depends only on the squares that it enters.
+pub proof fn gaze_is_undisturbed(before: Scene, after: Scene, viewer: Pose) {
+  require before.bodies.has(viewer.at), after.bodies.has(viewer.at)
+  require every ray in before.gaze(viewer) {
+    if ray.at.next(ray.facing) is some(at) { after.optic(at) == before.optic(at) }
+  }
+
+  claim every other: Pose, squares: Int {
+    face_along_path(after, viewer, other, squares)
+      == face_along_path(before, viewer, other, squares)
+  }
+
+  prove every squares: Int {
+    travel(after, viewer, squares) == travel(before, viewer, squares)
+  } by {
+    travels_alike(before, after, viewer, squares)
+  }
+}
+
+proof fn travels_alike(before: Scene, after: Scene, viewer: Pose, squares: Int) {
+  require before.bodies.has(viewer.at)
+  require every ray in before.gaze(viewer) {
+    if ray.at.next(ray.facing) is some(at) { after.optic(at) == before.optic(at) }
+  }
+
+  claim travel(after, viewer, squares) == travel(before, viewer, squares)
+
+  if squares > 0 {
+    travels_alike(before, after, viewer, squares - 1)
+    prove if travel(before, viewer, squares - 1) is some(ray) {
+      before.gaze(viewer).get(squares - 1) == ray
+    }
   }
 }
