@@ -214,6 +214,16 @@ test "nor by a bump or by getting past, and it's there at no other time" {
   }
 }
 
+const bell_rings = "BONG! The whole town turns to the belfry."
+
+test "a bump, a bark and a yelp don't hide the bell at the end of a slow step" {
+  var player = Player(:thursday, 13)
+  screen = player.press("ewwdddddddd        w").text()
+  expect screen.contains("11:00")
+  expect news_lines(screen)
+    == ["You bump into Edwin, and apologize.", bell_rings, "WOOF! The dog barks, to the east."]
+}
+
 // What follows these words on the screen, to the end of their line.
 fn rest_of_line(screen: Str, words: Str) -> Text? {
   (_, after) = screen.cut_text(words)
