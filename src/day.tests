@@ -152,6 +152,10 @@ fn Day.named(self, name: Str) -> Person {
 
 pub fn set_clock(edit today: Day, beat: Size) { today.beat = beat }
 
+pub fn set_luck(edit today: Day, seed: u64) { today.rng = random.new(seed) }
+
+pub fn set_news(edit today: Day, news: [Event]) { today.news = copy news }
+
 pub fn set_errands(edit today: Day, list: [Errand]) { today.errands = copy list }
 
 pub fn set_basilisk(edit today: Day, hers: Pose) { today.basilisk = hers }

@@ -224,6 +224,41 @@ test "a bump, a bark and a yelp don't hide the bell at the end of a slow step" {
     == ["You bump into Edwin, and apologize.", bell_rings, "WOOF! The dog barks, to the east."]
 }
 
+test "however many noises come before the bell or after it, its line is on the screen" (
+  before: List<noise.Noise>,
+  after: List<noise.Noise>,
+) {
+  bell = noise.Noise { sound: :bell, at: town.belfry }
+  others = [Event.bumped("Gus"), :lost_thread(:bakery)]
+  var today = day_with_gus(pose(24, 12, :north), pose(20, 12, :north))
+  day.set_news(
+    edit today,
+    others[..each(0..=2)] + (before + [bell] + after).map(made => Event.heard(made)),
+  )
+  expect news_lines(screen_of(today)).has(bell_rings)
+}
+
+test "whatever she's doing with shut eyes, the news tells her of the bell just when it rings" (
+  seed: u64,
+  keeps_keeper_waiting: Bool,
+  is_second_try: Bool,
+) {
+  // She's by the dog, and Gus is in a puddle beside her.
+  var start = day_with_gus(pose(24, 12, :north), pose(23, 12, :north))
+  day.add_puddle(edit start, Spot { x: 23, y: 12 })
+  if is_second_try { start.play(:step(:west)) }
+  if keeps_keeper_waiting { day.try_patience(edit start) }
+  day.set_luck(edit start, seed)
+  for beat in 27..=30 {
+    for action in [Action.step(:west), :step(:east), :wait, :call] {
+      var today = copy start
+      day.set_clock(edit today, beat)
+      today.play(action)
+      expect news_lines(screen_of(today)).has(bell_rings) == (beat < 30 <= today.beat)
+    }
+  }
+}
+
 // What follows these words on the screen, to the end of their line.
 fn rest_of_line(screen: Str, words: Str) -> Text? {
   (_, after) = screen.cut_text(words)
