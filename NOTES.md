@@ -34,7 +34,7 @@
 - Overnight, and at a second try, she forgets walkers and their mirrors. She remembers the streets, yesterday's puddles, and every keeper that she has seen, facing as she last saw them. One that she last saw as a statue is drawn awake, facing as they do at ten.
 - In two minutes a walker steps straight ahead or turns, and never both, apart from letting her by. A porter's mirror follows onto the square that they left.
 - Walkers turn toward her call if they hear it, or else toward the nearest noise that they hear, and stop for a moment. Only she splashes. Keepers turn only for the bell and the cuckoo clock.
-- The belfry creaks two minutes before the bell, and no other noise pushes that off the screen. If one slow step takes in both, the news has just the bell. Sneezes and barks come with no warning, and the dog barks only as she steps or bumps within four squares of it, never while she waits or calls.
+- The belfry creaks two minutes before the bell, and no other noise pushes the creak or the bell off the screen. If one slow step takes in both, the news has just the bell. Sneezes and barks come with no warning, and the dog barks only as she steps or bumps within four squares of it, never while she waits or calls.
 - She hears a noise from twice as far as the townspeople do: a sneeze from eight squares, a bark from sixteen and the cuckoo from six.
 - Each sneeze, bark or cuckoo that she hears flags the square where it was made, in view or not, even if the sneezer walks on or the news has no room for its line. The bell and her own splashes, bumps and calls get no flag.
 - A flag lasts until her next step, bump, wait or call. Turning, blinking and walking into a wall leave it there. A new day, or a second try at one, starts with none.

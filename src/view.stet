@@ -4,6 +4,7 @@ import extra/tui { Key, Run, Style }
 import ./day { Action, Day, Event }
 import ./grid
 import ./map_view
+import ./noise { Noise }
 import ./pages
 import ./sidebar { alarm, good, heading, quiet }
 import ./story { Weekday }
@@ -160,7 +161,8 @@ table emphasis(event: Event) -> (Int, Style) {
   :received(_)                        => (3, good)
   :greeted_nobody                     => (3, plain)
   :bumped(_) or :gave_way(_) or :moved_statue(_) or :felt_wall or :home_too_soon => (4, plain)
-  :heard(_)                           => (5, heading)
+  :heard(Noise { sound: :bell, .. })  => (5, heading)
+  :heard(_)                           => (6, heading)
 }
 
 fn news(today: Day) {
