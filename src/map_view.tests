@@ -8,6 +8,12 @@ fn style_on(terminal: ColorSupport, run: Run) -> Style {
   pane.frame(0).runs()[0][0].style
 }
 
+// What a player sees there. A blank shows only its background, whatever its ink and however bold.
+pub fn look_on(terminal: ColorSupport, run: Run) -> (Text, Style) {
+  style = style_on(terminal, run)
+  (run.text, if run.text.is_blank() { Style { background: fill(style) } } else { style })
+}
+
 test "in 16 colors, a street that she sees doesn't look like one that she remembers" {
   street = tile_glyph(:street)
   expect style_on(:ansi16, street.run(true)) != style_on(:ansi16, street.run(false))

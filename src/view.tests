@@ -1,4 +1,5 @@
 // A Session runs the view with no terminal.
+import colors { ColorSupport }
 import random
 import extra/tui { Frame }
 import ./careful_player
@@ -861,4 +862,17 @@ test "it promises a hello in Agnes's mirror if she's ten squares away, but not e
   )
 
   expect read_day(day.day_with_porter(squares)).sidebar_text().contains(advice)
+}
+
+test "a shop's floor that she sees, one that she remembers and an unseen one all look different" {
+  var player = Player(:monday, 2)
+  cells = map_cells(player.press("wwaaaaaaaaqr\rewwaaaaaaaaa  e"))
+  terminal = each<ColorSupport>(:ansi256, :ansi16, :no_color)
+  [seen, remembered, unseen] = [(7, 10), (5, 8), (2, 1)].map(((x, y)) => {
+    (left, right) = (cells[(x * 2, y)], cells[(x * 2 + 1, y)])
+    map_view.look_on(terminal, Run { text: "{left.0}{right.0}", style: left.1 })
+  }) else panic("there are three")
+
+  expect seen != remembered and seen != unseen and remembered != unseen
+  expect unseen.0 == "  "
 }
