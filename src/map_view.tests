@@ -8,10 +8,12 @@ fn style_on(terminal: ColorSupport, run: Run) -> Style {
   pane.frame(0).runs()[0][0].style
 }
 
-// What a player sees there. A blank shows only its background, whatever its ink and however bold.
+// What a player sees there. A blank shows only its background, whatever its ink and however bold,
+// and so does a mark in the background's own color.
 pub fn look_on(terminal: ColorSupport, run: Run) -> (Text, Style) {
-  style = style_on(terminal, run)
-  (run.text, if run.text.is_blank() { Style { background: fill(style) } } else { style })
+  style = style_on(terminal, Run { ..run, text: "xx" })  // A pane drops plain blanks.
+  is_blank = run.text.is_blank() or (terminal is not :no_color and style.color == style.background)
+  if is_blank { ("  ", Style { background: fill(style) }) } else { (run.text, style) }
 }
 
 test "in 16 colors, a street that she sees doesn't look like one that she remembers" {
@@ -38,6 +40,26 @@ test "on any terminal, what may have changed can be told from what she sees now"
     // Bold alone is hard to see, so it's only a last resort.
     expect (seen.color, seen.background) != (remembered.color, remembered.background)
     expect seen.color != seen.background and remembered.color != remembered.background
+  }
+}
+
+test "on any terminal, anything on the map looks different seen, remembered and never seen" (
+  tile: Tile,
+  shape: Shape,
+) {
+  for terminal in [ColorSupport.true_color, :ansi256, :ansi16, :no_color] {
+    unseen = look_on(terminal, unseen_glyph().run(false))
+    for glyph in [tile_glyph(tile), figure_glyph('A', shape)] {
+      (seen, remembered) = (look_on(terminal, glyph.run(true)), look_on(terminal, glyph.run(false)))
+      expect seen != remembered and seen != unseen and remembered != unseen
+    }
+  }
+}
+
+test "each kind of ground has a mark of its own" (tile: Tile) {
+  for spot in grid.spots {
+    other = town.dry.at(spot)
+    expect (tile_glyph(tile).text == tile_glyph(other).text) == (tile == other)
   }
 }
 
