@@ -39,6 +39,7 @@
 - Each sneeze, bark or cuckoo that she hears flags the square where it was made, in view or not, even if the sneezer walks on or the news has no room for its line. The bell and her own splashes, bumps and calls get no flag.
 - A flag lasts until her next step, bump, wait or call. Turning, blinking and walking into a wall leave it there. A new day, or a second try at one, starts with none.
 - While her eyes are shut, no flag comes or goes, though her own mark may cover one. When she opens them, the flags are those of her last step, bump, wait or call, with both halves of a slow step.
+- A shop's floor is marked with a comma, so that what she sees, what she remembers and what she has never seen differ in 256 colors, in 16 and in none. Only what she has never seen is blank.
 - A flag stands out in 256 colors, in 16 and in none. It hides no mark, uncovers no person or ground, and still shows whether its square is in view.
 - Walking into someone, or their mirror, costs the step, and makes those nearby look at her. Walking into a statue, or its mirror, changes places with it.
 - If her next step after a bump is toward the same square, she changes places with whoever or whatever is on it by then. It takes a step's usual time, and nobody yelps, though a puddle splashes. Turning, blinking, waiting, calling and walls between the two tries make no difference. A step or a bump toward another square starts afresh, and so does a new day.

@@ -79,7 +79,7 @@ pub fn tile_glyph(tile: Tile) -> Glyph {
     :wall => Glyph("██", :brick, :brick)
     :window(slant) => Glyph("{stroke(slant)} ", :white, :glass)
     :door => Glyph("∩ ", :white, :cobble)
-    :floor => Glyph("  ", :mortar, :cobble)
+    :floor => Glyph(", ", :mortar, :cobble)
     :mat => Glyph("░░", :wood, :carpet)
     :counter => Glyph("══", :wood, :cobble)
     :home => Glyph("⌂ ", :white, :lawn)

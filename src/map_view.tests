@@ -26,7 +26,7 @@ fn changeable_glyphs() -> List<Glyph> {
   shapes = Direction.all.map(way => Shape.person(way))
     + Slant.all.map(slant => Shape.mirror(slant))
     + [Shape.statue]
-  ground = Slant.all.map(slant => Tile.puddle(slant)) + [Tile.street, :door, :home]
+  ground = Slant.all.map(slant => Tile.puddle(slant)) + [Tile.street, :door, :floor, :home]
   shapes.map(shape => figure_glyph('A', shape)) + ground.map(tile_glyph)
 }
 

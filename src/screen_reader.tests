@@ -111,7 +111,7 @@ fn plain_tile(symbol: Char) -> Tile {
     '·' => :street
     '█' => :wall
     '∩' => :door
-    ' ' => :floor
+    ',' => :floor
     '░' => :mat
     '═' => :counter
     '⌂' => :home
