@@ -45,3 +45,22 @@ test "--day and --seed choose the game" {
   expect main() == 0
   expect Stdout.out.contains("Friday") and Stdout.out.contains("seed is 7.")
 }
+
+// Reads the morning's note and the help, takes a few steps and quits. Returns all that was drawn.
+fn play_briefly() -> Text {
+  Stdout.out = []
+  for i, keys in ["\r", "\r", "www", "q", "y"] { Stdin.after(1s * (i + 1), keys) }
+  expect main() == 0
+  Stdout.out.utf8_lossy()
+}
+
+test "with no options, the box for quitting gives the help's seed, which brings the game back" {
+  run_as_written()
+  first = play_briefly()
+  (_, some(rest)) = first.cut_text("seed is ") else panic("the help gives the seed")
+  seed = rest.cut('.').0
+  expect first.contains("--day monday --seed {seed}")
+
+  Env.arguments = ["--day", "monday", "--seed", seed]
+  expect play_briefly() == first
+}

@@ -487,6 +487,15 @@ test "q asks before it quits" {
   expect player.session.has_quit()
 }
 
+test "the box for quitting gives the day and the seed on one line, and says what isn't kept" {
+  var player = Player(:wednesday, 4294967295)
+  screen = player.press("q").text()
+  expect screen.contains("--day wednesday --seed 4294967295")
+  page = box_text(screen)
+  expect page.contains("friends and stars aren't kept") and not page.contains("…")
+  expect page.ends_with("r try the day again")
+}
+
 test "a keeper's patience runs down while she calls out" {
   var today = day.day_at_bakery(:north)
   day.set_errands(edit today, story.plan(:monday).errands)
