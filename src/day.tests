@@ -916,6 +916,10 @@ pub fn day_with_full_sidebar(list: [Errand]) -> Day {
   today
 }
 
+pub fn is_same_town(one: Day, other: Day) -> Bool {
+  one.crowd == other.crowd and one.tiles == other.tiles
+}
+
 // Where everyone is, what has just happened and what she has to show for the day.
 pub fn describe(today: Day) -> Text {
   crowd = today.crowd.map(person => {

@@ -496,6 +496,36 @@ test "the box for quitting gives the day and the seed on one line, and says what
   expect page.ends_with("r try the day again")
 }
 
+// Starts a game with the options that are among these words.
+fn player_started_by(words: [Str]) -> Player {
+  day_at = words.find("--day") else panic("it names no day")
+  seed_at = words.find("--seed") else panic("it names no seed")
+  Player(
+    Weekday.from_name(words[day_at + 1]) else panic("that's no day"),
+    u32(words[seed_at + 1].to_int() else panic("that's no seed")),
+  )
+}
+
+test "on any day of any week, what the box for quitting says to type brings back that day's town" (
+  seed: u32,
+  first_day: Weekday,
+  choices: [u8; 5],
+) {
+  var player = Player(first_day, seed)
+  keys = choices.map(key_for).join("")
+  for _ in Weekday.all[Int(first_day)..] {
+    _ = player.press(keys)
+    page = box_text(player.press("q").text())
+    var again = player_started_by(page.words().list())
+    _ = again.press(keys)
+    expect day.is_same_town(again.app.game.today, player.app.game.today)
+
+    _ = player.press("n")
+    _ = player.skip_to_evening()
+    _ = player.press("\r\r")
+  }
+}
+
 test "a keeper's patience runs down while she calls out" {
   var today = day.day_at_bakery(:north)
   day.set_errands(edit today, story.plan(:monday).errands)
