@@ -56,4 +56,5 @@
 - Turning someone to stone ends their friendship and takes back today's hello to them, but no earlier day's star. She can win them back on a later day.
 - Trying a day again puts her friends back as they were that morning. A game started with `--day` begins with none.
 - With every star of the days that she has played, the whole town comes to the party. Otherwise it's Miss Tansy and just her friends.
+- The box for quitting gives the `--day` and `--seed` that bring back that morning's crowd and puddles, and says that friends and stars aren't kept.
 - Every page and the sidebar fit whole at 80 by 24, however many friends and victims there are.

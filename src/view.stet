@@ -114,7 +114,12 @@ fn evening_dialog(edit app: App) {
 // q is next to the keys for walking, so it asks first.
 fn leaving_dialog(edit app: App) {
   box("Leave town?", "y quit   n stay   r try the day again", () => {
-    ui.text("Nothing is saved, but --day {app.game.weekday.name} brings you back to this day.")
+    ui.text("Nothing is saved, so your friends and stars aren't kept.")
+    ui.column(() => {
+      ui.text("To come back to this morning's crowd and puddles, start with:")
+      ui.label("--day {app.game.weekday.name} --seed {app.game.seed}", heading)
+    })
+
     if ui.is_pressed(:char('y')) { ui.quit() }
     if ui.is_pressed(:char('n')) or is_dismissed() { app.is_leaving = false }
     if ui.is_pressed(:char('r')) { app.begin(app.game.weekday) }
