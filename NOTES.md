@@ -1,7 +1,7 @@
 # Notes
 
 ## Open questions about the spec
-- Should flags come and go while her eyes are shut? The ticket for flags says that each noise that she hears gets one, until her next step, bump, wait or call. But SPEC.md and rule 3 say that with her eyes shut, the map shows precisely what she last saw, and the ticket doesn't lift that. So the rule wins: the flags stand still with the rest of the map, and catch up when she opens her eyes.
+None.
 
 ## Rules that must always hold
 1. Nobody turns to stone unless her eyes are open, and she and they face each other along one clear path of sight. Anybody who does meet her eye turns to stone.
@@ -20,7 +20,7 @@
 14. The hellos, friends and stars on the screen say what really happened.
 15. A careful player, who knows only what the screen has shown, can earn all four stars, as far as the crowd allows.
 16. A flag is only ever on a square where a noise that she heard was made.
-17. Flags change nothing in the town: the same seed and the same keys give the same day as they did before there were flags.
+17. The same seed and the same keys give the same day in the town as they always have. Flags, her memory and the sidebar's advice change nothing there.
 18. When the sidebar says that `g` will greet someone, it does, and nobody turns to stone.
 
 ## Other rules that a player would notice
@@ -35,6 +35,7 @@
 - In two minutes a walker steps straight ahead or turns, and never both, apart from letting her by. A porter's mirror follows onto the square that they left.
 - Walkers turn toward her call if they hear it, or else toward the nearest noise that they hear, and stop for a moment. Only she splashes. Keepers turn only for the bell and the cuckoo clock.
 - The belfry creaks two minutes before the bell, and no other noise pushes the creak or the bell off the screen. If one slow step takes in both, the news has just the bell. Sneezes and barks come with no warning, and the dog barks only as she steps or bumps within four squares of it, never while she waits or calls.
+- The news has three lines, and what has happened to people comes before any noise, even the bell. A fourth statue in the same two minutes may go unnamed there, since the map and the count show it.
 - She hears a noise from twice as far as the townspeople do: a sneeze from eight squares, a bark from sixteen and the cuckoo from six.
 - Each sneeze, bark or cuckoo that she hears flags the square where it was made, in view or not, even if the sneezer walks on or the news has no room for its line. The bell and her own splashes, bumps and calls get no flag.
 - A flag lasts until her next step, bump, wait or call. Turning, blinking and walking into a wall leave it there. A new day, or a second try at one, starts with none.

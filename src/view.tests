@@ -406,7 +406,7 @@ test "even on a day when the newcomer reaches the tea shop's mat without a look 
 test "and so can a neighbor whose map still has yesterday's puddles" {
   set_time_limit(120s)
 
-  // On the last three seeds, it comes to a shop on Friday by a way that looks in at the keeper.
+  // On the last three seeds, it would make a statue on Friday if she forgot a keeper overnight.
   var player = Player(:monday, each<u32>(6, 9001, 9002, 9015))
   for weekday in Weekday.all {
     _ = player.press("\r")
