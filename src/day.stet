@@ -438,7 +438,7 @@ pub fn Day.play(edit self, action: Action) {
 
   if @has_eyes_open { @look() }
 
-  // Nothing since has changed who meets her eye.
+  // Nothing since has changed who meets her eye, or what she makes of any keeper.
   prove every i in 0..@crowd.size { @has_caught(old self, i) == moved.has_caught(moved, i) }
   prove every name in @victims[(old @victims).size..] {
     any i in 0..@crowd.size { moved.has_caught(moved, i) and @crowd[i].name == name }
@@ -786,10 +786,6 @@ fn Day.could_anyone_cut_in(self) -> Bool {
   claim result == any person in @crowd { @could_cut_in(person) }
 
   (crossed, taken) = (@scene().gaze(@basilisk).map(ray => ray.at), @taken_squares())
-  prove every at: Spot {
-    crossed.has(at) == sight.gaze_crosses(@scene(), @basilisk, at)
-  }
-
   prove every at: Spot {
     taken.has(at) == (at == @basilisk.at or any other in @crowd { other.takes_up(at) })
   }

@@ -183,26 +183,4 @@ pub proof fn gaze_is_undisturbed(before: Scene, after: Scene, viewer: Pose) {
     face_along_path(after, viewer, other, squares)
       == face_along_path(before, viewer, other, squares)
   }
-
-  prove every squares: Int {
-    travel(after, viewer, squares) == travel(before, viewer, squares)
-  } by {
-    travels_alike(before, after, viewer, squares)
-  }
-}
-
-proof fn travels_alike(before: Scene, after: Scene, viewer: Pose, squares: Int) {
-  require before.bodies.has(viewer.at)
-  require every ray in before.gaze(viewer) {
-    if ray.at.next(ray.facing) is some(at) { after.optic(at) == before.optic(at) }
-  }
-
-  claim travel(after, viewer, squares) == travel(before, viewer, squares)
-
-  if squares > 0 {
-    travels_alike(before, after, viewer, squares - 1)
-    prove if travel(before, viewer, squares - 1) is some(ray) {
-      before.gaze(viewer).get(squares - 1) == ray
-    }
-  }
 }
