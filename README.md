@@ -21,7 +21,7 @@ It needs a terminal of at least 80 by 24, and looks best in 256 colors. With `NO
 | `q` | Quit, or try the day again |
 
 - **Your gaze** is the gold line. You can look at people and they can look at you, but not both at once.
-- **The town moves** when you step, wait or call. People turn toward splashes, sneezes, the dog and the hourly bell.
+- **A day** runs from 10:00 to 18:00, and the town moves only when you step, wait or call. People turn toward splashes, sneezes, the dog and the hourly bell.
 - **A flag** marks where you've just heard a sneeze, a bark or the cuckoo, in view or not, until your next step, bump, wait or call. It's a bright magenta square, or with no colors a reversed one, with `!` in any blanks.
 - **If you bump into someone,** try the step again, and they'll change places with you.
 - **With your eyes shut** you're harmless, but you walk at half speed, by a map that's going out of date. Its flags stand still too, until you open them.
