@@ -64,3 +64,22 @@ test "with no options, the box for quitting gives the help's seed, which brings 
   Env.arguments = ["--day", "monday", "--seed", seed]
   expect play_briefly() == first
 }
+
+test "in a terminal that's too small, q quits at once" {
+  run_as_written()
+  Terminal.columns = 79
+  Stdin.after(1s, "q")
+  expect main() == 0 and Stdout.out.contains("80 by 24")
+}
+
+test "a day that isn't in the week is refused, with a list of those that are" {
+  Env.arguments = ["--day", "saturday"]
+  expect main() == 2 and Stdout.out.is_empty()
+  expect Log.lines.join("\n").contains("monday, tuesday, wednesday, thursday, friday")
+}
+
+test "a seed that's too large is refused, with the range" {
+  Env.arguments = ["--seed", "4294967296"]
+  expect main() == 2 and Stdout.out.is_empty()
+  expect Log.lines.join("\n").contains("--seed must be from 0 to 4294967295")
+}

@@ -915,3 +915,91 @@ test "a shop's floor that she sees, one that she remembers and an unseen one all
   expect seen != remembered and seen != unseen and remembered != unseen
   expect unseen.0 == "  "
 }
+
+test "she feels a wall only with her eyes shut, and then it's news just once and takes no time" {
+  var player = Player()
+  expect news_lines(player.press("s").text()) == ["", "", ""]
+  screen = player.press("esad").text()
+  expect news_lines(screen) == ["You feel something solid in the way.", "", ""]
+  expect screen.contains("10:00")
+}
+
+test "if she comes home with shopping to do, the news says so and the day goes on" {
+  var player = Player()
+  screen = player.press("ws").text()
+  expect screen.contains("10:04") and not player.app.game.today.is_over
+  expect news_lines(screen).has("Home already? There's still shopping on your list.")
+}
+
+// Her last four turns have each made a statue, with no time passing.
+fn player_among_statues() -> Player {
+  var player = Player(:thursday, 1)
+  _ = player.press("ewwagelkj")
+  player
+}
+
+test "the news names the first three statues of the same two minutes, and the sidebar counts all" {
+  var player = player_among_statues()
+  screen = player.press("").text()
+  expect screen.contains("10:14") and screen.contains("Turned to stone: 4")
+  expect player.app.game.today.victims == ["Dora", "Otto", "Fern", "Agnes"]
+  for row, name in ["Dora", "Otto", "Fern"] {
+    expect news_lines(screen)[row].contains("You meet {name}'s eye")
+  }
+
+  expect not screen.contains("Agnes")
+}
+
+test "a step into a statue shuffles it onto the square that she leaves" {
+  var player = player_among_statues()
+  screen = player.read_after("s")
+  expect news_lines(screen.text).has("You shuffle Fern aside, minding the paintwork.")
+  expect screen.basilisk.at == Spot { x: 13, y: 13 }
+  expect screen.text_at(Spot { x: 13, y: 12 }) == "F▒"
+}
+
+test "the cuckoo calls every ten minutes, and is news even from the first half of a slow step" {
+  cuckoo: List<Text> = ["CUCKOO! goes Mr Cogg's clock.", "", ""]
+  var player = Player()
+  screen = player.read_after("ew{"d".repeat(10)}s")
+  expect screen.basilisk.at == Spot { x: 23, y: 14 } and screen.clock() == "10:48"
+  expect news_lines(screen.text) == cuckoo
+  expect news_lines(player.press("   ").text()) == ["", "", ""]
+  later = player.read_after(" ")
+  expect later.clock() == "10:56" and news_lines(later.text) == cuckoo
+}
+
+test "a gaze that crosses itself is drawn as a gold cross" {
+  var player = Player(:friday, 31)
+  cells = map_cells(player.press("ww"))
+  (left, right) = (cells[(14 * 2, 3)], cells[(14 * 2 + 1, 3)])
+  expect (left.0, right.0) == ('┼', '─')
+  expect left.1.color == :numbered(220) and right.1.color == :numbered(220)
+}
+
+test "the box for quitting leads back to the page under it, and unread help outlasts a second try" {
+  (note, help, leaving) = ("Enter set out", "How to be considerate", "Leave town?")
+  var player = Player { app: App(Week(1, :monday)), session: ui.Session.new((80, 24)) }
+  for (keys, page) in [
+    ("", note),
+    ("q", leaving),
+    ("n", note),
+    (" ", help),
+    ("qr", note),
+    ("\x1b", help),
+    ("w", help),
+  ] {
+    screen = player.press(keys).text()
+    expect [note, help, leaving].filter(words => screen.contains(words)) == [page]
+  }
+
+  screen = player.press("?").text()
+  expect screen.contains("Monday 10:00") and not screen.contains(help)
+}
+
+test "in a larger terminal, the board is in the middle" {
+  var player = Player { app: App(Week(1, :tuesday)), session: ui.Session.new((101, 31)) }
+  rows = player.press("\r").text().lines().map(row => Text(row))
+  expect rows[3].starts_with("{" ".repeat(10)}The Considerate Basilisk")
+  expect rows[26].starts_with("{" ".repeat(10)}wasd step")
+}
