@@ -1,5 +1,5 @@
 // One day in town: what the basilisk can do, and what follows from it.
-part promise
+part day/hellos, day/advice, day/promise
 
 import random { Rng }
 import ./errands { Errand }
@@ -207,51 +207,6 @@ spec fn Day.is_attending_to(self, shop: Shop) -> Bool {
     and sight.gaze_rests_on(@scene(), @basilisk, shop.keeper_at)
 }
 
-// Whether this is a walker who isn't stone, within ten squares of her.
-spec fn Day.is_in_earshot(self, person: Person) -> Bool {
-  person.shop is none and not person.is_stone and 0 < person.pose.at.distance(@basilisk.at) <= 10
-}
-
-// Whether this is a walker who's too far to hear and isn't stone, and either carries a mirror in
-// her gaze or faces a free street that it crosses.
-spec fn Day.could_cut_in(self, person: Person) -> Bool {
-  if person.shop is not none or person.is_stone or @is_in_earshot(person) { return false }
-  if person.mirror is some(mirror) and sight.gaze_crosses(@scene(), @basilisk, mirror.at) {
-    return true
-  }
-
-  person.pose.at.next(person.pose.facing) is some(ahead)
-    and sight.gaze_crosses(@scene(), @basilisk, ahead)
-    and town.dry.at(ahead).is_street()
-    and ahead != @basilisk.at
-    and every other in @crowd { not other.takes_up(ahead) }
-}
-
-// Whether each walker who was in earshot has stayed where they were, and turned toward her.
-spec fn Day.has_turned_heads(self, before: Day) -> Bool {
-  @crowd.size == before.crowd.size and every i, person in before.crowd {
-    if before.is_in_earshot(person) {
-      @crowd[i].pose
-          == Pose { ..person.pose, facing: person.pose.at.direction_to(before.basilisk.at) }
-        and @crowd[i].mirror == person.mirror
-    }
-  }
-}
-
-// Whether this person was in earshot before, and her open eyes now rest on them but don't meet
-// theirs.
-spec fn Day.has_greeted(self, before: Day, i: Int) -> Bool {
-  0 <= i < min(@crowd.size, before.crowd.size)
-    and before.is_in_earshot(before.crowd[i])
-    and @has_eyes_open
-    and sight.gaze_rests_on(@scene(), @basilisk, @crowd[i].pose.at)
-    and not @meets_her_eye(@crowd[i])
-}
-
-pub spec fn has_no_repeats(names: [Text]) -> Bool {
-  every i in 0..names.size, j in 0..i { names[i] != names[j] }
-}
-
 spec fn Day.has_just_looked(self) -> Bool {
   opaque  // The proof of a move runs out of time if it looks in here.
 
@@ -384,23 +339,7 @@ pub fn Day.play(edit self, action: Action) {
         and not @has_lost_keeper(old self, before.shop))
   }
 
-  // Whatever else they hear, those who hear a call turn to her. The rest take one step at most.
-  claim if action is :call and not old @is_over { @has_turned_heads(old self) }
-  claim if action is :call and not old @is_over { @is_after_call(old self) }
-
-  // A call greets exactly those who hear it and are then safely in her gaze, and no other move
-  // greets anyone. Nobody is on the list twice.
-  claim if action is not :call { @greeted == old @greeted }
-  claim if action is :call and not old @is_over {
-    every name: Text {
-      @greeted.has(name)
-        == ((old @greeted).has(name)
-          or any i in 0..@crowd.size { @has_greeted(old self, i) and @crowd[i].name == name })
-    }
-  }
-
-  claim if has_no_repeats(old @greeted) { has_no_repeats(@greeted) }
-  claim @hellos_wanted == old @hellos_wanted
+  claim @follows_hello_rules(old self, action)
 
   // With her eyes open, the flags are on just the squares of the sneezes, barks and cuckoos in the
   // news. With them shut, no flag comes or goes.
@@ -493,8 +432,6 @@ fn Day.act(edit self, action: Action) {
     }
   }
 }
-
-fn Day.her_call(self) -> Noise { Noise { sound: :hello, at: @basilisk.at } }
 
 fn Day.step(edit self, direction: Direction) {
   to = @basilisk.at.next(direction) else return
@@ -681,40 +618,10 @@ fn Day.petrify(edit self) {
   }
 }
 
-fn Day.would_hear_call(self, person: Person) -> Bool {
-  person.is_walking() and @her_call().reaches(person.pose.at)
-}
-
 // If her open eyes rest on this square, returns the way to face there to meet them.
 fn Day.fatal_facing(self, at: Spot) -> Direction? {
   target = try @scene().target(@basilisk)
   if @has_eyes_open and target.at == at { target.facing } else { none }
-}
-
-// `has_heard` says which of the crowd were in earshot as she called. Others may have come near
-// since.
-fn Day.greet(edit self, has_heard: [Bool]) {
-  require has_heard.size == @crowd.size
-  claim identical(self, Day { ..old self, greeted: @greeted, news: @news })
-  claim every name: Text {
-    @greeted.has(name)
-      == ((old @greeted).has(name) or any i in 0..@crowd.size {
-        has_heard[i] and @is_watching(@crowd[i]) and @crowd[i].name == name
-      })
-  }
-
-  claim if has_no_repeats(old @greeted) { has_no_repeats(@greeted) }
-
-  var has_answer = false
-  for i, person in @crowd {
-    if has_heard[i] and @is_watching(person) {
-      @greeted.push_unique(person.name)
-      @news.push(:greeted(person.name))
-      has_answer = true
-    }
-  }
-
-  if not has_answer { @news.push(:greeted_nobody) }
 }
 
 fn Day.is_watching(self, person: Person) -> Bool {
@@ -724,79 +631,6 @@ fn Day.is_watching(self, person: Person) -> Bool {
       and sight.gaze_rests_on(@scene(), @basilisk, person.pose.at))
 
   not person.is_stone and @fatal_facing(person.pose.at) is not none
-}
-
-// The walkers who count today. Turning someone to stone takes back her hello to them.
-pub fn Day.hellos(self) -> List<Text> {
-  claim every name: Text {
-    result.has(name) == (@greeted.has(name) and not @victims.has(name))
-  }
-
-  @greeted.filter(name => not @victims.has(name))
-}
-
-pub fn Day.has_enough_hellos(self) -> Bool { @hellos().size >= @hellos_wanted }
-
-// What a call would do to a walker that her gaze rests on.
-pub type Prospect = too_far | would_meet_eye | already_greeted | may_be_cut_off | would_greet
-
-// If her gaze rests on a walker who isn't stone, returns their name and what a call would do.
-pub fn Day.walker_in_gaze(self) -> (Text, Prospect)? {
-  claim (result is not none)
-    == (not @is_over and any person in @crowd { person.shop is none and @is_watching(person) })
-  claim if result is some((name, prospect)) {
-    any person in @crowd {
-      person.name == name
-        and person.shop is none
-        and @is_watching(person)
-        and (prospect is :too_far) == not @is_in_earshot(person)
-        and (prospect is :would_meet_eye)
-          == (@is_in_earshot(person) and @meets_her_eye(Person {
-            ..person,
-            pose: Pose { ..person.pose, facing: person.pose.at.direction_to(@basilisk.at) },
-          }))
-        and (if prospect is :already_greeted { @greeted.has(name) })
-        and (if prospect is :may_be_cut_off | :would_greet {
-          not @greeted.has(name)
-            and (prospect is :may_be_cut_off) == any other in @crowd { @could_cut_in(other) }
-        })
-    }
-  }
-
-  if @is_over { return none }
-
-  for person in @crowd {
-    if person.is_walking() and @fatal_facing(person.pose.at) is some(fatal) {
-      return (person.name, @prospect(person, fatal))
-    }
-  }
-
-  none
-}
-
-fn Day.prospect(self, walker: Person, fatal: Direction) -> Prospect {
-  if not @would_hear_call(walker) { return :too_far }
-  if walker.pose.at.direction_to(@basilisk.at) == fatal { return :would_meet_eye }
-  if @greeted.has(walker.name) { return :already_greeted }
-  if @could_anyone_cut_in() { :may_be_cut_off } else { :would_greet }
-}
-
-// Those who hear a call stand still, but any other walker may stride on and change her gaze's path.
-fn Day.could_anyone_cut_in(self) -> Bool {
-  claim result == any person in @crowd { @could_cut_in(person) }
-
-  (crossed, taken) = (@scene().gaze(@basilisk).map(ray => ray.at), @taken_squares())
-  prove every at: Spot {
-    taken.has(at) == (at == @basilisk.at or any other in @crowd { other.takes_up(at) })
-  }
-
-  @crowd.any(person => {
-    if not person.is_walking() or @would_hear_call(person) { return false }
-    if person.mirror is some(mirror) and crossed.has(mirror.at) { return true }
-
-    ahead = person.pose.at.next(person.pose.facing) else return false
-    crossed.has(ahead) and town.dry.at(ahead).is_street() and not taken.has(ahead)
-  })
 }
 
 fn Day.look(edit self) {
