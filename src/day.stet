@@ -1,5 +1,5 @@
 // One day in town: what the basilisk can do, and what follows from it.
-part day/hellos, day/advice, day/promise
+part day/shop_talk, day/hellos, day/advice, day/promise
 
 import random { Rng }
 import ./errands { Errand }
@@ -188,23 +188,10 @@ spec fn Day.beats_for(self, action: Action) -> Int {
   }
 }
 
-// Whether this move found the shop's keeper stone or made them so, even if they've since woken.
-spec fn Day.has_lost_keeper(self, before: Day, shop: Shop) -> Bool {
-  any i, person in before.crowd {
-    person.shop == shop and (person.is_stone or @has_caught(before, i))
-  }
-}
-
 spec fn Day.is_home_and_done(self, before: Day) -> Bool {
   @basilisk.at == town.home and every errand in @errands {
     errand.lines_heard >= errand.lines.size or @has_lost_keeper(before, errand.shop)
   }
-}
-
-spec fn Day.is_attending_to(self, shop: Shop) -> Bool {
-  @has_eyes_open
-    and @basilisk.at == shop.mat
-    and sight.gaze_rests_on(@scene(), @basilisk, shop.keeper_at)
 }
 
 spec fn Day.has_just_looked(self) -> Bool {
@@ -310,35 +297,7 @@ pub fn Day.play(edit self, action: Action) {
     @has_just_looked() and @memory.keeps_the_rest_of(old @memory)
   }
 
-  // An errand moves on by one line at a time, while she stands open-eyed before a keeper who
-  // isn't stone. Once it's done, it stays done.
-  claim @errands.size == (old @errands).size
-  claim every i, before in old @errands {
-    @errands[i].shop == before.shop
-      and @errands[i].lines == before.lines
-      and (if before.is_done() { @errands[i].is_done() })
-  }
-
-  claim every i, before in old @errands {
-    if @errands[i].lines_heard > before.lines_heard {
-      @errands[i].lines_heard == before.lines_heard + 1
-        and @has_eyes_open
-        and @basilisk.at == before.shop.mat
-        and not (old self).is_keeper_stone(before.shop)
-        and not @is_keeper_stone(before.shop)
-    }
-  }
-
-  // It moves on exactly when she listens with her gaze on the keeper, and they survive it.
-  claim every i, before in old @errands {
-    (@errands[i].lines_heard > before.lines_heard)
-      == (not old @is_over
-        and action is :wait
-        and before.lines_heard < before.lines.size
-        and @is_attending_to(before.shop)
-        and not @has_lost_keeper(old self, before.shop))
-  }
-
+  claim @follows_shop_rules(old self, action)
   claim @follows_hello_rules(old self, action)
 
   // With her eyes open, the flags are on just the squares of the sneezes, barks and cuckoos in the
@@ -542,11 +501,6 @@ fn chimes(beat: Int) -> List<Noise> {
   noises
 }
 
-// Keepers are used to the street, and turn only for chimes. So their next glance can be foretold.
-pub fn keeper_facing(shop: Shop, beat: Size) -> Direction {
-  noise.turn_toward(chimes(beat), shop.keeper_at) else shop.glance(beat)
-}
-
 // The dog may bark while she's moving about near it, and now and then somebody sneezes.
 fn Day.chance_noises(edit self, activity: Activity) -> List<Noise> {
   claim every made in result { made.sound is not :hello }
@@ -651,56 +605,6 @@ fn flag_for(event: Event) -> Spot? {
     :sneeze | :bark | :cuckoo => made.at
     :bell | :splash | :yelp | :hello => none
   }
-}
-
-pub fn Day.is_keeper_stone(self, shop: Shop) -> Bool {
-  @crowd.any(person => person.shop == shop and person.is_stone)
-}
-
-pub fn Day.can_still_do(self, errand: Errand) -> Bool {
-  not errand.is_done() and not @is_keeper_stone(errand.shop)
-}
-
-// If her gaze rests on this shop's keeper, returns the way that they'd have to face to meet it.
-pub fn Day.fatal_glance(self, shop: Shop) -> Direction? { @fatal_facing(shop.keeper_at) }
-
-fn Day.converse(edit self, is_listening: Bool, beats: Size) {
-  claim identical(self, Day { ..old self, errands: @errands, news: @news })
-  claim @errands.size == (old @errands).size
-  claim every i, before in old @errands {
-    @errands[i].shop == before.shop
-      and @errands[i].lines == before.lines
-      and (if not @can_still_do(before) { @errands[i] == before })
-  }
-
-  claim every i, before in old @errands {
-    if @errands[i].lines_heard > before.lines_heard {
-      @errands[i].lines_heard == before.lines_heard + 1
-    }
-  }
-
-  claim every i, before in old @errands {
-    (@errands[i].lines_heard > before.lines_heard)
-      == (is_listening and @can_still_do(before) and @is_attending_to(before.shop))
-  }
-
-  for i in 0..@errands.size {
-    shop = @errands[i].shop
-    if not @can_still_do(@errands[i]) { continue }
-
-    is_attentive = is_listening and @basilisk.at == shop.mat and @fatal_glance(shop) is not none
-    edit errand = @errands[i]
-    if is_attentive {
-      @news.push(:said(shop, errand.hear_line()))
-      if errand.is_done() { @news.push(:received(errand.item)) }
-    } else if errand.neglect(beats) {
-      @news.push(:lost_thread(shop))
-    }
-  }
-}
-
-pub fn Day.has_nothing_left_to_do(self) -> Bool {
-  not @errands.any(errand => @can_still_do(errand))
 }
 
 fn Day.end(edit self) {
