@@ -1,5 +1,5 @@
 // One day in town: what the basilisk can do, and what follows from it.
-part day/shop_talk, day/hellos, day/advice, day/promise
+part day/looking, day/flags, day/shop_talk, day/hellos, day/advice, day/promise
 
 import random { Rng }
 import ./errands { Errand }
@@ -194,26 +194,6 @@ spec fn Day.is_home_and_done(self, before: Day) -> Bool {
   }
 }
 
-spec fn Day.has_just_looked(self) -> Bool {
-  opaque  // The proof of a move runs out of time if it looks in here.
-
-  identical(@memory.in_view, memory.field_of_view(@scene(), @basilisk))
-    and @memory.is_up_to_date(@scene(), @crowd, @basilisk)
-}
-
-// Whether the news has a sneeze, a bark or a cuckoo that was made on this square.
-spec fn has_noise_at(news: [Event], spot: Spot) -> Bool {
-  news.has(:heard(Noise { sound: :sneeze, at: spot }))
-    or news.has(:heard(Noise { sound: :bark, at: spot }))
-    or news.has(:heard(Noise { sound: :cuckoo, at: spot }))
-}
-
-spec fn Day.flags_match_news(self) -> Bool {
-  opaque
-
-  every spot: Spot { @flags.has(spot) == has_noise_at(@news, spot) }
-}
-
 pub fn Day.play(edit self, action: Action) {
   // Until evening, the statues are those who were stone already and those who now meet her eye.
   claim @crowd.size == (old @crowd).size
@@ -290,20 +270,10 @@ pub fn Day.play(edit self, action: Action) {
     }
   }
 
-  claim if not @has_eyes_open { identical(@memory, old @memory) }
-
-  // With them open, every move ends in a look, even one that takes no time or ends the day.
-  claim if @has_eyes_open and not old @is_over {
-    @has_just_looked() and @memory.keeps_the_rest_of(old @memory)
-  }
-
+  claim @follows_memory_rules(old self)
+  claim @follows_flag_rules(old self)
   claim @follows_shop_rules(old self, action)
   claim @follows_hello_rules(old self, action)
-
-  // With her eyes open, the flags are on just the squares of the sneezes, barks and cuckoos in the
-  // news. With them shut, no flag comes or goes.
-  claim if @has_eyes_open and not old @is_over { @flags_match_news() }
-  claim if not @has_eyes_open { @flags == old @flags }
 
   if @is_over { return }
 
@@ -585,26 +555,6 @@ fn Day.is_watching(self, person: Person) -> Bool {
       and sight.gaze_rests_on(@scene(), @basilisk, person.pose.at))
 
   not person.is_stone and @fatal_facing(person.pose.at) is not none
-}
-
-fn Day.look(edit self) {
-  claim identical(self, Day { ..old self, memory: @memory, flags: @flags })
-  claim identical(@scene(), old @scene())
-  claim @has_just_looked() and @memory.keeps_the_rest_of(old @memory)
-  claim @flags_match_news()
-
-  @memory.look(@scene(), @crowd, @basilisk)
-
-  // Flags are on the map, so like the rest of it they stand still while her eyes are shut.
-  @flags = @news.filter_map(flag_for)
-}
-
-fn flag_for(event: Event) -> Spot? {
-  :heard(made) = event else return none
-  match made.sound {
-    :sneeze | :bark | :cuckoo => made.at
-    :bell | :splash | :yelp | :hello => none
-  }
 }
 
 fn Day.end(edit self) {
