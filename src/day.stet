@@ -1,5 +1,5 @@
 // One day in town: what the basilisk can do, and what follows from it.
-part day/looking, day/flags, day/shop_talk, day/hellos, day/advice, day/promise
+part day/gaze, day/looking, day/flags, day/shop_talk, day/hellos, day/advice, day/promise
 
 import random { Rng }
 import ./errands { Errand }
@@ -106,29 +106,6 @@ fn Day.at_dawn(plan: Plan, take memory: Memory, take rng: Rng) -> Day {
   today
 }
 
-fn Day.is_gazing_at_anyone(self) -> Bool {
-  @scene().target(@basilisk) is some(target) and @crowd.any(person => person.pose.at == target.at)
-}
-
-fn Day.scene(self) -> Scene {
-  // The claims about her gaze rest on this: it leaves nothing out, and makes nothing up.
-  claim identical(result.tiles, @tiles)
-  claim every spot: Spot {
-    result.bodies.has(spot)
-      == (spot == @basilisk.at or any person in @crowd { person.pose.at == spot })
-  }
-
-  claim every mirror: Mirror {
-    result.mirrors.has(mirror) == any person in @crowd { person.mirror == mirror }
-  }
-
-  Scene {
-    tiles: @tiles,
-    bodies: @crowd.map(person => person.pose.at) + [@basilisk.at],
-    mirrors: @crowd.filter_map(person => person.mirror),
-  }
-}
-
 fn Day.taken_squares(self) -> List<Spot> {
   claim result.has(@basilisk.at)
   claim every person in @crowd, spot: Spot {
@@ -137,25 +114,6 @@ fn Day.taken_squares(self) -> List<Spot> {
 
   scene = @scene()
   scene.bodies + scene.mirrors.map(mirror => mirror.at)
-}
-
-pub fn Day.gaze(self) -> List<Pose> {
-  claim result.is_empty() == not @has_eyes_open
-
-  if @has_eyes_open { @scene().gaze(@basilisk) } else { [] }
-}
-
-spec fn Day.meets_her_eye(self, person: Person) -> Bool {
-  @has_eyes_open and any squares: Int {
-    sight.face_along_path(@scene(), @basilisk, person.pose, squares)
-  }
-}
-
-// Whether this person meets her eye now, and wasn't stone before.
-spec fn Day.has_caught(self, before: Day, i: Int) -> Bool {
-  0 <= i < min(@crowd.size, before.crowd.size)
-    and not before.crowd[i].is_stone
-    and @meets_her_eye(@crowd[i])
 }
 
 // The square that this move is a try at, if it's a step toward one that she could stand on.
@@ -195,20 +153,9 @@ spec fn Day.is_home_and_done(self, before: Day) -> Bool {
 }
 
 pub fn Day.play(edit self, action: Action) {
-  // Until evening, the statues are those who were stone already and those who now meet her eye.
   claim @crowd.size == (old @crowd).size
-  claim if not @is_over {
-    every i in 0..@crowd.size {
-      @crowd[i].is_stone == ((old @crowd)[i].is_stone or @meets_her_eye(@crowd[i]))
-    }
-  }
-
-  // A statue, or its mirror, moves only if she changes places with it.
-  claim every i, before in old @crowd {
-    if before.is_stone and not before.takes_up(@basilisk.at) {
-      @crowd[i].pose == before.pose and @crowd[i].mirror == before.mirror
-    }
-  }
+  claim @follows_statue_rules(old self)
+  claim @follows_victim_rules(old self)
 
   // Two tries in a row at a square get her there, whatever else she does in between.
   claim if not old @is_over {
@@ -222,26 +169,6 @@ pub fn Day.play(edit self, action: Action) {
   // No move leaves two things on one square, or takes anyone's mirror away or tilts it.
   claim if (old self).has_no_overlap() { @has_no_overlap() }
   claim every i, before in old @crowd { @crowd[i].mirror?.slant == before.mirror?.slant }
-
-  // The new victims are exactly those who have just met her eye, even as the day ends.
-  claim every i, before in old @crowd { @crowd[i].name == before.name }
-  claim (old @victims).is_prefix_of(@victims)
-  claim if not old @is_over {
-    every i in 0..@crowd.size {
-      if @has_caught(old self, i) { @victims.has(@crowd[i].name) }
-    }
-  }
-
-  claim every name in @victims[(old @victims).size..] {
-    any i in 0..@crowd.size { @has_caught(old self, i) and @crowd[i].name == name }
-  }
-
-  claim if not old @is_over {
-    @victims.size
-      == (old @victims).size + range_list(0, @crowd.size).count(i => @has_caught(old self, i))
-  }
-
-  claim if not @has_eyes_open { @victims == old @victims }
 
   // The clock moves only by what the move costs, and stops at evening.
   claim if not old @is_over and old @beat < evening {
@@ -262,13 +189,6 @@ pub fn Day.play(edit self, action: Action) {
   }
 
   claim if old @is_over { identical(self, old self) }
-
-  // With her eyes shut she harms nobody, and her picture of the town doesn't change.
-  claim if not @has_eyes_open {
-    every i in 0..@crowd.size {
-      if @crowd[i].is_stone { (old @crowd)[i].is_stone }
-    }
-  }
 
   claim @follows_memory_rules(old self)
   claim @follows_flag_rules(old self)
@@ -509,52 +429,6 @@ pub fn Day.footsteps(self) -> List<Direction> {
   near = @walker_spots().filter(at => @basilisk.at.distance(at) <= 4)
   prove every at in near { @walker_spots().has(at) and @basilisk.at.distance(at) <= 4 }
   Direction.all.filter(way => near.any(at => @basilisk.at.direction_to(at) == way))
-}
-
-fn Day.petrify(edit self) {
-  require @has_eyes_open
-  claim if (old self).has_no_overlap() { @has_no_overlap() }
-  claim identical(self, Day { ..old self, crowd: @crowd, victims: @victims, news: @news })
-  claim identical(@scene(), old @scene())
-  claim @crowd.size == (old @crowd).size
-  claim every i, before in old @crowd {
-    @crowd[i] == Person { ..before, is_stone: before.is_stone or (old self).meets_her_eye(before) }
-  }
-
-  claim @victims
-    == old @victims
-      + (old @crowd)
-        .filter(person => not person.is_stone and (old self).meets_her_eye(person))
-        .map(person => person.name)
-
-  claim @victims.size
-    == (old @victims).size
-      + range_list(0, @crowd.size).count(i => (old self).has_caught(old self, i))
-
-  scene = @scene()
-  is_bent = scene.gaze(@basilisk).any(ray => ray.facing != @basilisk.facing)
-  for edit person in @crowd {
-    if not person.is_stone and scene.eyes_meet(@basilisk, person.pose) {
-      person.is_stone = true
-      @victims.push(person.name)
-      @news.push(:petrified(person.name, is_bent))
-    }
-  }
-}
-
-// If her open eyes rest on this square, returns the way to face there to meet them.
-fn Day.fatal_facing(self, at: Spot) -> Direction? {
-  target = try @scene().target(@basilisk)
-  if @has_eyes_open and target.at == at { target.facing } else { none }
-}
-
-fn Day.is_watching(self, person: Person) -> Bool {
-  claim result
-    == (not person.is_stone
-      and @has_eyes_open
-      and sight.gaze_rests_on(@scene(), @basilisk, person.pose.at))
-
-  not person.is_stone and @fatal_facing(person.pose.at) is not none
 }
 
 fn Day.end(edit self) {
