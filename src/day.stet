@@ -1,5 +1,5 @@
 // One day in town: what the basilisk can do, and what follows from it.
-part day/gaze, day/looking, day/flags, day/shop_talk, day/hellos, day/advice, day/promise
+part day/clock, day/gaze, day/looking, day/flags, day/shop_talk, day/hellos, day/advice, day/promise
 
 import random { Rng }
 import ./errands { Errand }
@@ -10,17 +10,6 @@ import ./people { Person, WalkerCount }
 import ./shops { Shop }
 import ./sight { Mirror, Scene }
 import ./town { Tile }
-
-// Time goes by in beats, counted from the morning. A step takes one.
-const minutes_per_beat = 2
-const beats_per_hour = 60 / minutes_per_beat
-const first_hour = 10
-pub const evening = 8 * beats_per_hour
-
-pub fn clock_time(beat: Size) -> Text {
-  minutes = beat % beats_per_hour * minutes_per_beat
-  "{first_hour + beat / beats_per_hour}:{minutes.zero_pad(2)}"
-}
 
 pub type Action = step(Direction) | face(Direction) | toggle_eyes | wait | call
 
@@ -135,23 +124,6 @@ spec fn Day.has_tried_for(self, before: Day, to: Spot) -> Bool {
 
 spec fn Day.has_no_overlap(self) -> Bool { people.are_apart(@crowd, @basilisk.at) }
 
-spec fn Day.beats_for(self, action: Action) -> Int {
-  match action {
-    :face(_) | :toggle_eyes => 0
-    :wait | :call => 1
-    :step(direction) => {
-      to = @basilisk.at.next(direction) else return 0
-      if not @tiles.at(to).is_walkable() { 0 } else if @has_eyes_open { 1 } else { 2 }
-    }
-  }
-}
-
-spec fn Day.is_home_and_done(self, before: Day) -> Bool {
-  @basilisk.at == town.home and every errand in @errands {
-    errand.lines_heard >= errand.lines.size or @has_lost_keeper(before, errand.shop)
-  }
-}
-
 pub fn Day.play(edit self, action: Action) {
   claim @crowd.size == (old @crowd).size
   claim @follows_statue_rules(old self)
@@ -170,24 +142,7 @@ pub fn Day.play(edit self, action: Action) {
   claim if (old self).has_no_overlap() { @has_no_overlap() }
   claim every i, before in old @crowd { @crowd[i].mirror?.slant == before.mirror?.slant }
 
-  // The clock moves only by what the move costs, and stops at evening.
-  claim if not old @is_over and old @beat < evening {
-    @beat == min(old @beat + (old self).beats_for(action), evening)
-  }
-
-  // The day ends at evening, or as she comes home with no errand left that she could do, and never
-  // sooner. Then everybody wakes, and nothing more happens.
-  claim if @beat >= evening { @is_over }
-  claim if not old @is_over {
-    @is_over
-      == (@beat >= evening or (old @basilisk.at != town.home and @is_home_and_done(old self)))
-  }
-
-  claim if @is_over and not old @is_over { @was_home_in_time == @is_home_and_done(old self) }
-  claim if @is_over and not old @is_over {
-    every person in @crowd { not person.is_stone }
-  }
-
+  claim @follows_clock_rules(old self, action)
   claim if old @is_over { identical(self, old self) }
 
   claim @follows_memory_rules(old self)
@@ -429,23 +384,4 @@ pub fn Day.footsteps(self) -> List<Direction> {
   near = @walker_spots().filter(at => @basilisk.at.distance(at) <= 4)
   prove every at in near { @walker_spots().has(at) and @basilisk.at.distance(at) <= 4 }
   Direction.all.filter(way => near.any(at => @basilisk.at.direction_to(at) == way))
-}
-
-fn Day.end(edit self) {
-  claim identical(self, Day {
-    ..old self,
-    crowd: @crowd,
-    is_over: true,
-    was_home_in_time: @was_home_in_time,
-  })
-
-  claim identical(@scene(), old @scene())
-  claim @crowd.size == (old @crowd).size
-  claim every i, before in old @crowd { @crowd[i] == Person { ..before, is_stone: false } }
-  claim if (old self).has_no_overlap() { @has_no_overlap() }
-  claim @was_home_in_time == (@basilisk.at == town.home and (old self).has_nothing_left_to_do())
-
-  @was_home_in_time = @basilisk.at == town.home and @has_nothing_left_to_do()
-  @is_over = true
-  for edit person in @crowd { person.is_stone = false }
 }
