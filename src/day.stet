@@ -1,5 +1,6 @@
 // One day in town: what the basilisk can do, and what follows from it.
-part day/clock, day/gaze, day/looking, day/flags, day/shop_talk, day/hellos, day/advice, day/promise
+part day/clock, day/noises, day/chimes, day/gaze, day/looking, day/flags
+part day/shop_talk, day/hellos, day/advice, day/promise
 
 import random { Rng }
 import ./errands { Errand }
@@ -276,49 +277,17 @@ fn Day.move_to(edit self, to: Spot) -> Noise? {
   if @tiles.at(to) is :puddle(_) { Noise { sound: :splash, at: to } } else { none }
 }
 
-// How she spends a beat. A bump counts as a step, and a call as a wait.
-type Activity = stepping | waiting
-
-// Whether this noise comes from something that could make it in the next beat, and carries to her.
-spec fn Day.could_hear_next(self, made: Noise) -> Bool {
-  squares = @basilisk.at.distance(made.at)
-  match made.sound {
-    :sneeze => squares <= 8 and any person in @crowd {
-      person.shop is none and not person.is_stone and person.pose.at == made.at
-    }
-    :bark => squares <= 4 and made.at == town.kennel
-    :cuckoo => squares <= 6 and made.at == town.cuckoo_clock
-    :bell => made.at == town.belfry
-    else => false
-  }
-}
-
 fn Day.pass_beat(edit self, activity: Activity, her_noise: Noise? = none) {
   claim @crowd.size == (old @crowd).size
   claim if (old self).has_no_overlap() { @has_no_overlap() }
   claim every i, before in old @crowd { @crowd[i].mirror?.slant == before.mirror?.slant }
   claim if her_noise == @her_call() { @has_turned_heads(old self) }
   claim @has_only_strolled(old self)
-
-  // She hears nothing from the wrong place, or from too far away.
-  claim every made: Noise {
-    if @news.has(:heard(made)) and not (old @news).has(:heard(made)) {
-      made == her_noise or (old self).could_hear_next(made)
-    }
-  }
+  claim @has_heard_truly(old self, her_noise)
 
   @beat += 1
-  var noises = chimes(@beat) + @chance_noises(activity)
-  if her_noise is some(made) { noises.push(made) }
-
-  // She hears twice as far as a human does.
-  for made in noises {
-    if @basilisk.at.distance(made.at) <= 2 * made.sound.earshot { @news.push(:heard(made)) }
-  }
-
-  // A step with her eyes shut can take in both the warning and the bell.
-  @news.retain(event => event is not :bell_creaked)
-  if is_on_the_hour(@beat + 1) { @news.push(:bell_creaked) }
+  noises = @make_noises(activity, her_noise)
+  @warn_of_bell()
 
   for i in 0..@crowd.size {
     invariant if (old self).has_no_overlap() { @has_no_overlap() }
@@ -332,56 +301,4 @@ fn Day.pass_beat(edit self, activity: Activity, her_noise: Noise? = none) {
       @crowd[i].stroll(taken, edit @rng)
     }
   }
-}
-
-fn is_on_the_hour(beat: Int) -> Bool { beat % beats_per_hour == 0 }
-
-// The noises that keep to the clock.
-fn chimes(beat: Int) -> List<Noise> {
-  claim every made in result { made.sound is not :hello }
-
-  var noises = List<Noise>()
-  if is_on_the_hour(beat) { noises.push(Noise { sound: :bell, at: town.belfry }) }
-  if beat % 5 == 3 { noises.push(Noise { sound: :cuckoo, at: town.cuckoo_clock }) }
-  noises
-}
-
-// The dog may bark while she's moving about near it, and now and then somebody sneezes.
-fn Day.chance_noises(edit self, activity: Activity) -> List<Noise> {
-  claim every made in result { made.sound is not :hello }
-
-  var noises = List<Noise>()
-  if activity is :stepping and @basilisk.at.distance(town.kennel) <= 4 and @rng.below(4) == 0 {
-    noises.push(Noise { sound: :bark, at: town.kennel })
-  }
-
-  if @rng.below(14) == 0 and @rng.choice(@walker_spots()) is some(at) {
-    noises.push(Noise { sound: :sneeze, at })
-  }
-
-  noises
-}
-
-fn Day.walker_spots(self) -> List<Spot> {
-  claim every at in result {
-    any person in @crowd { person.is_walking() and person.pose.at == at }
-  }
-
-  @crowd.filter(person => person.is_walking()).map(person => person.pose.at)
-}
-
-// The directions in which she hears people close by, which tell her when to open her eyes.
-pub fn Day.footsteps(self) -> List<Direction> {
-  claim every way: Direction {
-    result.has(way) == any person in @crowd {
-      person.shop is none
-        and not person.is_stone
-        and @basilisk.at.distance(person.pose.at) <= 4
-        and @basilisk.at.direction_to(person.pose.at) == way
-    }
-  }
-
-  near = @walker_spots().filter(at => @basilisk.at.distance(at) <= 4)
-  prove every at in near { @walker_spots().has(at) and @basilisk.at.distance(at) <= 4 }
-  Direction.all.filter(way => near.any(at => @basilisk.at.direction_to(at) == way))
 }
