@@ -1,6 +1,6 @@
 // One day in town: what the basilisk can do, and what follows from it.
-part day/clock, day/noises, day/chimes, day/gaze, day/looking, day/flags
-part day/shop_talk, day/hellos, day/advice, day/promise
+part day/clock, day/steps, day/crowd, day/noises, day/chimes, day/gaze
+part day/looking, day/flags, day/shop_talk, day/hellos, day/advice, day/promise
 
 import random { Rng }
 import ./errands { Errand }
@@ -96,56 +96,14 @@ fn Day.at_dawn(plan: Plan, take memory: Memory, take rng: Rng) -> Day {
   today
 }
 
-fn Day.taken_squares(self) -> List<Spot> {
-  claim result.has(@basilisk.at)
-  claim every person in @crowd, spot: Spot {
-    if person.takes_up(spot) { result.has(spot) }
-  }
-
-  scene = @scene()
-  scene.bodies + scene.mirrors.map(mirror => mirror.at)
-}
-
-// The square that this move is a try at, if it's a step toward one that she could stand on.
-spec fn Day.square_tried(self, action: Action) -> Spot? {
-  :step(direction) = action else return none
-  to = try @basilisk.at.next(direction)
-  if @tiles.at(to).is_walkable() { to } else { none }
-}
-
-// A try gets her there, unless it's her first and somebody is in the way. Then the next one will.
-spec fn Day.has_tried_for(self, before: Day, to: Spot) -> Bool {
-  if @basilisk.at == to { return @bumped_at is none }
-
-  @basilisk.at == before.basilisk.at
-    and before.bumped_at != to
-    and @bumped_at == to
-    and any person in before.crowd { person.takes_up(to) and not person.is_stone }
-}
-
-spec fn Day.has_no_overlap(self) -> Bool { people.are_apart(@crowd, @basilisk.at) }
-
+// Every move goes through here. Each rule that it claims is spelled out in its subject's part.
 pub fn Day.play(edit self, action: Action) {
-  claim @crowd.size == (old @crowd).size
+  claim if old @is_over { identical(self, old self) }
+  claim @keeps_crowd_intact(old self)
+  claim if not old @is_over { @follows_step_rules(old self, action) }
+  claim @follows_clock_rules(old self, action)
   claim @follows_statue_rules(old self)
   claim @follows_victim_rules(old self)
-
-  // Two tries in a row at a square get her there, whatever else she does in between.
-  claim if not old @is_over {
-    if (old self).square_tried(action) is some(to) {
-      @has_tried_for(old self, to)
-    } else {
-      @basilisk.at == old @basilisk.at and @bumped_at == old @bumped_at
-    }
-  }
-
-  // No move leaves two things on one square, or takes anyone's mirror away or tilts it.
-  claim if (old self).has_no_overlap() { @has_no_overlap() }
-  claim every i, before in old @crowd { @crowd[i].mirror?.slant == before.mirror?.slant }
-
-  claim @follows_clock_rules(old self, action)
-  claim if old @is_over { identical(self, old self) }
-
   claim @follows_memory_rules(old self)
   claim @follows_flag_rules(old self)
   claim @follows_shop_rules(old self, action)
@@ -197,12 +155,8 @@ pub fn Day.play(edit self, action: Action) {
 }
 
 fn Day.act(edit self, action: Action) {
-  claim if (old self).square_tried(action) is some(to) {
-    @has_tried_for(old self, to)
-  } else {
-    @basilisk.at == old @basilisk.at and @bumped_at == old @bumped_at
-  }
-
+  claim @keeps_crowd_intact(old self)
+  claim @follows_step_rules(old self, action)
   claim if old @beat < evening {
     @beat == min(old @beat + (old self).beats_for(action), evening)
   }
@@ -211,15 +165,12 @@ fn Day.act(edit self, action: Action) {
     if before.is_stone and not before.takes_up(@basilisk.at) { @crowd[i] == before }
   }
 
-  claim @crowd.size == (old @crowd).size
   claim every i, before in old @crowd {
     @crowd[i].name == before.name
       and @crowd[i].shop == before.shop
       and @crowd[i].is_stone == before.is_stone
   }
 
-  claim if (old self).has_no_overlap() { @has_no_overlap() }
-  claim every i, before in old @crowd { @crowd[i].mirror?.slant == before.mirror?.slant }
   claim if action is :call { @has_turned_heads(old self) }
   claim if action is :call { @is_after_call(old self) }
 
@@ -234,71 +185,6 @@ fn Day.act(edit self, action: Action) {
     :call => {
       @news.clear()
       @pass_beat(:waiting, @her_call())
-    }
-  }
-}
-
-fn Day.step(edit self, direction: Direction) {
-  to = @basilisk.at.next(direction) else return
-  if not @tiles.at(to).is_walkable() {
-    if not @has_eyes_open { @news.push_unique(:felt_wall) }
-    return
-  }
-
-  @news.clear()
-  her_noise = @move_to(to)
-  @pass_beat(:stepping, her_noise)
-
-  // Feeling her way is slow. Otherwise she'd never need to open her eyes in the street.
-  if not @has_eyes_open and @beat < evening { @pass_beat(:stepping) }
-}
-
-// Returns the noise that she causes, if any.
-fn Day.move_to(edit self, to: Spot) -> Noise? {
-  claim @crowd.size == (old @crowd).size
-  claim if (old self).has_no_overlap() { @has_no_overlap() }
-  claim every i, before in old @crowd { @crowd[i].mirror?.slant == before.mirror?.slant }
-
-  is_second_try = @bumped_at.take() == to
-  if edit @crowd.first_where(person => person.takes_up(to)) is some(in_the_way) {
-    if not in_the_way.is_stone and not is_second_try {
-      @bumped_at = to
-      @news.push(:bumped(in_the_way.name))
-      return Noise { sound: :yelp, at: @basilisk.at }  // It's her that everyone looks at.
-    }
-
-    // They change places, so that nobody can ever shut her into a shop or out of it.
-    in_the_way.shift(to, @basilisk.at)
-    name = in_the_way.name
-    @news.push(if in_the_way.is_stone { :moved_statue(name) } else { :gave_way(name) })
-  }
-
-  @basilisk.at = to
-  if @tiles.at(to) is :puddle(_) { Noise { sound: :splash, at: to } } else { none }
-}
-
-fn Day.pass_beat(edit self, activity: Activity, her_noise: Noise? = none) {
-  claim @crowd.size == (old @crowd).size
-  claim if (old self).has_no_overlap() { @has_no_overlap() }
-  claim every i, before in old @crowd { @crowd[i].mirror?.slant == before.mirror?.slant }
-  claim if her_noise == @her_call() { @has_turned_heads(old self) }
-  claim @has_only_strolled(old self)
-  claim @has_heard_truly(old self, her_noise)
-
-  @beat += 1
-  noises = @make_noises(activity, her_noise)
-  @warn_of_bell()
-
-  for i in 0..@crowd.size {
-    invariant if (old self).has_no_overlap() { @has_no_overlap() }
-
-    if @crowd[i].shop is some(shop) {
-      @crowd[i].turn(keeper_facing(shop, @beat))
-    } else if noise.turn_toward(noises, @crowd[i].pose.at) is some(way) {
-      @crowd[i].turn(way)
-    } else {
-      taken = @taken_squares()
-      @crowd[i].stroll(taken, edit @rng)
     }
   }
 }
