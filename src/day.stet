@@ -76,7 +76,10 @@ pub fn Day.new(plan: Plan, take memory: Memory, take rng: Rng) -> Day {
 
   // Walkers are set down clear of it, but now and then the puddles lead it to a keeper.
   var today = Day.at_dawn(plan, memory, rng)
-  while today.is_gazing_at_anyone() { today = Day.at_dawn(plan, today.memory, today.rng) }
+  while today.crowd.any(person => today.gaze_rests_on(person.pose.at)) {
+    today = Day.at_dawn(plan, today.memory, today.rng)
+  }
+
   today.look()
   prove if today.flags.first() is some(spot) { has_noise_at(today.news, spot) }
   today

@@ -4,6 +4,7 @@ import extra/term_ui as ui
 import extra/tui { Run, Style }
 import ./day { Day, Prospect }
 import ./errands { Errand }
+import ./grid { Pose }
 import ./map_view { Glyph, arrow, figure_glyph, tile_glyph }
 import ./shops { Shop }
 
@@ -61,12 +62,14 @@ fn keeper(today: Day, shop: Shop) {
   }
 
   ui.label("Facing {arrow(day.keeper_facing(shop, today.beat))}  next {arrow(next_glance)}")
-  match today.fatal_glance(shop) {
-    some(fatal) if fatal == next_glance =>
-      ui.text("About to catch your eye! Look elsewhere.", alarm)
-    _ if chat is none => ui.text("Nothing to get here. Look away as you go.", quiet)
-    none => ui.text("Rest your gaze on them, but not on their face.", quiet)
-    some(_) => ui.text("Space to listen.", good)
+  if today.gaze_target() == Pose { at: shop.keeper_at, facing: next_glance } {
+    ui.text("About to catch your eye! Look elsewhere.", alarm)
+  } else if chat is none {
+    ui.text("Nothing to get here. Look away as you go.", quiet)
+  } else if today.gaze_rests_on(shop.keeper_at) {
+    ui.text("Space to listen.", good)
+  } else {
+    ui.text("Rest your gaze on them, but not on their face.", quiet)
   }
 }
 
@@ -75,7 +78,7 @@ fn walker(name: Str, prospect: Prospect) {
     :too_far => ui.text("{name} is\ntoo far to hear.", quiet)
     :would_meet_eye => ui.text("Don't call! {name}\nwould meet your eye.", alarm)
     :already_greeted => ui.text("{name} has been\ngreeted today.", quiet)
-    :may_be_cut_off => ui.text("You see {name}, but\nsomeone may cut in.", alarm)
+    :someone_may_cut_in => ui.text("You see {name}, but\nsomeone may cut in.", alarm)
     :would_greet => ui.text("You see {name}.\ng will greet them.", good)
   }
 }

@@ -2,17 +2,21 @@
 part of day
 
 // What a call would do to a walker that her gaze rests on.
-pub type Prospect = too_far | would_meet_eye | already_greeted | may_be_cut_off | would_greet
+pub type Prospect = too_far | would_meet_eye | already_greeted | someone_may_cut_in | would_greet
 
 // If her gaze rests on a walker who isn't stone, returns their name and what a call would do.
 pub fn Day.walker_in_gaze(self) -> (Text, Prospect)? {
   claim (result is not none)
-    == (not @is_over and any person in @crowd { person.shop is none and @is_watching(person) })
+    == (not @is_over and any person in @crowd {
+      person.shop is none and not person.is_stone and @gaze_rests_on(person.pose.at)
+    })
+
   claim if result is some((name, prospect)) {
     any person in @crowd {
       person.name == name
         and person.shop is none
-        and @is_watching(person)
+        and not person.is_stone
+        and @gaze_rests_on(person.pose.at)
         and (prospect is :too_far) == not @is_in_earshot(person)
         and (prospect is :would_meet_eye)
           == (@is_in_earshot(person) and @meets_her_eye(Person {
@@ -20,29 +24,25 @@ pub fn Day.walker_in_gaze(self) -> (Text, Prospect)? {
             pose: Pose { ..person.pose, facing: person.pose.at.direction_to(@basilisk.at) },
           }))
         and (if prospect is :already_greeted { @greeted.has(name) })
-        and (if prospect is :may_be_cut_off | :would_greet {
+        and (if prospect is :someone_may_cut_in | :would_greet {
           not @greeted.has(name)
-            and (prospect is :may_be_cut_off) == any other in @crowd { @could_cut_in(other) }
+            and (prospect is :someone_may_cut_in) == any other in @crowd { @could_cut_in(other) }
         })
     }
   }
 
   if @is_over { return none }
 
-  for person in @crowd {
-    if person.is_walking() and @fatal_facing(person.pose.at) is some(fatal) {
-      return (person.name, @prospect(person, fatal))
-    }
-  }
-
-  none
+  target = try @gaze_target()
+  walker = try @crowd.first_where(person => person.is_walking() and person.pose.at == target.at)
+  (walker.name, @prospect(walker, target.facing))
 }
 
 fn Day.prospect(self, walker: Person, fatal: Direction) -> Prospect {
   if not @would_hear_call(walker) { return :too_far }
   if walker.pose.at.direction_to(@basilisk.at) == fatal { return :would_meet_eye }
   if @greeted.has(walker.name) { return :already_greeted }
-  if @could_anyone_cut_in() { :may_be_cut_off } else { :would_greet }
+  if @could_anyone_cut_in() { :someone_may_cut_in } else { :would_greet }
 }
 
 // Those who hear a call stand still, but any other walker may stride on and change her gaze's path.

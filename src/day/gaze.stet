@@ -26,23 +26,15 @@ pub fn Day.gaze(self) -> List<Pose> {
   if @has_eyes_open { @scene().gaze(@basilisk) } else { [] }
 }
 
-// If her open eyes rest on this square, returns the way to face there to meet them.
-fn Day.fatal_facing(self, at: Spot) -> Direction? {
-  target = try @scene().target(@basilisk)
-  if @has_eyes_open and target.at == at { target.facing } else { none }
+// The square that her open eyes rest on, and the way to face there to meet them.
+pub fn Day.gaze_target(self) -> Pose? {
+  if @has_eyes_open { @scene().target(@basilisk) } else { none }
 }
 
-fn Day.is_gazing_at_anyone(self) -> Bool {
-  @scene().target(@basilisk) is some(target) and @crowd.any(person => person.pose.at == target.at)
-}
+pub fn Day.gaze_rests_on(self, at: Spot) -> Bool {
+  claim result == (@has_eyes_open and sight.gaze_rests_on(@scene(), @basilisk, at))
 
-fn Day.is_watching(self, person: Person) -> Bool {
-  claim result
-    == (not person.is_stone
-      and @has_eyes_open
-      and sight.gaze_rests_on(@scene(), @basilisk, person.pose.at))
-
-  not person.is_stone and @fatal_facing(person.pose.at) is not none
+  @gaze_target()?.at == at
 }
 
 fn Day.petrify(edit self) {

@@ -15,7 +15,10 @@ fn Day.greet(edit self, has_heard: [Bool]) {
   claim every name: Text {
     @greeted.has(name)
       == ((old @greeted).has(name) or any i in 0..@crowd.size {
-        has_heard[i] and @is_watching(@crowd[i]) and @crowd[i].name == name
+        has_heard[i]
+          and not @crowd[i].is_stone
+          and @gaze_rests_on(@crowd[i].pose.at)
+          and @crowd[i].name == name
       })
   }
 
@@ -23,7 +26,7 @@ fn Day.greet(edit self, has_heard: [Bool]) {
 
   var has_answer = false
   for i, person in @crowd {
-    if has_heard[i] and @is_watching(person) {
+    if has_heard[i] and not person.is_stone and @gaze_rests_on(person.pose.at) {
       @greeted.push_unique(person.name)
       @news.push(:greeted(person.name))
       has_answer = true

@@ -25,7 +25,7 @@ fn Day.converse(edit self, is_listening: Bool, beats: Size) {
     shop = @errands[i].shop
     if not @can_still_do(@errands[i]) { continue }
 
-    is_attentive = is_listening and @basilisk.at == shop.mat and @fatal_glance(shop) is not none
+    is_attentive = is_listening and @basilisk.at == shop.mat and @gaze_rests_on(shop.keeper_at)
     edit errand = @errands[i]
     if is_attentive {
       @news.push(:said(shop, errand.hear_line()))
@@ -40,9 +40,6 @@ fn Day.converse(edit self, is_listening: Bool, beats: Size) {
 pub fn keeper_facing(shop: Shop, beat: Size) -> Direction {
   noise.turn_toward(chimes(beat), shop.keeper_at) else shop.glance(beat)
 }
-
-// If her gaze rests on this shop's keeper, returns the way that they'd have to face to meet it.
-pub fn Day.fatal_glance(self, shop: Shop) -> Direction? { @fatal_facing(shop.keeper_at) }
 
 pub fn Day.is_keeper_stone(self, shop: Shop) -> Bool {
   @crowd.any(person => person.shop == shop and person.is_stone)
