@@ -1,5 +1,6 @@
 // Draws the map. A square is two columns wide, so that it looks square.
 import extra/tui { Color, Frame, Run, Style }
+import ./day { Day }
 import ./grid { Direction, Grid, Pose, Slant, Spot }
 import ./memory { Memory, Shape }
 import ./shops { Shop }
@@ -108,25 +109,27 @@ pub fn flagged(below: Glyph) -> Glyph {
   Glyph(below.text.replace(" ", "!"), if below.color is :gold { :gold } else { :flag_ink }, :flag)
 }
 
-// `gaze` is empty while her eyes are shut.
-pub fn draw(edit frame: Frame, memory: Memory, basilisk: Pose, gaze: [Pose], flags: [Spot]) {
+pub fn draw(edit frame: Frame, today: Day) {
+  memory = today.memory
   var glyphs = Grid.new(spot => ground_glyph(memory, spot))
   for figure in memory.figures {
     glyphs.set(figure.at, figure_glyph(figure.initial, figure.shape))
   }
 
+  gaze = today.gaze()
   for i in 1..gaze.size {
     at = gaze[i].at
     glyphs.set(at, under_gaze(glyphs.at(at), at, gaze, gaze[i].facing != gaze[i - 1].facing))
   }
 
-  for at in flags { glyphs.set(at, flagged(glyphs.at(at))) }
+  for at in today.flags { glyphs.set(at, flagged(glyphs.at(at))) }
 
   for spot in grid.spots {
     put(edit frame, spot, glyphs.at(spot).run(memory.in_view.at(spot)))
   }
 
-  put(edit frame, basilisk.at, basilisk_glyph(basilisk.facing, not gaze.is_empty()).run())
+  hers = today.basilisk
+  put(edit frame, hers.at, basilisk_glyph(hers.facing, today.has_eyes_open).run())
 }
 
 fn put(edit frame: Frame, spot: Spot, run: Run) {

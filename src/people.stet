@@ -77,6 +77,10 @@ pub fn scatter(
   crowd
 }
 
+// Each is one chance in this many, for each beat of a walk.
+const dawdle_odds = 24  // that they stop for a while
+const rethink_odds = 7  // that they choose their way afresh, even if it's clear ahead
+
 // One beat of a walk. They either step forward or turn, so a player can read where they're going.
 pub fn Person.stroll(edit self, taken: [Spot], edit rng: Rng) {
   claim if old @is_stone { self == old self }
@@ -101,9 +105,10 @@ pub fn Person.stroll(edit self, taken: [Spot], edit rng: Rng) {
 
   if @pause > 0 {
     @pause -= 1
-  } else if rng.below(24) == 0 {
+  } else if rng.below(dawdle_odds) == 0 {
     @pause = 2
-  } else if rng.below(7) > 0 and @free_square(@pose.at, @pose.facing, taken) is some(ahead) {
+  } else if rng.below(rethink_odds) > 0
+      and @free_square(@pose.at, @pose.facing, taken) is some(ahead) {
     if edit @mirror is some(mirror) { mirror.at = @pose.at }
     @pose.at = ahead
   } else {

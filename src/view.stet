@@ -147,10 +147,7 @@ fn board(game: Week) {
     Run { text: eyes, style: Style { ..good, reverse: not today.has_eyes_open } },
   ])
   ui.row(height: :fixed(grid.height), gap: 2, () => {
-    ui.canvas(:fixed(map_view.columns), :fill, (edit frame) => {
-      map_view.draw(edit frame, today.memory, today.basilisk, today.gaze(), today.flags)
-    })
-
+    ui.canvas(:fixed(map_view.columns), :fill, (edit frame) => map_view.draw(edit frame, today))
     ui.column(width: :fill, () => sidebar.show(today))
   })
 

@@ -1,6 +1,14 @@
 // The noises of each beat, and what she hears of them. chimes.stet has the bell and the cuckoo.
 part of day
 
+// These are in squares from her.
+const dog_range = 4
+const footstep_range = 4
+
+// Each is one chance in this many, for each beat.
+const bark_odds = 4
+const sneeze_odds = 14
+
 // How she spends a beat. A bump counts as a step, and a call as a wait.
 type Activity = stepping | waiting
 
@@ -22,11 +30,12 @@ fn Day.chance_noises(edit self, activity: Activity) -> List<Noise> {
   claim every made in result { made.sound is not :hello }
 
   var noises = List<Noise>()
-  if activity is :stepping and @basilisk.at.distance(town.kennel) <= 4 and @rng.below(4) == 0 {
+  is_near_dog = @basilisk.at.distance(town.kennel) <= dog_range
+  if activity is :stepping and is_near_dog and @rng.below(bark_odds) == 0 {
     noises.push(Noise { sound: :bark, at: town.kennel })
   }
 
-  if @rng.below(14) == 0 and @rng.choice(@walker_spots()) is some(at) {
+  if @rng.below(sneeze_odds) == 0 and @rng.choice(@walker_spots()) is some(at) {
     noises.push(Noise { sound: :sneeze, at })
   }
 
@@ -52,8 +61,11 @@ pub fn Day.footsteps(self) -> List<Direction> {
     }
   }
 
-  near = @walker_spots().filter(at => @basilisk.at.distance(at) <= 4)
-  prove every at in near { @walker_spots().has(at) and @basilisk.at.distance(at) <= 4 }
+  near = @walker_spots().filter(at => @basilisk.at.distance(at) <= footstep_range)
+  prove every at in near {
+    @walker_spots().has(at) and @basilisk.at.distance(at) <= footstep_range
+  }
+
   Direction.all.filter(way => near.any(at => @basilisk.at.direction_to(at) == way))
 }
 
