@@ -94,7 +94,7 @@ spec fn covers_next_gazes(in_view: Grid<Bool>, scene: Scene, viewer: Pose) -> Bo
 }
 
 pub fn Memory.look(edit self, scene: Scene, crowd: [Person], viewer: Pose) {
-  require scene.bodies.has(viewer.at)
+  proved require scene.bodies.has(viewer.at)
   claim identical(@in_view, field_of_view(scene, viewer))
   claim @is_up_to_date(scene, crowd, viewer)
   claim @keeps_the_rest_of(old self)
