@@ -1,6 +1,6 @@
 // One day in town: what the basilisk can do, and what follows from it.
 part day/clock, day/steps, day/crowd, day/noises, day/chimes, day/gaze
-part day/looking, day/flags, day/shop_talk, day/hellos, day/advice, day/promise
+part day/looking, day/flags, day/shop_talk, day/hellos, day/advice, day/lemmas, day/promise
 
 import random { Rng }
 import ./errands { Errand }
@@ -81,7 +81,9 @@ pub fn Day.new(plan: Plan, take memory: Memory, take rng: Rng) -> Day {
   }
 
   today.look()
+  prove today.news.is_empty() and today.flags_match_news()
   prove if today.flags.first() is some(spot) { has_noise_at(today.news, spot) }
+  prove today.flags.is_empty()
   today
 }
 
@@ -119,19 +121,7 @@ pub fn Day.play(edit self, action: Action) {
   @act(action)
   spec moved = self
   if @has_eyes_open { @petrify() }
-
-  // Naming the catch before the evening can wake anyone keeps the count's proof quick.
-  prove @victims.size
-    == (old @victims).size + range_list(0, @crowd.size).count(i => moved.has_caught(moved, i))
-  prove every name in @victims[(old @victims).size..] {
-    any i in 0..@crowd.size { moved.has_caught(moved, i) and moved.crowd[i].name == name }
-  }
-
   spec caught = self
-  prove every shop: Shop {
-    caught.is_keeper_stone(shop) == moved.has_lost_keeper(old self, shop)
-  }
-
   if action is :call { @greet(could_hear) }
   @converse(action is :wait, @beat - started_at)
   has_come_home = was_out and @basilisk.at == town.home
@@ -143,20 +133,16 @@ pub fn Day.play(edit self, action: Action) {
 
   if @has_eyes_open { @look() }
 
-  // Nothing since has changed who meets her eye, or what she makes of any keeper.
-  prove every i in 0..@crowd.size { @has_caught(old self, i) == moved.has_caught(moved, i) }
-  prove every name in @victims[(old @victims).size..] {
-    any i in 0..@crowd.size { moved.has_caught(moved, i) and @crowd[i].name == name }
-  }
-
+  // Nothing since the move has changed who meets her eye. day/lemmas.stet goes on from there.
+  prove identical(caught.scene(), moved.scene())
   prove identical(@scene(), caught.scene())
-  prove every shop: Shop {
-    @has_lost_keeper(old self, shop) == caught.is_keeper_stone(shop)
-  }
-
-  prove every shop: Shop { @is_attending_to(shop) == caught.is_attending_to(shop) }
+  proof victims_are_the_catch(old self, moved, self)
+  proof keepers_talk_only_if_spared(old self, caught, self, action)
+  proof hellos_are_those_answered(old self, caught, self)
 }
 
+// The claims here are what the proof of `play` builds on. Some repeat its own, since that proof is
+// slow and unsteady if it has to follow them through the whole move.
 fn Day.act(edit self, action: Action) {
   claim @keeps_crowd_intact(old self)
   claim @follows_step_rules(old self, action)
@@ -168,12 +154,7 @@ fn Day.act(edit self, action: Action) {
     if before.is_stone and not before.takes_up(@basilisk.at) { @crowd[i] == before }
   }
 
-  claim every i, before in old @crowd {
-    @crowd[i].name == before.name
-      and @crowd[i].shop == before.shop
-      and @crowd[i].is_stone == before.is_stone
-  }
-
+  claim @has_same_people_as(old self)
   claim if action is :call { @has_turned_heads(old self) }
   claim if action is :call { @is_after_call(old self) }
 

@@ -2,6 +2,7 @@
 part of day
 
 fn Day.pass_beat(edit self, activity: Activity, her_noise: Noise? = none) {
+  // `play` claims this too, but its proof can't see through the loop below.
   claim @keeps_crowd_intact(old self)
   claim if her_noise == @her_call() { @has_turned_heads(old self) }
   claim @has_only_strolled(old self)
@@ -44,3 +45,12 @@ spec fn Day.keeps_crowd_intact(self, before: Day) -> Bool {
 }
 
 spec fn Day.has_no_overlap(self) -> Bool { people.are_apart(@crowd, @basilisk.at) }
+
+// Whether everyone is who they were, and stone just if they were, wherever they now stand.
+spec fn Day.has_same_people_as(self, before: Day) -> Bool {
+  @crowd.size == before.crowd.size and every i, earlier in before.crowd {
+    @crowd[i].name == earlier.name
+      and @crowd[i].shop == earlier.shop
+      and @crowd[i].is_stone == earlier.is_stone
+  }
+}

@@ -19,7 +19,7 @@ spec fn Day.follows_flag_rules(self, before: Day) -> Bool {
 
 // Whether the flags are on just the squares of the sneezes, barks and cuckoos in the news.
 spec fn Day.flags_match_news(self) -> Bool {
-  opaque
+  opaque  // `look` proves this, so the proof of a move needn't look in here.
 
   every spot: Spot { @flags.has(spot) == has_noise_at(@news, spot) }
 }

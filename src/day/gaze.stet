@@ -87,6 +87,8 @@ spec fn Day.follows_statue_rules(self, before: Day) -> Bool {
 // What `Day.play` claims about the day's list of victims. The new ones are exactly those who have
 // just met her eye, even as the day ends.
 spec fn Day.follows_victim_rules(self, before: Day) -> Bool {
+  opaque  // lemmas.stet proves this, so the proof of a move needn't look in here.
+
   @crowd.size == before.crowd.size
     and every i, earlier in before.crowd { @crowd[i].name == earlier.name }
     and before.victims.is_prefix_of(@victims)

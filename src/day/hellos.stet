@@ -17,7 +17,8 @@ fn Day.greet(edit self, has_heard: [Bool]) {
       == ((old @greeted).has(name) or any i in 0..@crowd.size {
         has_heard[i]
           and not @crowd[i].is_stone
-          and @gaze_rests_on(@crowd[i].pose.at)
+          and @has_eyes_open
+          and sight.gaze_rests_on(@scene(), @basilisk, @crowd[i].pose.at)
           and @crowd[i].name == name
       })
   }

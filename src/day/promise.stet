@@ -10,6 +10,10 @@ pub fn call_as_promised(edit today: Day) {
 
   today.play(:call)
   proof gaze_stays_on_walker(old today, today)
+  prove every i in 0..today.crowd.size { not today.has_caught(old today, i) }
+  prove today.victims[(old today.victims).size..].is_empty() by {
+    unfold today.follows_victim_rules(old today) 1
+  }
 }
 
 // Whether the town has moved as it does while she calls.
@@ -101,4 +105,8 @@ proof fn gaze_stays_on_walker(before: Day, after: Day) {
     and after.scene().bodies.has(end.at)
 
   sight.gaze_is_undisturbed(before.scene(), after.scene(), before.basilisk)
+  prove after.scene().target(after.basilisk) == before.scene().target(before.basilisk)
+  prove every person in after.crowd {
+    if after.meets_her_eye(person) { after.scene().target(after.basilisk) == person.pose }
+  }
 }

@@ -55,6 +55,8 @@ pub fn Day.has_nothing_left_to_do(self) -> Bool {
 
 // What `Day.play` claims about errands.
 spec fn Day.follows_shop_rules(self, before: Day, action: Action) -> Bool {
+  opaque  // lemmas.stet proves this, so the proof of a move needn't look in here.
+
   @errands.size == before.errands.size and every i, earlier in before.errands {
     @errands[i].shop == earlier.shop
       and @errands[i].lines == earlier.lines

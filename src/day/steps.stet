@@ -18,8 +18,6 @@ fn Day.step(edit self, direction: Direction) {
 
 // Returns the noise that she causes, if any.
 fn Day.move_to(edit self, to: Spot) -> Noise? {
-  claim @keeps_crowd_intact(old self)
-
   is_second_try = @bumped_at.take() == to
   if edit @crowd.first_where(person => person.takes_up(to)) is some(in_the_way) {
     if not in_the_way.is_stone and not is_second_try {
