@@ -2,8 +2,8 @@
 import extra/term_ui as ui
 import extra/tui { Run }
 import ./map_view
-import ./sidebar { alarm, good, heading }
 import ./story
+import ./styles { alarm, good, heading }
 import ./week { Week }
 import ./wording
 

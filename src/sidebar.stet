@@ -1,17 +1,13 @@
 // The column beside the map: her list, the keeper before her or a legend, the walker in her gaze,
 // and what she hears.
 import extra/term_ui as ui
-import extra/tui { Run, Style }
+import extra/tui { Run }
 import ./day { Day, Prospect }
 import ./errands { Errand }
 import ./grid { Pose }
 import ./map_view { Glyph, arrow, figure_glyph, tile_glyph }
 import ./shops { Shop }
-
-pub const heading = Style { color: :numbered(180), bold: true }
-pub const quiet = Style { color: :numbered(245) }
-pub const good = Style { color: :numbered(114) }
-pub const alarm = Style { color: :numbered(203), bold: true }
+import ./styles { alarm, good, heading, quiet }
 
 pub fn show(today: Day) {
   ui.label("Errands", heading)

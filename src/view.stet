@@ -6,16 +6,15 @@ import ./grid
 import ./map_view
 import ./noise { Noise }
 import ./pages
-import ./sidebar { alarm, good, heading, quiet }
+import ./sidebar
 import ./story { Weekday }
+import ./styles { alarm, good, heading, plain, quiet }
 import ./week { Week }
 import ./wording
 
 const min_columns = 80
 const min_rows = 24
 const news_rows = 3
-
-const plain = Style { color: :numbered(252), background: :numbered(16) }
 
 // One hand walks and the other looks.
 const action_keys: List<(Key, Action)> = [
