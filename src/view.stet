@@ -1,20 +1,18 @@
 // What the screen shows, and what each key does.
 import extra/term_ui as ui
 import extra/tui { Key, Run, Style }
-import ./day { Action, Day, Event }
+import ./day { Action }
 import ./grid
 import ./map_view
-import ./noise { Noise }
+import ./news
 import ./pages
 import ./sidebar
 import ./story { Weekday }
-import ./styles { alarm, good, heading, plain, quiet }
+import ./styles { good, heading, plain, quiet }
 import ./week { Week }
-import ./wording
 
 const min_columns = 80
 const min_rows = 24
-const news_rows = 3
 
 // One hand walks and the other looks.
 const action_keys: List<(Key, Action)> = [
@@ -150,33 +148,6 @@ fn board(game: Week) {
     ui.column(width: :fill, () => sidebar.show(today))
   })
 
-  ui.column(height: :fixed(news_rows), () => news(today))
+  ui.column(height: :fixed(news.rows), () => news.show(today))
   ui.label("wasd step  arrows look  e eyes  Space wait or listen  g hello  ? help  q quit", quiet)
-}
-
-// If there's more news than room, what has the lowest rank is shown.
-table emphasis(event: Event) -> (Int, Style) {
-  :petrified(_, _) or :lost_thread(_) => (0, alarm)
-  :said(_, _) or :greeted(_)          => (1, plain)
-  :bell_creaked                       => (2, alarm)
-  :received(_)                        => (3, good)
-  :greeted_nobody                     => (3, plain)
-  :bumped(_) or :gave_way(_) or :moved_statue(_) or :felt_wall or :home_too_soon => (4, plain)
-  :heard(Noise { sound: :bell, .. })  => (5, heading)
-  :heard(_)                           => (6, heading)
-}
-
-fn news(today: Day) {
-  ranked = today.news.sorted_by(item => emphasis(item).0)
-  for event in ranked.first_items(news_rows) {
-    var line = wording.event_text(event, today.basilisk.at)
-
-    // One call can make a statue, lose a keeper's thread and end as the belfry creaks. Then two
-    // lines have to share a row.
-    if event is :bell_creaked and ranked.find(:greeted_nobody) is some(row) and row >= news_rows {
-      line.add(" {wording.event_text(:greeted_nobody, today.basilisk.at)}")
-    }
-
-    ui.label(line, emphasis(event).1)
-  }
 }

@@ -3,7 +3,7 @@ import colors { ColorSupport }
 import random
 import extra/tui { Frame }
 import ./careful_player
-import ./day { day_with_gus, pose }
+import ./day { Day, Event, day_with_gus, pose }
 import ./grid { Direction, Spot }
 import ./memory { Memory }
 import ./noise
@@ -12,6 +12,7 @@ import ./screen_player { ScreenPlayer }
 import ./screen_reader { Mark, Screen }
 import ./shops
 import ./town
+import ./wording
 
 type Player { app: App, session: ui.Session }
 
@@ -188,7 +189,7 @@ fn screen_of(today: Day, keys: Str = "") -> Text {
 }
 
 fn news_lines(screen: Str) -> List<Text> {
-  screen.lines()[grid.height + 1..grid.height + 1 + news_rows].map(line => Text(line.trim()))
+  screen.lines()[grid.height + 1..grid.height + 1 + news.rows].map(line => Text(line.trim()))
 }
 
 const bell_warning = "The belfry creaks. Everyone is about to look at it!"
