@@ -3,11 +3,33 @@ import extra/term_ui as ui
 import extra/tui { Run }
 import ./map_view
 import ./story
-import ./styles { alarm, good, heading }
+import ./styles { alarm, good, heading, plain, quiet }
 import ./week { Week }
 import ./wording
 
-pub fn morning(game: Week) {
+pub type Page = morning | help | evening | leaving
+
+pub fn title(page: Page, game: Week) -> Text {
+  match page {
+    :morning => game.weekday.title
+    :help => "How to be considerate"
+    :evening => "{game.weekday.title} evening"
+    :leaving => "Leave town?"
+  }
+}
+
+pub fn show(page: Page, game: Week) {
+  ui.column(gap: 1, padding: (1, 0), style: plain, () => {
+    match page {
+      :morning => morning(game)
+      :help => help(game)
+      :evening => evening(game)
+      :leaving => leaving(game)
+    }
+  })
+}
+
+fn morning(game: Week) {
   ui.text(story.morning_note(game.weekday))
   items = game.today.errands.map(errand => errand.item)
   ui.text("On your list: {items.join(", ")}. Be home by six.", heading)
@@ -15,9 +37,10 @@ pub fn morning(game: Week) {
     "Say hello to {game.today.hellos_wanted.with_noun("neighbor", "neighbors")} on your way.",
     heading,
   )
+  ui.label("Enter set out", quiet)
 }
 
-pub fn evening(game: Week) {
+fn evening(game: Week) {
   (today, friends) = (game.today, game.friends())
   missed = today.errands.filter(errand => not errand.is_done()).map(errand => errand.item)
   ui.column(() => {
@@ -53,14 +76,16 @@ pub fn evening(game: Week) {
     }
   })
 
-  if game.tomorrow() is none { ui.text(wording.verdict(game.stars, friends)) }
+  is_last_day = game.tomorrow() is none
+  if is_last_day { ui.text(wording.verdict(game.stars, friends)) }
+  ui.label("Enter {if is_last_day { "finish" } else { "sleep" }}   r try the day again", quiet)
 }
 
 fn outcome(went_well: Bool, praise: Str, regret: Str) {
   if went_well { ui.text(praise, good) } else { ui.text(regret, alarm) }
 }
 
-pub fn help() {
+fn help(game: Week) {
   topic(
     "Your gaze",
     "is the gold line. Anyone who faces back along it turns to stone. Windows, puddles and "
@@ -92,8 +117,19 @@ pub fn help() {
     map_view.flagged(map_view.unseen_glyph()).run(),
     Run { text: " This highlight flags where you just heard a sneeze, bark or cuckoo." },
   ])
+  ui.label("Enter play      (This game's seed is {game.seed}.)", quiet)
 }
 
 fn topic(subject: Str, explanation: Str) {
   ui.styled_text([Run { text: subject, style: heading }, Run { text: " {explanation}" }])
+}
+
+fn leaving(game: Week) {
+  ui.text("Nothing is saved, so your friends and stars aren't kept.")
+  ui.column(() => {
+    ui.text("To come back to this morning's crowd and puddles, start with:")
+    ui.label("--day {game.weekday.name} --seed {game.seed}", heading)
+  })
+
+  ui.label("y quit   n stay   r try the day again", quiet)
 }

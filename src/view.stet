@@ -5,7 +5,7 @@ import ./day { Action }
 import ./grid
 import ./map_view
 import ./news
-import ./pages
+import ./pages { Page }
 import ./sidebar
 import ./story { Weekday }
 import ./styles { good, heading, plain, quiet }
@@ -35,13 +35,27 @@ const action_keys: List<(Key, Action)> = [
 
 pub type App {
   game: Week,
-  is_morning: Bool = true,
-  is_reading_help: Bool,
-  is_leaving: Bool = false,
+  pages_open: List<Page>,  // Only the last one shows, and closing it uncovers the one before.
 }
 
 // On the first day, the help follows the morning's note.
-pub fn App.new(take game: Week) -> App { App { is_reading_help: game.weekday is :monday, game } }
+pub fn App.new(take game: Week) -> App {
+  App { pages_open: if game.weekday is :monday { [:help, :morning] } else { [:morning] }, game }
+}
+
+// The evening's page isn't opened or closed. It's under any others for as long as the day is over.
+fn App.top_page(self) -> Page? {
+  @pages_open.last() else if @game.today.is_over { :evening } else { none }
+}
+
+fn App.close_page(edit self) { _ = @pages_open.pop() }
+
+// Help that she hasn't yet closed is still there after the morning's note.
+fn App.begin(edit self, weekday: Weekday) {
+  @game.begin(weekday)
+  @pages_open.retain(page => page is :help)
+  @pages_open.push(:morning)
+}
 
 // This runs several times for each key, so it changes the state only inside a handler.
 pub fn show(edit app: App) {
@@ -58,81 +72,48 @@ pub fn show(edit app: App) {
 }
 
 fn controls(edit app: App) {
-  if app.is_leaving {
-    leaving_dialog(edit app)
-  } else if app.is_morning {
-    box(app.game.weekday.title, "Enter set out", () => {
-      pages.morning(app.game)
-      if is_dismissed() { app.is_morning = false }
-      if ui.is_pressed(:char('q')) { app.is_leaving = true }
-    })
-  } else if app.is_reading_help {
-    box("How to be considerate", "Enter play      (This game's seed is {app.game.seed}.)", () => {
-      pages.help()
-      if is_dismissed() or ui.is_pressed(:char('?')) { app.is_reading_help = false }
-      if ui.is_pressed(:char('q')) { app.is_leaving = true }
-    })
-  } else if app.game.today.is_over {
-    evening_dialog(edit app)
-  } else {
-    for (key, action) in action_keys {
-      if ui.is_pressed(key) { app.game.play(action) }
-    }
+  page = app.top_page() else return handle_keys(edit app, none)
 
-    if ui.is_pressed(:char('?')) { app.is_reading_help = true }
-    if ui.is_pressed(:char('q')) { app.is_leaving = true }
+  // While a dialog is open, only the keys that are handled inside it count.
+  title = pages.title(page, app.game)
+  ui.dialog(title, title, width: :fixed(min_columns), () => {
+    pages.show(page, app.game)
+    handle_keys(edit app, page)
+  })
+}
+
+fn handle_keys(edit app: App, page: Page?) {
+  match page {
+    none => {
+      for (key, action) in action_keys {
+        if ui.is_pressed(key) { app.game.play(action) }
+      }
+
+      if ui.is_pressed(:char('?')) { app.pages_open.push(:help) }
+    }
+    :morning => if is_dismissed() { app.close_page() }
+    :help => if is_dismissed() or ui.is_pressed(:char('?')) { app.close_page() }
+    :evening => {
+      // Space doesn't close this one, since the player may be holding it down as evening falls.
+      if ui.is_pressed(:enter) {
+        if app.game.tomorrow() is some(weekday) { app.begin(weekday) } else { ui.quit() }
+      }
+
+      if ui.is_pressed(:char('r')) { app.begin(app.game.weekday) }
+    }
+    :leaving => {
+      if ui.is_pressed(:char('y')) { ui.quit() }
+      if ui.is_pressed(:char('n')) or is_dismissed() { app.close_page() }
+      if ui.is_pressed(:char('r')) { app.begin(app.game.weekday) }
+    }
   }
+
+  // q is next to the keys for walking, so it asks first.
+  if page != :leaving and ui.is_pressed(:char('q')) { app.pages_open.push(:leaving) }
 }
 
 fn is_dismissed() -> Bool {
   ui.is_pressed(:enter) or ui.is_pressed(:escape) or ui.is_pressed(:char(' '))
-}
-
-fn App.begin(edit self, weekday: Weekday) {
-  @game.begin(weekday)
-  (@is_morning, @is_leaving) = (true, false)
-}
-
-// Space doesn't close this one, since the player may be holding it down as evening falls.
-fn evening_dialog(edit app: App) {
-  tomorrow = app.game.tomorrow()
-  keys = "Enter {if tomorrow is none { "finish" } else { "sleep" }}   r try the day again"
-  box("{app.game.weekday.title} evening", keys, () => {
-    pages.evening(app.game)
-    if ui.is_pressed(:enter) {
-      if tomorrow is some(weekday) { app.begin(weekday) } else { ui.quit() }
-    }
-
-    if ui.is_pressed(:char('r')) { app.begin(app.game.weekday) }
-    if ui.is_pressed(:char('q')) { app.is_leaving = true }
-  })
-}
-
-// q is next to the keys for walking, so it asks first.
-fn leaving_dialog(edit app: App) {
-  box("Leave town?", "y quit   n stay   r try the day again", () => {
-    ui.text("Nothing is saved, so your friends and stars aren't kept.")
-    ui.column(() => {
-      ui.text("To come back to this morning's crowd and puddles, start with:")
-      ui.label("--day {app.game.weekday.name} --seed {app.game.seed}", heading)
-    })
-
-    if ui.is_pressed(:char('y')) { ui.quit() }
-    if ui.is_pressed(:char('n')) or is_dismissed() { app.is_leaving = false }
-    if ui.is_pressed(:char('r')) { app.begin(app.game.weekday) }
-  })
-}
-
-fn box(title: Str, keys: Str, contents: fn()) {
-  ui.dialog(
-    title,
-    title,
-    width: :fixed(min_columns),
-    () => ui.column(gap: 1, padding: (1, 0), style: plain, () => {
-      contents()
-      ui.label(keys, quiet)
-    }),
-  )
 }
 
 fn board(game: Week) {
