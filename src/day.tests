@@ -1,9 +1,7 @@
 import ./careful_player
-import ./grid { Column, Row }
+import ./grid { Column, Row, pose, squares_apart }
 import ./memory { Figure }
 import ./noise { Sound }
-
-pub fn pose(x: Column, y: Row, facing: Direction) -> Pose { Pose { at: Spot { x, y }, facing } }
 
 // A dry day with nobody in the streets.
 fn quiet_day() -> Day { Day.new(Plan { hellos_wanted: 1 }, Memory(), random.new(1)) }
@@ -140,13 +138,11 @@ pub fn day_with_gus(hers: Pose, his: Pose) -> Day {
   var today = quiet_day()
   today.play(:toggle_eyes)
   today.basilisk = hers
-  today.crowd.push(Person { name: "Gus", initial: 'G', pose: his, pause: evening })
+  add_walker(edit today, "Gus", his)
   today
 }
 
-fn Day.gus(self) -> Person { @crowd[@crowd.size - 1] }
-
-fn Day.named(self, name: Str) -> Person {
+fn Day.named(self, name: Str) -> edit Person {
   @crowd.first_where(person => person.name == name) else panic("nobody has that name")
 }
 
@@ -172,18 +168,26 @@ pub fn clear_streets(edit today: Day) {
 
 pub fn add_puddle(edit today: Day, at: Spot) { today.tiles.set(at, :puddle(:rising)) }
 
-// Plays a move with whatever luck it takes for her to hear all of these sounds.
-pub fn play_hearing(edit today: Day, action: Action, sounds: [Sound]) {
+// Gives her whatever luck it takes for this move, if it's her next, to come out as wanted.
+fn Day.find_luck(edit self, action: Action, is_wanted: fn(Day) -> Bool) {
   for seed in 0..1000 {
-    var tried = Day { ..today, rng: random.new(seed) }
+    @rng = random.new(seed)
+    var tried = copy self
     tried.play(action)
-    if sounds.all(sound => tried.news.any(event => event is :heard(made) and made.sound == sound)) {
-      today = tried
-      return
-    }
+    if is_wanted(tried) { return }
   }
 
-  panic("that move can't bring those sounds")
+  panic("that move can't come out so")
+}
+
+fn Day.has_heard(self, sound: Sound) -> Bool {
+  @news.any(event => event is :heard(made) and made.sound == sound)
+}
+
+// Plays a move in which she hears all of these sounds.
+pub fn play_hearing(edit today: Day, action: Action, sounds: [Sound]) {
+  today.find_luck(action, tried => sounds.all(sound => tried.has_heard(sound)))
+  today.play(action)
 }
 
 test "eyes that meet in a window turn him to stone, whichever end she's at" {
@@ -191,9 +195,9 @@ test "eyes that meet in a window turn him to stone, whichever end she's at" {
   hers = each(0, 1)
   var today = day_with_gus(ends[hers], ends[1 - hers])
   today.play(:wait)
-  expect not today.gus().is_stone
+  expect not today.named("Gus").is_stone
   today.play(:toggle_eyes)
-  expect today.gus().is_stone and today.news == [:petrified("Gus", true)]
+  expect today.named("Gus").is_stone and today.news == [:petrified("Gus", true)]
   expect today.victims == ["Gus"]
 }
 
@@ -201,28 +205,27 @@ test "she can look at him, or he at her, so long as they don't both" {
   (hers, his) = (each(Direction.all), each(Direction.all))
   var today = day_with_gus(pose(5, 12, hers), pose(9, 12, his))
   today.play(:toggle_eyes)
-  expect today.gus().is_stone == (hers is :east and his is :west)
+  expect today.named("Gus").is_stone == (hers is :east and his is :west)
 }
 
 test "a mirror that's being carried past can catch a bystander" {
   var today = day_with_gus(pose(5, 12, :east), pose(10, 8, :south))
   mirror = sight.Mirror { at: Spot { x: 10, y: 12 }, slant: :rising }
-  porter = Person { name: "Ida", initial: 'I', pose: pose(10, 13, :west), mirror }
-  today.crowd.insert(today.crowd.size - 1, porter)
+  add_walker(edit today, "Ida", pose(10, 13, :west), mirror)
   today.play(:toggle_eyes)
   expect today.news == [:petrified("Gus", true)]
 }
 
 test "a statue stands until evening, and then wakes" {
   var today = day_with_gus(pose(5, 12, :east), pose(9, 12, :west))
-  today.crowd[today.crowd.size - 1].pause = 0
+  today.named("Gus").pause = 0
   today.play_all([:toggle_eyes, :face(:south)])
   while not today.is_over {
-    expect today.gus().is_stone and today.gus().pose == pose(9, 12, :west)
+    expect today.named("Gus").is_stone and today.named("Gus").pose == pose(9, 12, :west)
     today.play(:wait)
   }
 
-  expect today.beat == evening and not today.gus().is_stone and today.victims == ["Gus"]
+  expect today.beat == evening and not today.named("Gus").is_stone and today.victims == ["Gus"]
 }
 
 test "she sees what a turn brings into view, with no time passing" {
@@ -232,7 +235,7 @@ test "she sees what a turn brings into view, with no time passing" {
   today.play(:face(:east))
   expect today.memory.figures.has(Figure {
     initial: 'G',
-    at: today.gus().pose.at,
+    at: today.named("Gus").pose.at,
     shape: :person(:east),
   })
 }
@@ -244,7 +247,7 @@ test "if she's watching a statue at evening, she sees it wake" {
   while not today.is_over { today.play(:wait) }
   expect today.memory.figures.has(Figure {
     initial: 'G',
-    at: today.gus().pose.at,
+    at: today.named("Gus").pose.at,
     shape: :person(:west),
   })
 }
@@ -258,23 +261,23 @@ test "meeting a statue's eye again doesn't make another victim" {
 test "a statue on a doorstep doesn't shut her in" {
   var today = day_with_gus(pose(3, 4, :south), pose(3, 5, :north))
   today.play_all([:toggle_eyes, :step(:south)])
-  expect today.basilisk == pose(3, 5, :south) and today.gus().pose == pose(3, 4, :north)
+  expect today.basilisk == pose(3, 5, :south) and today.named("Gus").pose == pose(3, 4, :north)
 }
 
 test "a splash turns him round, into her gaze" {
   var today = day_with_gus(pose(5, 12, :east), pose(9, 12, :east))
   today.tiles.set(Spot { x: 7, y: 12 }, :puddle(:rising))
   today.play_all([:toggle_eyes, :step(:east)])
-  expect not today.gus().is_stone
+  expect not today.named("Gus").is_stone
   today.play(:step(:east))
-  expect today.gus().is_stone and today.news.has(:petrified("Gus", false))
+  expect today.named("Gus").is_stone and today.news.has(:petrified("Gus", false))
 }
 
 test "someone that she bumps into turns to look at her, and she can hear where he is" {
   var today = day_with_gus(pose(8, 12, :east), pose(9, 12, :east))
   today.play(:step(:east))
   expect today.news.has(:bumped("Gus")) and today.basilisk == pose(8, 12, :east)
-  expect today.gus().pose == pose(9, 12, :west) and today.footsteps() == [:east]
+  expect today.named("Gus").pose == pose(9, 12, :west) and today.footsteps() == [:east]
 }
 
 test "someone that she has bumped walks on if she waits" {
@@ -297,7 +300,7 @@ test "whoever is on the square by her second try gives way, quietly and without 
   var today = day_with_gus(pose(8, 12, :north), pose(9, 12, :east))
   today.play(:step(:east))
   (facing, has_eyes_open) = (each(Direction.all), each(false, true))
-  today.crowd[today.crowd.size - 1].pose = pose(9, 1, :north)
+  today.named("Gus").pose = pose(9, 1, :north)
   today.crowd.push(Person { name: "Ida", initial: 'I', pose: pose(9, 12, facing) })
   today.hold_everyone_still()
   if has_eyes_open { today.play(:toggle_eyes) }
@@ -324,16 +327,16 @@ test "a walker that she leaves in a doorway or on her doorstep walks back out, a
   today.play(:step(way))
   expect today.has_bumped("Gus")
   today.play_all([:face(:east), :face(:west), :step(:east), :step(way)])
-  expect today.basilisk.at == outside and today.gus().pose.at == hers.at
+  expect today.basilisk.at == outside and today.named("Gus").pose.at == hers.at
 
   today.play_all([:step(:east), :step(:east)])
-  while today.gus().pose.at == hers.at {
+  while today.named("Gus").pose.at == hers.at {
     expect today.beat < beats_per_hour
     today.play(:wait)
   }
 
   while not today.is_over {
-    expect today.tiles.at(today.gus().pose.at).is_street()
+    expect today.tiles.at(today.named("Gus").pose.at).is_street()
     today.play(:wait)
   }
 }
@@ -341,22 +344,25 @@ test "a walker that she leaves in a doorway or on her doorstep walks back out, a
 test "a mirror that she gets past keeps its slant, and still follows its porter" {
   slant = each(grid.Slant.all)
   var today = day_with_gus(pose(8, 12, :east), pose(10, 12, :east))
-  today.crowd[today.crowd.size - 1].mirror = Mirror { at: Spot { x: 9, y: 12 }, slant }
+  today.named("Gus").mirror = Mirror { at: Spot { x: 9, y: 12 }, slant }
   today.play(:step(:east))
   expect today.has_bumped("Gus")
   today.hold_everyone_still()
   today.play(:step(:east))
   expect today.basilisk == pose(9, 12, :east) and today.news.has(:gave_way("Gus"))
-  expect today.gus().mirror == Mirror { at: Spot { x: 8, y: 12 }, slant }
+  expect today.named("Gus").mirror == Mirror { at: Spot { x: 8, y: 12 }, slant }
 
-  today.crowd[today.crowd.size - 1].pause = 0
-  while today.gus().pose.at == Spot { x: 10, y: 12 } and not today.is_over { today.play(:wait) }
-  expect today.gus().mirror == Mirror { at: Spot { x: 10, y: 12 }, slant }
+  today.named("Gus").pause = 0
+  while today.named("Gus").pose.at == Spot { x: 10, y: 12 } and not today.is_over {
+    today.play(:wait)
+  }
+
+  expect today.named("Gus").mirror == Mirror { at: Spot { x: 10, y: 12 }, slant }
 }
 
 test "a bump toward another square starts afresh" {
   var today = day_with_gus(pose(8, 12, :east), pose(9, 12, :east))
-  today.crowd.push(Person { name: "Ida", initial: 'I', pose: pose(8, 13, :east), pause: evening })
+  add_walker(edit today, "Ida", pose(8, 13, :east))
   for (way, name) in [(Direction.east, "Gus"), (:south, "Ida"), (:east, "Gus")] {
     today.play(:step(way))
     expect today.has_bumped(name) and today.basilisk == pose(8, 12, :east)
@@ -675,10 +681,6 @@ pub fn day_in_crowd(seed: u64, place: u16, facing: Direction, beat: u8) -> Day {
   today
 }
 
-fn squares_between(one: Pose, other: Pose) -> Int {
-  (one.at.x - other.at.x).abs() + (one.at.y - other.at.y).abs()
-}
-
 test "a call turns every walker within ten squares to her, and no keeper or statue" (
   seed: u64,
   place: u16,
@@ -694,7 +696,7 @@ test "a call turns every walker within ten squares to her, and no keeper or stat
   for i, person in before.crowd {
     if not person.is_walking() {
       expect called.crowd[i] == waited.crowd[i]
-    } else if squares_between(person.pose, before.basilisk) <= 10 {
+    } else if squares_apart(person.pose.at, before.basilisk.at) <= 10 {
       toward_her = Pose { ..person.pose, facing: person.pose.at.direction_to(before.basilisk.at) }
       expect called.crowd[i] == Person { ..person, pose: toward_her, pause: 1 }
     }
@@ -704,7 +706,7 @@ test "a call turns every walker within ten squares to her, and no keeper or stat
 test "a walker who's too far to hear a call does just as he would for a wait" {
   var called = day_with_gus(pose(8, 12, :east), pose(18, 13, each(Direction.all)))
   (called.rng, called.beat) = (random.new(each(0..10)), each(0, beats_per_hour - 1))
-  called.crowd[called.crowd.size - 1].pause = 0
+  called.named("Gus").pause = 0
   var waited = copy called
   called.play(:call)
   waited.play(:wait)
@@ -744,21 +746,14 @@ pub fn day_behind_gus(column: Column) -> Day {
 // Sets Ida down, with whatever luck it takes for her to sneeze during the next call.
 pub fn let_ida_sneeze(edit today: Day, hers: Pose) {
   add_walker(edit today, "Ida", hers)
-  for seed in 0..1000 {
-    today.rng = random.new(seed)
-    var tried = copy today
-    tried.play(:call)
-    if tried.news.has(:heard(Noise { sound: :sneeze, at: hers.at })) { return }
-  }
-
-  panic("she never sneezes")
+  today.find_luck(:call, tried => tried.news.has(:heard(Noise { sound: :sneeze, at: hers.at })))
 }
 
 test "she greets a walker in a window, and he answers every time but counts once" {
   var today = day_at_window()
   for beat in 1..=2 {
     today.play(:call)
-    expect today.beat == beat and today.gus().pose == pose(9, 13, :east)
+    expect today.beat == beat and today.named("Gus").pose == pose(9, 13, :east)
     expect today.news.has(:greeted("Gus")) and not today.news.has(:greeted_nobody)
     expect today.hellos() == ["Gus"]
   }
@@ -767,7 +762,7 @@ test "she greets a walker in a window, and he answers every time but counts once
 test "one square further off, the call turns him to the window, and to stone" {
   var today = day_at_window(14)
   today.play(:call)
-  expect today.gus().pose == pose(9, 14, :north) and today.gus().is_stone
+  expect today.named("Gus").pose == pose(9, 14, :north) and today.named("Gus").is_stone
   expect today.greeted.is_empty()
 }
 
@@ -792,9 +787,10 @@ test "someone who strolls into earshot during a call didn't hear it" {
   for seed in 0..10 {
     // He's eleven squares off, and about to step into her gaze.
     var today = day_with_gus(pose(8, 12, :east), pose(18, 13, :north))
-    (today.rng, today.crowd[today.crowd.size - 1].pause) = (random.new(seed), 0)
+    today.rng = random.new(seed)
+    today.named("Gus").pause = 0
     today.play_all([:toggle_eyes, :call])
-    if today.gus().pose == pose(18, 12, :north) { arrivals += 1 }
+    if today.named("Gus").pose == pose(18, 12, :north) { arrivals += 1 }
     expect today.hellos().is_empty() and today.news.has(:greeted_nobody)
   }
 
@@ -803,7 +799,7 @@ test "someone who strolls into earshot during a call didn't hear it" {
 
 test "a carried mirror isn't its porter, but she can greet someone in it" {
   var today = day_with_gus(pose(5, 12, :east), pose(each<Column>(10, 11), 11, :north))
-  is_in_mirror = today.gus().pose.at.x == 10
+  is_in_mirror = today.named("Gus").pose.at.x == 10
   mirror = Mirror { at: Spot { x: 10, y: 12 }, slant: :rising }
   add_walker(edit today, "Ida", pose(10, 13, :south), mirror)
   today.play_all([:toggle_eyes, :call])
@@ -816,7 +812,7 @@ test "she can't greet a keeper or a statue" {
   expect at_bakery.hellos().is_empty() and at_bakery.news.has(:greeted_nobody)
 
   var today = day_at_window()
-  today.crowd[today.crowd.size - 1].is_stone = true
+  today.named("Gus").is_stone = true
   today.play(:call)
   expect today.greeted.is_empty() and today.news.has(:greeted_nobody)
 }
@@ -859,7 +855,7 @@ pub fn walker_at_end_of_gaze(today: Day) -> Person? {
 pub fn has_stranger_crossed_gaze(before: Day, after: Day) -> Bool {
   path = before.gaze().filter_map(ray => ray.at.next(ray.facing))
   for i, person in before.crowd {
-    if squares_between(person.pose, before.basilisk) > 10
+    if squares_apart(person.pose.at, before.basilisk.at) > 10
         and after.crowd[i].pose.at != person.pose.at
         and path.any(spot => person.takes_up(spot) or after.crowd[i].takes_up(spot)) {
       return true
@@ -875,7 +871,7 @@ pub fn could_stranger_cross_gaze(today: Day) -> Bool {
   strangers = today.crowd.filter(person => {
     person.shop is none
       and not person.is_stone
-      and squares_between(person.pose, today.basilisk) > 10
+      and squares_apart(person.pose.at, today.basilisk.at) > 10
   })
 
   for i in 1..gaze.size {
@@ -939,25 +935,10 @@ pub fn day_watching(x: Column, y: Row, name: Str, theirs: Pose) -> Day {
   today
 }
 
-// Plays a move with whatever luck it takes for it to come out as wanted.
-fn Day.play_until(edit self, action: Action, is_wanted: fn(Day) -> Bool) {
-  for seed in 0..1000 {
-    var tried = Day { ..self, rng: random.new(seed) }
-    tried.play(action)
-    if is_wanted(tried) {
-      self = tried
-      return
-    }
-  }
-
-  panic("that move can't come out so")
-}
-
 // Plays a move in which nobody sneezes and the dog doesn't bark.
 pub fn play_quietly(edit today: Day, action: Action) {
-  today.play_until(action, tried => {
-    not tried.news.any(event => event is :heard(Noise { sound: :sneeze | :bark, .. }))
-  })
+  today.find_luck(action, tried => not tried.has_heard(:sneeze) and not tried.has_heard(:bark))
+  today.play(action)
 }
 
 // She has waited at (14, 12), and Gus has sneezed at (17, 12).
@@ -983,11 +964,13 @@ test "a sneeze's flag outlasts turns, blinks and walls, but not a step, a bump, 
 
 test "the flag stays where he sneezed, though he walks on" {
   var today = day_watching(14, 12, "Gus", pose(17, 12, :east))
-  today.crowd[today.crowd.size - 1].pause = 0
-  today.play_until(:wait, tried => {
-    tried.gus().pose.at == Spot { x: 18, y: 12 } and tried.news.any(event => event is :heard(_))
+  today.named("Gus").pause = 0
+  today.find_luck(:wait, tried => {
+    tried.named("Gus").pose.at == Spot { x: 18, y: 12 }
+      and tried.news.any(event => event is :heard(_))
   })
 
+  today.play(:wait)
   expect today.flags == [Spot { x: 17, y: 12 }]
 }
 
@@ -1028,7 +1011,7 @@ test "the bell gets no flag, and nor do her own splashes, bumps and calls" {
   add_puddle(edit today, Spot { x: 13, y: 12 })
   if sound is :bell { today.beat = beats_per_hour - 1 }
   play_quietly(edit today, action)
-  expect today.news.any(event => event is :heard(made) and made.sound == sound)
+  expect today.has_heard(sound)
   expect today.flags.is_empty()
 }
 
@@ -1069,7 +1052,7 @@ test "in any crowd, a flag is where its noise was made, and makes no difference 
     // Someone who lets her by may sneeze on the square that she has left.
     walked = before.walker_spots() + [before.basilisk.at]
     for at in today.flags {
-      squares = squares_between(today.basilisk, Pose { at, facing: :north })
+      squares = squares_apart(today.basilisk.at, at)
       expect match town.dry.at(at) {
         :kennel => action is :step(_) and squares <= 4
         :cuckoo_clock => clock_time(today.beat).ends_with("6") and squares <= 6
@@ -1080,8 +1063,7 @@ test "in any crowd, a flag is where its noise was made, and makes no difference 
 }
 
 pub fn edit_walker(edit today: Day, name: Str, change: fn(edit Person)) {
-  edit walker = today.crowd.first_where(person => person.name == name) else panic("nobody has it")
-  change(edit walker)
+  change(edit today.named(name))
 }
 
 // Her gaze goes east along the street to Agnes's mirror, and comes back to Gus by way of a puddle.

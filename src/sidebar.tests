@@ -1,7 +1,7 @@
 import random
 import ./careful_player
 import ./day { Plan }
-import ./grid { Direction }
+import ./grid { Direction, pose }
 import ./memory { Memory }
 import ./shops { Shop }
 import ./story
@@ -123,7 +123,7 @@ test "the warning that someone may cut in looks like one, and leaves the other a
 
   day.set_record(edit today, ["Lottie"], [])
   expect text_for(today).contains("greeted today")
-  day.set_basilisk(edit today, day.pose(3, 12, :east))
+  day.set_basilisk(edit today, pose(3, 12, :east))
   expect text_for(today).contains("too far to hear")
 }
 
@@ -148,7 +148,7 @@ test "the sidebar fits with five errands, a keeper, a walker, a statue and foots
 
   var today = day.day_with_full_sidebar(list)
   is_on_mat = each(false, true)
-  if not is_on_mat { day.set_basilisk(edit today, day.pose(3, 14, :north)) }
+  if not is_on_mat { day.set_basilisk(edit today, pose(3, 14, :north)) }
   shown = text_for(today)
   expect not shown.contains("…")
   for words in ["Errands", "Hellos 1 of 1", "Lottie", "meet your eye.", "stone: 1", "near: ↑"] {

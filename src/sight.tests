@@ -1,9 +1,7 @@
 import random
-import ./grid { Column, Row }
+import ./grid { Column, Row, pose }
 
 fn spot(x: Column, y: Row) -> Spot { Spot { x, y } }
-
-fn pose(x: Column, y: Row, facing: Direction) -> Pose { Pose { at: spot(x, y), facing } }
 
 const viewer = pose(2, 5, :east)
 

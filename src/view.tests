@@ -3,8 +3,8 @@ import colors { ColorSupport }
 import random
 import extra/tui { Frame }
 import ./careful_player
-import ./day { Day, Event, day_with_gus, pose }
-import ./grid { Direction, Spot }
+import ./day { Day, Event, day_with_gus }
+import ./grid { Direction, Spot, pose, squares_apart }
 import ./memory { Memory }
 import ./noise
 import ./people
@@ -279,10 +279,6 @@ fn bearing(from: Spot, to: Spot) -> (Str, Str) {
   if down > right.abs() { return ("south", "↓") }
   if -down > right.abs() { return ("north", "↑") }
   if right > 0 { ("east", "→") } else { ("west", "←") }
-}
-
-fn squares_apart(one: Spot, other: Spot) -> Int {
-  (one.x - other.x).abs() + (one.y - other.y).abs()
 }
 
 fn streets_around(here: Spot, squares: Int) -> List<Spot> {
