@@ -10,29 +10,41 @@ pub type Mark = unseen | ground(Tile) | figure(initial: Char, Shape) | carried(S
 
 pub data Screen {
   text: Text,
+  cells: Grid<[Cell; 2]>,
   marks: Grid<Mark>,
   is_dim: Grid<Bool>,
   flags: List<Spot>,  // in reading order
   basilisk: Pose,
 }
 
-type Cell = (Char, Style)
+pub type Cell = (Char, Style)
 
 // The terminal's numbers for the backgrounds of squares that are unseen, or only remembered.
 const black = 16
 const dim_backgrounds: List<u8> = [black, 17, 22, 23, 52, 53, 165, 233, 235, 238]
 
-pub fn read(frame: Frame) -> Screen {
+// The two characters that each square of the map shows, and their styles.
+pub fn map_cells(frame: Frame) -> Grid<[Cell; 2]> {
   rows = frame.runs()[1..grid.height + 1].map(row => {
     row.flat_map(run => run.text.char_list().map(char => (char, run.style)))
   })
 
-  marks = Grid.new(spot => mark_of(rows[spot.y][spot.x * 2], rows[spot.y][spot.x * 2 + 1].0))
-  is_dim = Grid.new(spot => dim_backgrounds.has(background(rows[spot.y][spot.x * 2])))
-  flags = grid.spots.filter(spot => rows[spot.y][spot.x * 2].1.reverse)
+  Grid.new(spot => [rows[spot.y][spot.x * 2], rows[spot.y][spot.x * 2 + 1]])
+}
+
+pub fn read(frame: Frame) -> Screen {
+  cells = map_cells(frame)
+  marks = Grid.new(spot => mark_of(cells.at(spot)[0], cells.at(spot)[1].0))
+  is_dim = Grid.new(spot => dim_backgrounds.has(background(cells.at(spot)[0])))
+  flags = grid.spots.filter(spot => cells.at(spot)[0].1.reverse)
   [at] = grid.spots.filter(spot => marks.at(spot) is :her) else panic("she's on the map once")
-  basilisk = Pose { at, facing: pointed_way(rows[at.y][at.x * 2 + 1].0) }
-  Screen { text: frame.text(), marks, is_dim, flags, basilisk }
+  basilisk = Pose { at, facing: pointed_way(cells.at(at)[1].0) }
+  Screen { text: frame.text(), cells, marks, is_dim, flags, basilisk }
+}
+
+pub fn Screen.text_at(self, spot: Spot) -> Text {
+  [(left, _), (right, _)] = @cells.at(spot)
+  "{left}{right}"
 }
 
 pub fn Screen.has_eyes_open(self) -> Bool { @text.contains("Eyes open") }

@@ -9,18 +9,27 @@ import ./memory { Memory }
 import ./noise
 import ./people
 import ./screen_player { ScreenPlayer }
-import ./screen_reader { Mark, Screen }
+import ./screen_reader { Mark, Screen, map_cells }
 import ./shops
 import ./town
 import ./wording
 
 type Player { app: App, session: ui.Session }
 
+// A player who has yet to press a key.
+fn Player.arriving(take game: Week, size: (Int, Int) = (80, 24)) -> Player {
+  Player { app: App(game), session: ui.Session.new(size) }
+}
+
 // A player who has read the morning's note and the help.
-fn Player.new(weekday: Weekday = :monday, seed: u32 = 1) -> Player {
-  var player = Player { app: App(Week(seed, weekday)), session: ui.Session.new((80, 24)) }
+fn Player.playing(take game: Week) -> Player {
+  var player = Player.arriving(game)
   _ = player.press("\r\r")
   player
+}
+
+fn Player.new(weekday: Weekday = :monday, seed: u32 = 1) -> Player {
+  Player.playing(Week(seed, weekday))
 }
 
 fn Player.press(edit self, keys: Str) -> Frame {
@@ -31,17 +40,6 @@ fn Player.press(edit self, keys: Str) -> Frame {
 fn screen_after(keys: Str) -> Text {
   var player = Player()
   player.press(keys).text()
-}
-
-// The map's characters and their styles, by column and row.
-fn map_cells(frame: Frame) -> Map<(Int, Int), (Char, Style)> {
-  var cells = Map<(Int, Int), (Char, Style)>()
-  for y, row in frame.runs()[1..grid.height + 1] {
-    chars = row.flat_map(run => run.text.char_list().map(char => (char, run.style)))
-    for x, cell in chars[..map_view.columns] { cells[(x, y)] = cell }
-  }
-
-  cells
 }
 
 test "letters move her and arrows turn her, and her gaze is drawn" {
@@ -57,15 +55,14 @@ test "with her eyes shut, each cell of the map is as she last saw it" (
   var player = Player(:friday, seed)
   keys = choices.map(choice => "{"wwasdijkl ".char_list()[choice % 10]}")
   last_seen = map_cells(player.press("ww" + keys[..15].join("")))
-  gaze = player.app.game.today.gaze().map(ray => (Int(ray.at.x), Int(ray.at.y)))
+  gaze = player.app.game.today.gaze().map(ray => ray.at)
   just_shut = map_cells(player.press("e"))
-  expect just_shut.all(((x, y), cell) => gaze.has((x / 2, y)) or last_seen.get((x, y)) == cell)
+  expect grid.spots.all(spot => gaze.has(spot) or just_shut.at(spot) == last_seen.at(spot))
 
   for key in keys[15..] {
     shown = map_cells(player.press(key))
-    now = player.app.game.today.basilisk.at
-    her_squares = [gaze[0], (now.x, now.y)]
-    expect shown.all(((x, y), cell) => her_squares.has((x / 2, y)) or just_shut.get((x, y)) == cell)
+    her_squares = [gaze[0], player.app.game.today.basilisk.at]
+    expect grid.spots.all(spot => her_squares.has(spot) or shown.at(spot) == just_shut.at(spot))
   }
 }
 
@@ -177,11 +174,7 @@ test "nobody shares a mark with anyone else" {
 }
 
 // A player in the middle of this day, which is a Monday.
-fn player_at(today: Day) -> Player {
-  var player = Player { app: App(week.week_at(today)), session: ui.Session.new((80, 24)) }
-  _ = player.press("\r\r")
-  player
-}
+fn player_at(today: Day) -> Player { Player.playing(week.week_at(today)) }
 
 fn screen_of(today: Day, keys: Str = "") -> Text {
   var player = player_at(today)
@@ -623,7 +616,7 @@ test "the morning's page and the sidebar say how many hellos are wanted" {
     (:friday, 3, "3 neighbors on"),
   )
 
-  var player = Player { app: App(Week(1, weekday)), session: ui.Session.new((80, 24)) }
+  var player = Player.arriving(Week(1, weekday))
   morning = player.press("").text()
   expect morning.contains("Say hello to {neighbors}")
     and box_text(morning).ends_with("Enter set out")
@@ -746,12 +739,6 @@ test "Friday evening's page fits, however the walkers divide into friends and vi
   expect page.ends_with(
     "{wording.verdict(player.app.game.stars, friends)} Enter finish r try the day again"
   )
-}
-
-// The two characters that a square of the map shows.
-fn Screen.text_at(self, spot: Spot) -> Text {
-  chars = @text.lines()[spot.y + 1].char_list()
-  "{chars[spot.x * 2]}{chars[spot.x * 2 + 1]}"
 }
 
 fn read_day(today: Day) -> Screen {
@@ -905,7 +892,7 @@ test "a shop's floor that she sees, one that she remembers and an unseen one all
   cells = map_cells(player.press("wwaaaaaaaaqr\rewwaaaaaaaaa  e"))
   terminal = each<ColorSupport>(:ansi256, :ansi16, :no_color)
   [seen, remembered, unseen] = [(7, 10), (5, 8), (2, 1)].map(((x, y)) => {
-    (left, right) = (cells[(x * 2, y)], cells[(x * 2 + 1, y)])
+    [left, right] = cells.at(Spot { x, y })
     map_view.look_on(terminal, Run { text: "{left.0}{right.0}", style: left.1 })
   }) else panic("there are three")
 
@@ -968,15 +955,14 @@ test "the cuckoo calls every ten minutes, and is news even from the first half o
 
 test "a gaze that crosses itself is drawn as a gold cross" {
   var player = Player(:friday, 31)
-  cells = map_cells(player.press("ww"))
-  (left, right) = (cells[(14 * 2, 3)], cells[(14 * 2 + 1, 3)])
+  [left, right] = map_cells(player.press("ww")).at(Spot { x: 14, y: 3 })
   expect (left.0, right.0) == ('┼', '─')
   expect left.1.color == :numbered(220) and right.1.color == :numbered(220)
 }
 
 test "the box for quitting leads back to the page under it, and unread help outlasts a second try" {
   (note, help, leaving) = ("Enter set out", "How to be considerate", "Leave town?")
-  var player = Player { app: App(Week(1, :monday)), session: ui.Session.new((80, 24)) }
+  var player = Player.arriving(Week(1, :monday))
   for (keys, page) in [
     ("", note),
     ("q", leaving),
@@ -995,7 +981,7 @@ test "the box for quitting leads back to the page under it, and unread help outl
 }
 
 test "in a larger terminal, the board is in the middle" {
-  var player = Player { app: App(Week(1, :tuesday)), session: ui.Session.new((101, 31)) }
+  var player = Player.arriving(Week(1, :tuesday), (101, 31))
   rows = player.press("\r").text().lines().map(row => Text(row))
   expect rows[3].starts_with("{" ".repeat(10)}The Considerate Basilisk")
   expect rows[26].starts_with("{" ".repeat(10)}wasd step")
