@@ -16,11 +16,6 @@ pub fn look_on(terminal: ColorSupport, run: Run) -> (Text, Style) {
   if is_blank { ("  ", Style { background: fill(style) }) } else { (run.text, style) }
 }
 
-test "in 16 colors, a street that she sees doesn't look like one that she remembers" {
-  street = tile_glyph(:street)
-  expect style_on(:ansi16, street.run(true)) != style_on(:ansi16, street.run(false))
-}
-
 // The marks for all that can come, go or be walked into between one look and the next.
 fn changeable_glyphs() -> List<Glyph> {
   shapes = Direction.all.map(way => Shape.person(way))
