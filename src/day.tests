@@ -15,8 +15,168 @@ fn busy_day(seed: i128) -> Day {
   today
 }
 
+// A crowded day, with her on some street at some time, and with any statues that her arrival made.
+pub fn day_in_crowd(seed: u64, place: u16, facing: Direction, beat: u8) -> Day {
+  var today = busy_day(seed)
+  taken = today.taken_squares()
+  free = grid.spots.filter(spot => town.dry.at(spot).is_street() and not taken.has(spot))
+  today.basilisk = Pose { at: free[Int(place) % free.size], facing }
+  today.beat = Int(beat) % evening
+  today.play_all([:toggle_eyes, :face(facing.opposite()), :face(facing)])
+  today
+}
+
+// She has her eyes shut, and Gus is standing still.
+pub fn day_with_gus(hers: Pose, his: Pose) -> Day {
+  var today = quiet_day()
+  today.play(:toggle_eyes)
+  today.basilisk = hers
+  add_walker(edit today, "Gus", his)
+  today
+}
+
+// Her eyes are open, and the window at (9, 11) turns her gaze south, onto Gus's back.
+pub fn day_at_window(row: Row = 13) -> Day {
+  var today = day_with_gus(pose(11, 11, :west), pose(9, row, :south))
+  today.play(:toggle_eyes)
+  today
+}
+
+// Her eyes are open, and Gus is straight ahead with his back to her.
+pub fn day_behind_gus(column: Column) -> Day {
+  var today = day_with_gus(pose(8, 12, :east), pose(column, 12, :east))
+  today.play(:toggle_eyes)
+  today
+}
+
+// She's on the mat, and Mrs Bloomer will look north, south, west, west, south, east and east.
+pub fn day_at_bakery(facing: Direction) -> Day {
+  buns = Errand(:bakery, "buns", "One.\nTwo.\nThree.")
+  var today = Day.new(Plan { errands: [buns] }, Memory(), random.new(1))
+  today.basilisk = Pose { at: Shop.bakery.mat, facing }
+  today
+}
+
+// She's facing north with open eyes, and this walker is standing still.
+pub fn day_watching(x: Column, y: Row, name: Str, theirs: Pose) -> Day {
+  var today = quiet_day()
+  today.basilisk = pose(x, y, :north)
+  add_walker(edit today, name, theirs)
+  today.look()
+  today
+}
+
+// She has waited at (14, 12), and Gus has sneezed at (17, 12).
+pub fn day_after_sneeze() -> Day {
+  var today = day_watching(14, 12, "Gus", pose(17, 12, :east))
+  play_hearing(edit today, :wait, [:sneeze])
+  today
+}
+
+// She's on the post office's mat on a Friday, and looking out of its door at Lottie, whose
+// footsteps she can hear. There's a statue in town, too.
+pub fn day_with_full_sidebar(list: [Errand]) -> Day {
+  var today = quiet_day()
+  (today.errands, today.basilisk) = (copy list, Pose { at: Shop.post.mat, facing: :north })
+  (today.victims, today.greeted) = (["Gus"], ["Ida"])
+  add_walker(edit today, "Lottie", pose(3, 13, :north))
+  today
+}
+
+fn Day.named(self, name: Str) -> edit Person {
+  @crowd.first_where(person => person.name == name) else panic("nobody has that name")
+}
+
+pub fn edit_walker(edit today: Day, name: Str, change: fn(edit Person)) {
+  change(edit today.named(name))
+}
+
+pub fn add_walker(edit today: Day, name: Str, at: Pose, mirror: Mirror? = none) {
+  today.crowd.push(Person { name, initial: Char(name[0]), pose: at, mirror, pause: evening })
+}
+
+// Puts her before the window with this walker in it, in place of any earlier one.
+pub fn show_in_window(edit today: Day, name: Str) {
+  in_window = pose(9, 13, :south)
+  today.crowd.retain(person => person.name != name and person.pose.at != in_window.at)
+  add_walker(edit today, name, in_window)
+  today.basilisk = pose(11, 11, :west)
+}
+
+// Stands this walker just to the south of her, and facing her.
+pub fn stand_beside_her(edit today: Day, name: Str) {
+  today.crowd.retain(person => person.name != name)
+  add_walker(edit today, name, pose(today.basilisk.at.x, today.basilisk.at.y + 1, :north))
+}
+
+// Takes away the walkers and the puddles.
+pub fn clear_streets(edit today: Day) {
+  today.crowd.retain(person => person.shop is not none)
+  today.tiles = town.dry
+}
+
+pub fn add_puddle(edit today: Day, at: Spot) { today.tiles.set(at, :puddle(:rising)) }
+
+// She has left a keeper waiting for as long as they will.
+pub fn try_patience(edit today: Day) {
+  var errand = Errand(:bakery, "buns", "One.\nTwo.")
+  _ = errand.hear_line()
+  _ = errand.neglect(errands.patience)
+  today.errands = [errand]
+}
+
+pub fn set_clock(edit today: Day, beat: Size) { today.beat = beat }
+
+pub fn set_luck(edit today: Day, seed: u64) { today.rng = random.new(seed) }
+
+pub fn set_news(edit today: Day, news: [Event]) { today.news = copy news }
+
+pub fn set_errands(edit today: Day, list: [Errand]) { today.errands = copy list }
+
+pub fn set_basilisk(edit today: Day, hers: Pose) { today.basilisk = hers }
+
+pub fn set_record(edit today: Day, greeted: [Text], victims: [Text]) {
+  (today.greeted, today.victims) = (copy greeted, copy victims)
+}
+
 fn Day.play_all(edit self, actions: [Action]) {
   for action in actions { @play(action) }
+}
+
+// Gives her whatever luck it takes for this move, if it's her next, to come out as wanted.
+fn Day.find_luck(edit self, action: Action, is_wanted: fn(Day) -> Bool) {
+  for seed in 0..1000 {
+    @rng = random.new(seed)
+    var tried = copy self
+    tried.play(action)
+    if is_wanted(tried) { return }
+  }
+
+  panic("that move can't come out so")
+}
+
+fn Day.has_heard(self, sound: Sound) -> Bool {
+  @news.any(event => event is :heard(made) and made.sound == sound)
+}
+
+// Plays a move in which she hears all of these sounds.
+pub fn play_hearing(edit today: Day, action: Action, sounds: [Sound]) {
+  today.find_luck(action, tried => sounds.all(sound => tried.has_heard(sound)))
+  today.play(action)
+}
+
+pub fn is_same_town(one: Day, other: Day) -> Bool {
+  one.crowd == other.crowd and one.tiles == other.tiles
+}
+
+// Where everyone is, what has just happened and what she has to show for the day.
+pub fn describe(today: Day) -> Text {
+  crowd = today.crowd.map(person => {
+    (person.name, person.pose, person.is_stone, person.mirror?.at else person.pose.at)
+  })
+
+  lines_heard = today.errands.map(errand => errand.lines_heard)
+  "{today.beat} {today.basilisk} {crowd} {today.news} {today.memory.figures} {lines_heard}\n"
 }
 
 test "a step doesn't turn her, and turning neither moves her nor takes time" {
@@ -131,63 +291,6 @@ test "the news names each new victim, and says whether it was by reflection" {
   }
 
   expect kinds_seen.size == 2
-}
-
-// She has her eyes shut, and Gus is standing still.
-pub fn day_with_gus(hers: Pose, his: Pose) -> Day {
-  var today = quiet_day()
-  today.play(:toggle_eyes)
-  today.basilisk = hers
-  add_walker(edit today, "Gus", his)
-  today
-}
-
-fn Day.named(self, name: Str) -> edit Person {
-  @crowd.first_where(person => person.name == name) else panic("nobody has that name")
-}
-
-pub fn set_clock(edit today: Day, beat: Size) { today.beat = beat }
-
-pub fn set_luck(edit today: Day, seed: u64) { today.rng = random.new(seed) }
-
-pub fn set_news(edit today: Day, news: [Event]) { today.news = copy news }
-
-pub fn set_errands(edit today: Day, list: [Errand]) { today.errands = copy list }
-
-pub fn set_basilisk(edit today: Day, hers: Pose) { today.basilisk = hers }
-
-pub fn set_record(edit today: Day, greeted: [Text], victims: [Text]) {
-  (today.greeted, today.victims) = (copy greeted, copy victims)
-}
-
-// Takes away the walkers and the puddles.
-pub fn clear_streets(edit today: Day) {
-  today.crowd.retain(person => person.shop is not none)
-  today.tiles = town.dry
-}
-
-pub fn add_puddle(edit today: Day, at: Spot) { today.tiles.set(at, :puddle(:rising)) }
-
-// Gives her whatever luck it takes for this move, if it's her next, to come out as wanted.
-fn Day.find_luck(edit self, action: Action, is_wanted: fn(Day) -> Bool) {
-  for seed in 0..1000 {
-    @rng = random.new(seed)
-    var tried = copy self
-    tried.play(action)
-    if is_wanted(tried) { return }
-  }
-
-  panic("that move can't come out so")
-}
-
-fn Day.has_heard(self, sound: Sound) -> Bool {
-  @news.any(event => event is :heard(made) and made.sound == sound)
-}
-
-// Plays a move in which she hears all of these sounds.
-pub fn play_hearing(edit today: Day, action: Action, sounds: [Sound]) {
-  today.find_luck(action, tried => sounds.all(sound => tried.has_heard(sound)))
-  today.play(action)
 }
 
 test "eyes that meet in a window turn him to stone, whichever end she's at" {
@@ -548,14 +651,6 @@ test "a keeper's glance is always as foretold" (seed: u64, actions: List<Action>
   }
 }
 
-// She's on the mat, and Mrs Bloomer will look north, south, west, west, south, east and east.
-pub fn day_at_bakery(facing: Direction) -> Day {
-  buns = Errand(:bakery, "buns", "One.\nTwo.\nThree.")
-  var today = Day.new(Plan { errands: [buns] }, Memory(), random.new(1))
-  today.basilisk = Pose { at: Shop.bakery.mat, facing }
-  today
-}
-
 test "she hears a keeper out by changing mirrors as the keeper turns" {
   var today = day_at_bakery(:north)
   today.play(:wait)
@@ -670,17 +765,6 @@ test "knowing a keeper's next glance is enough to hear them out, whenever she ar
   }
 }
 
-// A crowded day, with her on some street at some time, and with any statues that her arrival made.
-pub fn day_in_crowd(seed: u64, place: u16, facing: Direction, beat: u8) -> Day {
-  var today = busy_day(seed)
-  taken = today.taken_squares()
-  free = grid.spots.filter(spot => town.dry.at(spot).is_street() and not taken.has(spot))
-  today.basilisk = Pose { at: free[Int(place) % free.size], facing }
-  today.beat = Int(beat) % evening
-  today.play_all([:toggle_eyes, :face(facing.opposite()), :face(facing)])
-  today
-}
-
 test "a call turns every walker within ten squares to her, and no keeper or statue" (
   seed: u64,
   place: u16,
@@ -723,24 +807,6 @@ test "a call isn't listening, even with her gaze on the keeper" {
   var today = day_at_bakery(:north)
   today.play_all([:wait, :face(:west), :call])
   expect today.errands[0].lines_heard == 1 and today.errands[0].silence == 1
-}
-
-// Her eyes are open, and the window at (9, 11) turns her gaze south, onto Gus's back.
-pub fn day_at_window(row: Row = 13) -> Day {
-  var today = day_with_gus(pose(11, 11, :west), pose(9, row, :south))
-  today.play(:toggle_eyes)
-  today
-}
-
-pub fn add_walker(edit today: Day, name: Str, at: Pose, mirror: Mirror? = none) {
-  today.crowd.push(Person { name, initial: Char(name[0]), pose: at, mirror, pause: evening })
-}
-
-// Her eyes are open, and Gus is straight ahead with his back to her.
-pub fn day_behind_gus(column: Column) -> Day {
-  var today = day_with_gus(pose(8, 12, :east), pose(column, 12, :east))
-  today.play(:toggle_eyes)
-  today
 }
 
 // Sets Ida down, with whatever luck it takes for her to sneeze during the next call.
@@ -817,20 +883,6 @@ test "she can't greet a keeper or a statue" {
   expect today.greeted.is_empty() and today.news.has(:greeted_nobody)
 }
 
-// Puts her before the window with this walker in it, in place of any earlier one.
-pub fn show_in_window(edit today: Day, name: Str) {
-  in_window = pose(9, 13, :south)
-  today.crowd.retain(person => person.name != name and person.pose.at != in_window.at)
-  add_walker(edit today, name, in_window)
-  today.basilisk = pose(11, 11, :west)
-}
-
-// Stands this walker just to the south of her, and facing her.
-pub fn stand_beside_her(edit today: Day, name: Str) {
-  today.crowd.retain(person => person.name != name)
-  add_walker(edit today, name, pose(today.basilisk.at.x, today.basilisk.at.y + 1, :north))
-}
-
 test "turning someone to stone takes back her hello to them, and no other" {
   var today = day_at_window()
   for name in ["Ida", "Gus"] {
@@ -888,64 +940,16 @@ pub fn could_stranger_cross_gaze(today: Day) -> Bool {
   false
 }
 
-// She has left a keeper waiting for as long as they will.
-pub fn try_patience(edit today: Day) {
-  var errand = Errand(:bakery, "buns", "One.\nTwo.")
-  _ = errand.hear_line()
-  _ = errand.neglect(errands.patience)
-  today.errands = [errand]
-}
-
 test "coming home ends the day, however few hellos she has" {
   var today = quiet_day()
   today.play_all([:step(:north), :step(:south)])
   expect today.is_over and today.was_home_in_time and not today.has_enough_hellos()
 }
 
-// She's on the post office's mat on a Friday, and looking out of its door at Lottie, whose
-// footsteps she can hear. There's a statue in town, too.
-pub fn day_with_full_sidebar(list: [Errand]) -> Day {
-  var today = quiet_day()
-  (today.errands, today.basilisk) = (copy list, Pose { at: Shop.post.mat, facing: :north })
-  (today.victims, today.greeted) = (["Gus"], ["Ida"])
-  add_walker(edit today, "Lottie", pose(3, 13, :north))
-  today
-}
-
-pub fn is_same_town(one: Day, other: Day) -> Bool {
-  one.crowd == other.crowd and one.tiles == other.tiles
-}
-
-// Where everyone is, what has just happened and what she has to show for the day.
-pub fn describe(today: Day) -> Text {
-  crowd = today.crowd.map(person => {
-    (person.name, person.pose, person.is_stone, person.mirror?.at else person.pose.at)
-  })
-
-  lines_heard = today.errands.map(errand => errand.lines_heard)
-  "{today.beat} {today.basilisk} {crowd} {today.news} {today.memory.figures} {lines_heard}\n"
-}
-
-// She's facing north with open eyes, and this walker is standing still.
-pub fn day_watching(x: Column, y: Row, name: Str, theirs: Pose) -> Day {
-  var today = quiet_day()
-  today.basilisk = pose(x, y, :north)
-  add_walker(edit today, name, theirs)
-  today.look()
-  today
-}
-
 // Plays a move in which nobody sneezes and the dog doesn't bark.
 pub fn play_quietly(edit today: Day, action: Action) {
   today.find_luck(action, tried => not tried.has_heard(:sneeze) and not tried.has_heard(:bark))
   today.play(action)
-}
-
-// She has waited at (14, 12), and Gus has sneezed at (17, 12).
-pub fn day_after_sneeze() -> Day {
-  var today = day_watching(14, 12, "Gus", pose(17, 12, :east))
-  play_hearing(edit today, :wait, [:sneeze])
-  today
 }
 
 test "a sneeze's flag outlasts turns, blinks and walls, but not a step, a bump, a wait or a call" {
@@ -1060,10 +1064,6 @@ test "in any crowd, a flag is where its noise was made, and makes no difference 
       }
     }
   }
-}
-
-pub fn edit_walker(edit today: Day, name: Str, change: fn(edit Person)) {
-  change(edit today.named(name))
 }
 
 // Her gaze goes east along the street to Agnes's mirror, and comes back to Gus by way of a puddle.

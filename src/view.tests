@@ -1,4 +1,3 @@
-// A Session runs the view with no terminal.
 import colors { ColorSupport }
 import random
 import extra/tui { Frame }
@@ -14,28 +13,87 @@ import ./shops
 import ./town
 import ./wording
 
-type Player { app: App, session: ui.Session }
+// A Session runs the view with no terminal.
+pub type Player { app: App, pub session: ui.Session }
 
 // A player who has yet to press a key.
-fn Player.arriving(take game: Week, size: (Int, Int) = (80, 24)) -> Player {
+pub fn Player.arriving(take game: Week, size: (Int, Int) = (80, 24)) -> Player {
   Player { app: App(game), session: ui.Session.new(size) }
 }
 
 // A player who has read the morning's note and the help.
-fn Player.playing(take game: Week) -> Player {
+pub fn Player.playing(take game: Week) -> Player {
   var player = Player.arriving(game)
   _ = player.press("\r\r")
   player
 }
 
-fn Player.new(weekday: Weekday = :monday, seed: u32 = 1) -> Player {
+pub fn Player.new(weekday: Weekday = :monday, seed: u32 = 1) -> Player {
   Player.playing(Week(seed, weekday))
 }
 
-fn Player.press(edit self, keys: Str) -> Frame {
+// A player in the middle of this day, which is a Monday.
+pub fn player_at(today: Day) -> Player { Player.playing(week.week_at(today)) }
+
+pub fn Player.game(self) -> read Week { @app.game }
+
+pub fn Player.today(self) -> read Day { @app.game.today }
+
+pub fn Player.edit_today(edit self, change: fn(edit Day)) {
+  week.edit_today(edit @app.game, change)
+}
+
+pub fn Player.press(edit self, keys: Str) -> Frame {
   @session.send_keys(keys, uses_alt: false)
   @session.render((edit provider) => with ui.View = edit provider { show(edit @app) })
 }
+
+pub fn Player.read_after(edit self, keys: Str) -> Screen { screen_reader.read(@press(keys)) }
+
+pub fn Player.play_carefully(edit self, is_sociable: Bool = true) -> Text {
+  for action in careful_player.next_actions(@today(), is_sociable) {
+    (key, _) = action_keys.first_where(((_, bound)) => bound == action) else panic("it has no key")
+    @session.send_event(:key(key, :plain))
+  }
+
+  @press("").text()
+}
+
+pub fn Player.wait_for(edit self, text: Str) {
+  while not @press("").text().contains(text) {
+    expect not @today().is_over
+    _ = @press(" ")
+  }
+}
+
+pub fn Player.skip_to_evening(edit self) -> Text {
+  @edit_today((edit today) => day.set_clock(edit today, day.evening - 1))
+  @press("e ").text()
+}
+
+pub fn screen_of(today: Day, keys: Str = "") -> Text {
+  var player = player_at(today)
+  player.press(keys).text()
+}
+
+pub fn read_day(today: Day) -> Screen {
+  var player = player_at(today)
+  player.read_after("")
+}
+
+pub fn news_lines(screen: Str) -> List<Text> {
+  screen.lines()[grid.height + 1..grid.height + 1 + news.rows].map(line => Text(line.trim()))
+}
+
+// The words in the box over the map, as if they were on one line. The whole box has to be in view.
+pub fn box_text(screen: Str) -> Text {
+  rows = screen.lines()
+  top = rows.find_where(row => row.starts_with("╭") or row.starts_with("┌")) else panic("no top")
+  bottom = rows.find_where(row => row.starts_with("╰") or row.starts_with("└")) else panic("no end")
+  rows[top + 1..bottom].join(" ").replace("│", " ").words().list().join(" ")
+}
+
+pub fn key_for(choice: u8) -> Text { "{"wasdijkl e".char_list()[choice % 10]}" }
 
 fn screen_after(keys: Str) -> Text {
   var player = Player()
@@ -55,18 +113,16 @@ test "with her eyes shut, each cell of the map is as she last saw it" (
   var player = Player(:friday, seed)
   keys = choices.map(choice => "{"wwasdijkl ".char_list()[choice % 10]}")
   last_seen = map_cells(player.press("ww" + keys[..15].join("")))
-  gaze = player.app.game.today.gaze().map(ray => ray.at)
+  gaze = player.today().gaze().map(ray => ray.at)
   just_shut = map_cells(player.press("e"))
   expect grid.spots.all(spot => gaze.has(spot) or just_shut.at(spot) == last_seen.at(spot))
 
   for key in keys[15..] {
     shown = map_cells(player.press(key))
-    her_squares = [gaze[0], player.app.game.today.basilisk.at]
+    her_squares = [gaze[0], player.today().basilisk.at]
     expect grid.spots.all(spot => her_squares.has(spot) or shown.at(spot) == just_shut.at(spot))
   }
 }
-
-fn Player.read_after(edit self, keys: Str) -> Screen { screen_reader.read(@press(keys)) }
 
 test "someone that she has bumped lets her by when she tries the step again" {
   var player = Player(:monday, 1)
@@ -88,8 +144,6 @@ fn player_in_crowd(seed: u32) -> Player {
   player
 }
 
-fn key_for(choice: u8) -> Text { "{"wasdijkl e".char_list()[choice % 10]}" }
-
 fn remembered_mark(memory: Memory, spot: Spot) -> Mark {
   if memory.figures.first_where(figure => figure.at == spot) is some(figure) {
     return match figure.shape {
@@ -108,7 +162,7 @@ test "each square of the map reads back as what she remembers there" (
   var player = player_in_crowd(seed)
   for choice in choices {
     screen = player.read_after(key_for(choice))
-    today = player.app.game.today
+    today = player.today()
     expect screen.basilisk == today.basilisk
     for spot in grid.spots.filter(spot => spot != today.basilisk.at) {
       expect screen.flags.has(spot) == today.flags.has(spot)
@@ -130,7 +184,7 @@ test "the gold line goes where the marks say that her gaze would" (seed: u32, ch
     if screen.text.contains("EYES SHUT") { continue }
 
     path = screen_reader.follow(screen.marks, screen.basilisk)
-    expect path.size == player.app.game.today.gaze().size
+    expect path.size == player.today().gaze().size
     var crossed = Set<Spot>()
     for i in 1..path.size {
       if path[i].facing == path[i - 1].facing { crossed.add(path[i - 1].at) }
@@ -151,12 +205,12 @@ test "the map says beforehand whether a quarter turn will turn anyone to stone" 
   var player = player_in_crowd(u32(each(0..4))), statues = 0
   for key in "l k j i ".repeat(15).chars {
     before = player.read_after("")
-    victims = player.app.game.today.victims.size
+    victims = player.today().victims.size
     after = player.read_after("{key}")
     if key == ' ' { continue }
 
     caught = before.facing_her(after.basilisk.facing)
-    expect player.app.game.today.victims.size == victims + if caught is none { 0 } else { 1 }
+    expect player.today().victims.size == victims + if caught is none { 0 } else { 1 }
     if caught is some(spot) {
       expect after.marks.at(spot) is :figure(_, :statue)
       statues += 1
@@ -171,18 +225,6 @@ test "nobody shares a mark with anyone else" {
   crowd = shops.Shop.all.map(people.keeper_of) + people.scatter(18, 0, [], edit rng)
   expect Set.of(crowd.map(person => person.initial)).size == crowd.size
   expect Set.of(crowd.map(person => person.name)).size == crowd.size
-}
-
-// A player in the middle of this day, which is a Monday.
-fn player_at(today: Day) -> Player { Player.playing(week.week_at(today)) }
-
-fn screen_of(today: Day, keys: Str = "") -> Text {
-  var player = player_at(today)
-  player.press(keys).text()
-}
-
-fn news_lines(screen: Str) -> List<Text> {
-  screen.lines()[grid.height + 1..grid.height + 1 + news.rows].map(line => Text(line.trim()))
 }
 
 const bell_warning = "The belfry creaks. Everyone is about to look at it!"
@@ -333,33 +375,17 @@ test "every line of the story fits on the screen" {
 test "in a terminal that's too small, the game says so and waits" {
   var player = Player()
   player.session.resize(each((79, 24), (80, 23)))
-  expect player.press("w").text().contains("80 by 24") and player.app.game.today.beat == 0
+  expect player.press("w").text().contains("80 by 24") and player.today().beat == 0
   player.session.resize((120, 40))
   _ = player.press("")
   expect player.press("w").text().contains("10:02")
-}
-
-fn Player.play_carefully(edit self, is_sociable: Bool = true) -> Text {
-  for action in careful_player.next_actions(@app.game.today, is_sociable) {
-    (key, _) = action_keys.first_where(((_, bound)) => bound == action) else panic("it has no key")
-    @session.send_event(:key(key, :plain))
-  }
-
-  @press("").text()
-}
-
-fn Player.wait_for(edit self, text: Str) {
-  while not @press("").text().contains(text) {
-    expect not @app.game.today.is_over
-    _ = @press(" ")
-  }
 }
 
 test "a careful week, played by the keys, ends in a party" {
   var player = Player()
   for weekday in Weekday.all {
     _ = player.press("\r")
-    while not player.app.game.today.is_over { expect not player.play_carefully().contains("…") }
+    while not player.today().is_over { expect not player.play_carefully().contains("…") }
     screen = player.press(" ").text()
     expect screen.contains("{weekday.title} evening") and screen.count("★★★★") == Int(weekday) + 1
     expect screen.contains("Nobody was turned to stone")
@@ -375,7 +401,7 @@ fn Player.play_by_the_screen(edit self, screens: Int = 10 * day.evening) {
   var stranger = ScreenPlayer(@read_after("")), keys = ""
   for _ in 0..screens {
     frame = @press(keys)
-    if @app.game.today.is_over { return }
+    if @today().is_over { return }
     keys = stranger.next_keys(screen_reader.read(frame))
   }
 }
@@ -384,13 +410,13 @@ test "a newcomer who knows only what the screen shows can earn any day's four st
   set_time_limit(120s)
   var player = Player(each(Weekday.all), u32(each(0..6)))
   player.play_by_the_screen()
-  expect player.app.game.stars.get(player.app.game.weekday) == 4
+  expect player.game().stars.get(player.game().weekday) == 4
 }
 
 test "even on a day when the newcomer reaches the tea shop's mat without a look inside" {
   var player = Player(:thursday, u32(each(205, 221)))
   player.play_by_the_screen()
-  expect player.app.game.stars.get(:thursday) == 4
+  expect player.game().stars.get(:thursday) == 4
 }
 
 test "and so can a neighbor whose map still has yesterday's puddles" {
@@ -401,7 +427,7 @@ test "and so can a neighbor whose map still has yesterday's puddles" {
   for weekday in Weekday.all {
     _ = player.press("\r")
     player.play_by_the_screen()
-    expect player.app.game.stars.get(weekday) == 4
+    expect player.game().stars.get(weekday) == 4
     _ = player.press("\r")
   }
 }
@@ -410,7 +436,7 @@ test "the screen shows enough to harm nobody in any crowd" (seed: u32) {
   set_time_limit(120s)
   var player = Player(:friday, seed)
   player.play_by_the_screen(screens: 60)
-  expect player.app.game.today.beat > 0 and player.app.game.today.victims.is_empty()
+  expect player.today().beat > 0 and player.today().victims.is_empty()
 }
 
 test "a careless day ends with its victims' names, and can be tried again" {
@@ -434,12 +460,12 @@ test "a keeper who has just said their last line can't catch her eye without war
   while not player.play_carefully().contains("Into the basket: stamps") {}
 
   var before = ""
-  while player.app.game.today.victims.is_empty() {
+  while player.today().victims.is_empty() {
     before = player.press("").text()
     _ = player.press(" ")
   }
 
-  expect player.app.game.today.victims == ["Mr Penny"]
+  expect player.today().victims == ["Mr Penny"]
   expect before.contains("About to catch")
 }
 
@@ -447,11 +473,11 @@ test "a walker who's turned to stone is named at evening, and costs a star" {
   var player = Player()
   _ = player.press("ewwje")
   player.wait_for("Oh dear")
-  expect player.app.game.today.victims.size == 1
-  name = player.app.game.today.victims[0]
+  expect player.today().victims.size == 1
+  name = player.today().victims[0]
   expect player.press("").text().contains("You meet {name}'s eye")
 
-  while not player.app.game.today.is_over { _ = player.play_carefully() }
+  while not player.today().is_over { _ = player.play_carefully() }
   evening = player.press("").text()
   expect evening.contains("a little cross: {name}.") and not evening.contains("Nobody was")
   expect evening.contains("You got everything") and evening.contains("You were home by six")
@@ -467,7 +493,7 @@ test "the help fits, and holds the game still" {
   expect page.starts_with("Your gaze") and page.ends_with("seed is 1.)") and not page.contains("…")
   expect page.contains("g calls hello") and page.contains("greet them in a reflection.")
   expect page.contains("!! This highlight flags where you just heard a sneeze, bark or cuckoo.")
-  expect player.app.game.today.beat == 0
+  expect player.today().beat == 0
 }
 
 test "q asks before it quits" {
@@ -508,7 +534,7 @@ test "on any day of any week, what the box for quitting says to type brings back
     page = box_text(player.press("q").text())
     var again = player_started_by(page.words().list())
     _ = again.press(keys)
-    expect day.is_same_town(again.app.game.today, player.app.game.today)
+    expect day.is_same_town(again.today(), player.today())
 
     _ = player.press("n")
     _ = player.skip_to_evening()
@@ -529,8 +555,8 @@ test "a keeper's patience runs down while she calls out" {
 test "she still hears sneezes as she waits in the square on market day" {
   var player = Player(:thursday, 1), has_heard_sneeze = false
   _ = player.press("e")
-  while player.app.game.today.basilisk.at != Spot { x: 14, y: 12 } { _ = player.press("w") }
-  while not player.app.game.today.is_over {
+  while player.today().basilisk.at != Spot { x: 14, y: 12 } { _ = player.press("w") }
+  while not player.today().is_over {
     if player.press(" ").text().contains("ATCHOO!") { has_heard_sneeze = true }
   }
 
@@ -553,7 +579,7 @@ test "with her eyes shut, a call greets nobody and leaves the map as it was" {
   after = player.press("g")
   expect map_cells(after) == map_cells(before)
   expect not before.text().contains("Gus") and not after.text().contains("Gus")
-  expect news_lines(after.text()).has(nobody_answers) and player.app.game.today.hellos().is_empty()
+  expect news_lines(after.text()).has(nobody_answers) and player.today().hellos().is_empty()
   expect player.read_after("e").marks.at(Spot { x: 9, y: 13 }) == :figure('G', :person(:east))
 }
 
@@ -596,7 +622,7 @@ test "it warns her if a call would turn him to face the window, or straight back
   expect before.contains("Don't call! Gus") and before.contains("would meet your eye.")
   after = player.press("g").text()
   expect after.contains("You meet Gus's eye") and not after.contains("Don't call!")
-  expect player.app.game.today.victims == ["Gus"] and after.contains("Hellos 0 of 1")
+  expect player.today().victims == ["Gus"] and after.contains("Hellos 0 of 1")
 }
 
 test "it says that he's too far to hear at eleven squares, and he is" {
@@ -604,7 +630,7 @@ test "it says that he's too far to hear at eleven squares, and he is" {
   before = player.press("").text()
   expect before.contains("Gus is") and before.contains("too far to hear.")
   expect news_lines(player.press("g").text()).has(nobody_answers)
-  expect player.app.game.today.victims.is_empty()
+  expect player.today().victims.is_empty()
 }
 
 test "the morning's page and the sidebar say how many hellos are wanted" {
@@ -626,7 +652,7 @@ test "the morning's page and the sidebar say how many hellos are wanted" {
 test "a Monday that's otherwise perfect earns three stars with no hello, and four with one" {
   is_sociable = each(false, true)
   var player = Player()
-  while not player.app.game.today.is_over {
+  while not player.today().is_over {
     is_sent_home = player.play_carefully(is_sociable).contains("Now go home")
     expect is_sociable or not is_sent_home
   }
@@ -638,32 +664,27 @@ test "a Monday that's otherwise perfect earns three stars with no hello, and fou
 }
 
 fn Player.greet(edit self, name: Str) -> Text {
-  week.edit_today(edit @app.game, (edit today) => day.show_in_window(edit today, name))
+  @edit_today((edit today) => day.show_in_window(edit today, name))
   @press("g").text()
-}
-
-fn Player.skip_to_evening(edit self) -> Text {
-  week.edit_today(edit @app.game, (edit today) => day.set_clock(edit today, day.evening - 1))
-  @press("e ").text()
 }
 
 test "three hellos earn no star if no errand is finished" {
   var player = Player()
-  week.edit_today(edit player.app.game, day.clear_streets)
+  player.edit_today(day.clear_streets)
   for name in ["Gus", "Ida", "Agnes"] { _ = player.greet(name) }
   evening = player.skip_to_evening()
   expect evening.contains("☆☆☆☆") and evening.contains("You greeted enough neighbors: 3 of 1.")
 }
 
 fn Player.turn_to_stone(edit self, name: Str) -> Text {
-  week.edit_today(edit @app.game, (edit today) => day.stand_beside_her(edit today, name))
+  @edit_today((edit today) => day.stand_beside_her(edit today, name))
   @press("k").text()
 }
 
 // Presses a key that starts a day, and sets out into dry and empty streets.
 fn Player.set_out(edit self, key: Str = "") -> Text {
   _ = @press(key)
-  week.edit_today(edit @app.game, day.clear_streets)
+  @edit_today(day.clear_streets)
   @press("\r").text()
 }
 
@@ -677,7 +698,7 @@ test "friends last the week, unless they're turned to stone, and a second try br
   _ = player.set_out("\r")
   _ = player.greet("Agnes")
   _ = player.turn_to_stone("Gus")
-  expect player.app.game.friends() == ["Agnes"]
+  expect player.game().friends() == ["Agnes"]
 
   // She tries again from the middle of the day, or from its evening.
   if each(false, true) {
@@ -704,14 +725,6 @@ test "a game that starts on Friday has no friends, so only Miss Tansy comes" {
   expect evening.contains("You have no friends yet.") and evening.contains("Only Miss Tansy comes")
 }
 
-// The words in the box over the map, as if they were on one line. The whole box has to be in view.
-fn box_text(screen: Str) -> Text {
-  rows = screen.lines()
-  top = rows.find_where(row => row.starts_with("╭") or row.starts_with("┌")) else panic("no top")
-  bottom = rows.find_where(row => row.starts_with("╰") or row.starts_with("└")) else panic("no end")
-  rows[top + 1..bottom].join(" ").replace("│", " ").words().list().join(" ")
-}
-
 test "Friday evening's page fits, however the walkers divide into friends and victims" {
   var rng = random.new(1)
   walkers = people.scatter(18, 0, [], edit rng).map(person => person.name)
@@ -727,23 +740,15 @@ test "Friday evening's page fits, however the walkers divide into friends and vi
     _ = player.press("\r")
   }
 
-  week.edit_today(
-    edit player.app.game,
-    (edit today) => day.set_record(edit today, friends, victims),
-  )
+  player.edit_today((edit today) => day.set_record(edit today, friends, victims))
   page = box_text(player.skip_to_evening())
   expect page.starts_with("You went without: cake,") and page.ends_with("r try the day again")
   expect not page.contains("…") and page.count("☆☆☆☆") == 5
   expect victims.is_empty() or page.contains("cross: {victims.join(", ")}.")
   expect friends.is_empty() or page.contains("Your friends: {friends.join(", ")}.")
   expect page.ends_with(
-    "{wording.verdict(player.app.game.stars, friends)} Enter finish r try the day again"
+    "{wording.verdict(player.game().stars, friends)} Enter finish r try the day again"
   )
-}
-
-fn read_day(today: Day) -> Screen {
-  var player = player_at(today)
-  player.read_after("")
 }
 
 const sneezed_at = Spot { x: 17, y: 12 }
@@ -805,7 +810,7 @@ test "with her eyes shut, no flag comes onto the map or leaves it until she open
   shut = player.press("e")
   expect screen_reader.read(shut).flags == [sneezed_at]
 
-  week.edit_today(edit player.app.game, (edit today) => {
+  player.edit_today((edit today) => {
     day.clear_streets(edit today)
     day.add_walker(edit today, "Ida", pose(10, 12, :north))
     day.play_hearing(edit today, :wait, [:sneeze])
@@ -840,9 +845,7 @@ test "a keeper that she last saw as a statue is remembered awake, and facing as 
 
 test "she remembers Mr Penny as she last saw him, night after night" {
   var player = Player()
-  week.edit_today(edit player.app.game, (edit today) => {
-    day.set_basilisk(edit today, pose(3, 15, :east))
-  })
+  player.edit_today((edit today) => { day.set_basilisk(edit today, pose(3, 15, :east)) })
 
   expect player.read_after("  ").text_at(Spot { x: 3, y: 17 }) == "P→"
   for weekday in [Weekday.tuesday, :wednesday] {
@@ -867,7 +870,7 @@ test "it does if he faces away or is stone, and then g greets her and harms nobo
   var player = Player(:wednesday, 1340)
   _ = player.press(" ")
   is_stone = each(false, true)
-  week.edit_today(edit player.app.game, (edit today) => {
+  player.edit_today((edit today) => {
     day.edit_walker(edit today, "Jonah", (edit jonah) => {
       if is_stone { jonah.is_stone = true } else { jonah.pose.facing = :east }
     })
@@ -875,7 +878,7 @@ test "it does if he faces away or is stone, and then g greets her and harms nobo
 
   expect player.read_after("").sidebar_text().contains("You see Dora. g will greet them.")
   _ = player.press("g")
-  expect player.app.game.today.hellos() == ["Dora"] and player.app.game.today.victims.is_empty()
+  expect player.today().hellos() == ["Dora"] and player.today().victims.is_empty()
 }
 
 test "it promises a hello in Agnes's mirror if she's ten squares away, but not eleven" {
@@ -911,7 +914,7 @@ test "she feels a wall only with her eyes shut, and then it's news just once and
 test "if she comes home with shopping to do, the news says so and the day goes on" {
   var player = Player()
   screen = player.press("ws").text()
-  expect screen.contains("10:04") and not player.app.game.today.is_over
+  expect screen.contains("10:04") and not player.today().is_over
   expect news_lines(screen).has("Home already? There's still shopping on your list.")
 }
 
@@ -926,7 +929,7 @@ test "the news names the first three statues of the same two minutes, and the si
   var player = player_among_statues()
   screen = player.press("").text()
   expect screen.contains("10:14") and screen.contains("Turned to stone: 4")
-  expect player.app.game.today.victims == ["Dora", "Otto", "Fern", "Agnes"]
+  expect player.today().victims == ["Dora", "Otto", "Fern", "Agnes"]
   for row, name in ["Dora", "Otto", "Fern"] {
     expect news_lines(screen)[row].contains("You meet {name}'s eye")
   }
