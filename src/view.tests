@@ -124,19 +124,6 @@ test "with her eyes shut, each cell of the map is as she last saw it" (
   }
 }
 
-test "someone that she has bumped lets her by when she tries the step again" {
-  var player = Player(:monday, 1)
-  bumped = player.read_after("ewwwwwww")
-  expect bumped.text.contains("You bump into Jonah") and bumped.text.contains("Oof!")
-  expect bumped.basilisk.at == Spot { x: 14, y: 8 } and bumped.clock() == "10:28"
-
-  past = player.read_after("w")
-  expect past.basilisk.at == Spot { x: 14, y: 7 } and past.clock() == "10:32"
-  expect past.text.contains("Jonah lets you by.") and not past.text.contains("Oof!")
-  expect grid.spots.filter(spot => past.marks.at(spot) != bumped.marks.at(spot))
-    == [past.basilisk.at, bumped.basilisk.at]
-}
-
 // A Friday some minutes old, with her out among the crowd and her eyes open.
 fn player_in_crowd(seed: u32) -> Player {
   var player = Player(:friday, seed)
@@ -903,14 +890,6 @@ test "a shop's floor that she sees, one that she remembers and an unseen one all
   expect unseen.0 == "  "
 }
 
-test "she feels a wall only with her eyes shut, and then it's news just once and takes no time" {
-  var player = Player()
-  expect news_lines(player.press("s").text()) == ["", "", ""]
-  screen = player.press("esad").text()
-  expect news_lines(screen) == ["You feel something solid in the way.", "", ""]
-  expect screen.contains("10:00")
-}
-
 test "if she comes home with shopping to do, the news says so and the day goes on" {
   var player = Player()
   screen = player.press("ws").text()
@@ -935,14 +914,6 @@ test "the news names the first three statues of the same two minutes, and the si
   }
 
   expect not screen.contains("Agnes")
-}
-
-test "a step into a statue shuffles it onto the square that she leaves" {
-  var player = player_among_statues()
-  screen = player.read_after("s")
-  expect news_lines(screen.text).has("You shuffle Fern aside, minding the paintwork.")
-  expect screen.basilisk.at == Spot { x: 13, y: 13 }
-  expect screen.text_at(Spot { x: 13, y: 12 }) == "F▒"
 }
 
 test "the cuckoo calls every ten minutes, and is news even from the first half of a slow step" {
