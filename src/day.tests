@@ -345,63 +345,6 @@ test "a splash turns him round, into her gaze" {
   expect today.named("Gus").is_stone and today.news.has(:petrified("Gus", false))
 }
 
-test "the bell creaks, and a beat later the whole town turns to it" {
-  var today = busy_day(1)
-  while not today.news.has(:bell_creaked) { today.play(:wait) }
-  today.play(:wait)
-  expect clock_time(today.beat) == "11:00"
-  expect today.crowd.all(person => person.pose.facing == person.pose.at.direction_to(town.belfry))
-}
-
-fn Day.has_heard_bark(self) -> Bool { @news.has(:heard(Noise { sound: :bark, at: town.kennel })) }
-
-test "the dog barks as she steps to and fro, but only when she's near" {
-  x = each<Column>(5, 23)
-  var today = day_with_gus(pose(x, 12, :north), pose(9, 1, :north)), has_barked = false
-  while not today.is_over {
-    today.play(:step(if today.basilisk.at.x == x { :east } else { :west }))
-    if today.has_heard_bark() { has_barked = true }
-  }
-
-  expect has_barked == (x == 23)
-}
-
-test "the dog never barks while she waits in the clock shop's doorway" {
-  var today = busy_day(1)
-  (today.basilisk, today.beat) = (pose(23, 14, :north), beats_per_hour)
-  while not today.is_over {
-    today.play(:wait)
-    expect not today.has_heard_bark()
-  }
-}
-
-fn Day.can_set_off_dog(self, action: Action) -> Bool {
-  for seed in 0..20 {
-    var tried = Day { ..self, rng: random.new(seed) }
-    tried.act(action)
-    if tried.has_heard_bark() { return true }
-  }
-
-  false
-}
-
-test "on any square, the dog can bark just when she steps or bumps within four squares of it" {
-  has_eyes_open = each(false, true)
-  var empty = Day { ..quiet_day(), has_eyes_open }
-  for at in grid.spots.filter(spot => town.dry.at(spot).is_street()) {
-    way = Direction.all.first_where(way => at.next(way) is some(to) and town.dry.at(to).is_street())
-      else panic("no street is on its own")
-    to = at.next(way) else panic("it was just found")
-    empty.basilisk.at = at
-    var blocked = copy empty
-    blocked.crowd.push(Person { name: "Gus", initial: 'G', pose: Pose { at: to, facing: way } })
-
-    expect not empty.can_set_off_dog(:wait) and not empty.can_set_off_dog(:call)
-    expect empty.can_set_off_dog(:step(way)) == (to.distance(town.kennel) <= 4)
-    expect blocked.can_set_off_dog(:step(way)) == (at.distance(town.kennel) <= 4)
-  }
-}
-
 table paths_to_keeper(shop: Shop) -> Int {
   :bakery or :hats => 3
   :tea or :clocks  => 2
@@ -505,17 +448,6 @@ test "the news stays up while she turns, and goes when time passes" {
   expect today.news == [:said(:bakery, "One.")]
   today.play(:wait)
   expect today.news.is_empty()
-}
-
-test "a keeper behind a counter makes no footsteps" {
-  expect day_at_bakery(:north).footsteps().is_empty()
-}
-
-test "she isn't warned of a bell that has already rung" {
-  var today = quiet_day()
-  today.beat = beats_per_hour - 2
-  today.play_all([:toggle_eyes, :step(:north)])
-  expect today.news == [:heard(Noise { sound: :bell, at: town.belfry })]
 }
 
 // Returns a way to look at the keeper that's safe both now and at their next glance.

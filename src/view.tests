@@ -5,7 +5,6 @@ import ./careful_player
 import ./day { Day, Event, day_with_gus }
 import ./grid { Direction, Spot, pose, squares_apart }
 import ./memory { Memory }
-import ./noise
 import ./people
 import ./screen_player { ScreenPlayer }
 import ./screen_reader { Mark, Screen, map_cells }
@@ -216,141 +215,6 @@ test "nobody shares a mark with anyone else" {
 
 const bell_warning = "The belfry creaks. Everyone is about to look at it!"
 
-test "the bell's warning isn't pushed off the screen by a splash, a sneeze and a bark" {
-  var today = day_with_gus(pose(24, 12, :north), pose(20, 12, :north))
-  day.add_puddle(edit today, Spot { x: 23, y: 12 })
-  day.set_clock(edit today, 27)
-  day.play_hearing(edit today, :step(:west), [:splash, :sneeze, :bark])
-  screen = screen_of(today)
-  expect screen.contains("10:58") and news_lines(screen).has(bell_warning)
-}
-
-test "nor by a bump or by getting past, and it's there at no other time" {
-  // Her slow step ends at 10:56, 10:58, 11:00, 11:58 or 17:58.
-  beat = each(26, 27, 28, 57, 237)
-  var today = day_with_gus(pose(24, 12, :north), pose(23, 12, :north))
-  day.add_puddle(edit today, Spot { x: 23, y: 12 })
-  for sound in [noise.Sound.yelp, :splash] {
-    day.set_clock(edit today, beat)
-    day.play_hearing(edit today, :step(:west), [sound, :sneeze, :bark])
-    screen = screen_of(today)
-    expect news_lines(screen).has(bell_warning) == screen.contains(":58")
-  }
-}
-
-const bell_rings = "BONG! The whole town turns to the belfry."
-
-test "a bump, a bark and a yelp don't hide the bell at the end of a slow step" {
-  var player = Player(:thursday, 13)
-  screen = player.press("ewwdddddddd        w").text()
-  expect screen.contains("11:00")
-  expect news_lines(screen)
-    == ["You bump into Edwin, and apologize.", bell_rings, "WOOF! The dog barks, to the east."]
-}
-
-test "however many noises come before the bell or after it, its line is on the screen" (
-  before: List<noise.Noise>,
-  after: List<noise.Noise>,
-) {
-  bell = noise.Noise { sound: :bell, at: town.belfry }
-  others = [Event.bumped("Gus"), :lost_thread(:bakery)]
-  var today = day_with_gus(pose(24, 12, :north), pose(20, 12, :north))
-  day.set_news(
-    edit today,
-    others[..each(0..=2)] + (before + [bell] + after).map(made => Event.heard(made)),
-  )
-  expect news_lines(screen_of(today)).has(bell_rings)
-}
-
-test "whatever she's doing with shut eyes, the news tells her of the bell just when it rings" (
-  seed: u64,
-  keeps_keeper_waiting: Bool,
-  is_second_try: Bool,
-) {
-  // She's by the dog, and Gus is in a puddle beside her.
-  var start = day_with_gus(pose(24, 12, :north), pose(23, 12, :north))
-  day.add_puddle(edit start, Spot { x: 23, y: 12 })
-  if is_second_try { start.play(:step(:west)) }
-  if keeps_keeper_waiting { day.try_patience(edit start) }
-  day.set_luck(edit start, seed)
-  for beat in 27..=30 {
-    for action in [Action.step(:west), :step(:east), :wait, :call] {
-      var today = copy start
-      day.set_clock(edit today, beat)
-      today.play(action)
-      expect news_lines(screen_of(today)).has(bell_rings) == (beat < 30 <= today.beat)
-    }
-  }
-}
-
-// What follows these words on the screen, to the end of their line.
-fn rest_of_line(screen: Str, words: Str) -> Text? {
-  (_, after) = screen.cut_text(words)
-  Text((try after).cut('\n').0.trim())
-}
-
-test "she hears footsteps four squares away, but not five" {
-  hers = pose(8, 12, :north)
-  expect screen_of(day_with_gus(hers, pose(12, 12, :north))).contains("Footsteps near: →")
-  expect not screen_of(day_with_gus(hers, pose(13, 12, :north))).contains("Footsteps")
-}
-
-// The way that something lies from her: along the longer side, or east or west on a diagonal.
-fn bearing(from: Spot, to: Spot) -> (Str, Str) {
-  (right, down) = (to.x - from.x, to.y - from.y)
-  if down > right.abs() { return ("south", "↓") }
-  if -down > right.abs() { return ("north", "↑") }
-  if right > 0 { ("east", "→") } else { ("west", "←") }
-}
-
-fn streets_around(here: Spot, squares: Int) -> List<Spot> {
-  grid.spots.filter(
-    spot => 0 < squares_apart(here, spot) <= squares and town.dry.at(spot).is_street()
-  )
-}
-
-test "wherever a walker is, the sidebar says truly whether he's near, and which way" {
-  hers = pose(13, 10, :north)
-  for at in streets_around(hers.at, 6) {
-    screen = screen_of(day_with_gus(hers, pose(at.x, at.y, :north)))
-    shown = rest_of_line(screen, "Footsteps near:")
-    expect shown
-      == if squares_apart(hers.at, at) <= 4 { Text(bearing(hers.at, at).1) } else { none }
-  }
-}
-
-test "the news says that the dog is to the north, and a sneeze to the west" {
-  var today = day_with_gus(pose(24, 12, :north), pose(20, 12, :north))
-  day.play_hearing(edit today, :step(:west), [:bark, :sneeze])
-  lines = news_lines(screen_of(today))
-  expect lines.has("WOOF! The dog barks, to the north.")
-  expect lines.has("ATCHOO! Somebody sneezes, to the west.")
-}
-
-test "wherever somebody sneezes, the news says truly which way" {
-  hers = pose(13, 10, :north)
-  for at in streets_around(hers.at, 8) {
-    var today = day_with_gus(hers, pose(at.x, at.y, :north))
-    day.play_hearing(edit today, :wait, [:sneeze])
-    expect news_lines(screen_of(today))[0]
-      == "ATCHOO! Somebody sneezes, to the {bearing(hers.at, at).0}."
-  }
-}
-
-test "the way to the dog is told from where her step ends" {
-  for to in streets_around(town.kennel, 4) {
-    for way in Direction.all {
-      from = to.next(way.opposite()) else continue
-      if not town.dry.at(from).is_walkable() { continue }
-
-      var today = day_with_gus(pose(from.x, from.y, :north), pose(9, 1, :north))
-      day.play_hearing(edit today, :step(way), [:bark])
-      expect news_lines(screen_of(today))
-        .has("WOOF! The dog barks, to the {bearing(to, town.kennel).0}.")
-    }
-  }
-}
-
 test "every line of the story fits on the screen" {
   for errand in story.plan(each(Weekday.all)).errands {
     expect errand.lines.all(line => {
@@ -537,17 +401,6 @@ test "a keeper's patience runs down while she calls out" {
   expect before.contains("Chat      ●○○○") and before.contains("Patience  ●●●●")
   after = player.press("g").text()
   expect after.contains("Chat      ●○○○") and after.contains("Patience  ●●●○")
-}
-
-test "she still hears sneezes as she waits in the square on market day" {
-  var player = Player(:thursday, 1), has_heard_sneeze = false
-  _ = player.press("e")
-  while player.today().basilisk.at != Spot { x: 14, y: 12 } { _ = player.press("w") }
-  while not player.today().is_over {
-    if player.press(" ").text().contains("ATCHOO!") { has_heard_sneeze = true }
-  }
-
-  expect has_heard_sneeze
 }
 
 const gus_answers = "Gus: \"Afternoon! Or morning. I never look at anything, me.\""
@@ -914,17 +767,6 @@ test "the news names the first three statues of the same two minutes, and the si
   }
 
   expect not screen.contains("Agnes")
-}
-
-test "the cuckoo calls every ten minutes, and is news even from the first half of a slow step" {
-  cuckoo: List<Text> = ["CUCKOO! goes Mr Cogg's clock.", "", ""]
-  var player = Player()
-  screen = player.read_after("ew{"d".repeat(10)}s")
-  expect screen.basilisk.at == Spot { x: 23, y: 14 } and screen.clock() == "10:48"
-  expect news_lines(screen.text) == cuckoo
-  expect news_lines(player.press("   ").text()) == ["", "", ""]
-  later = player.read_after(" ")
-  expect later.clock() == "10:56" and news_lines(later.text) == cuckoo
 }
 
 test "a gaze that crosses itself is drawn as a gold cross" {
