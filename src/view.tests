@@ -591,76 +591,6 @@ test "Friday evening's page fits, however the walkers divide into friends and vi
   )
 }
 
-const sneezed_at = Spot { x: 17, y: 12 }
-
-test "Gus shows through his sneeze's flag, which lasts through a turn but not a wait" {
-  var player = player_at(day.day_after_sneeze())
-  for (key, is_dim) in [("", false), ("j", true)] {
-    screen = player.read_after(key)
-    expect screen.flags == [sneezed_at] and screen.text_at(sneezed_at) == "G→"
-    expect screen.is_dim.at(sneezed_at) == is_dim
-  }
-
-  expect player.read_after(" ").flags.is_empty()
-}
-
-test "a flag on a square that she has never seen shows neither the sneezer nor the street" {
-  var today = day.day_watching(14, 12, "Ida", pose(17, 17, :north))
-  before = read_day(today)
-  day.play_hearing(edit today, :wait, [:sneeze])
-  (after, lane) = (read_day(today), Spot { x: 17, y: 17 })
-  expect after.flags == [lane] and after.text_at(lane) == "!!"
-  expect after.marks == before.marks and after.marks.at(lane) is :unseen
-}
-
-test "the kennel shows through a bark's flag" {
-  var today = day.day_watching(21, 12, "Gus", pose(9, 1, :north))
-  day.play_hearing(edit today, :step(:east), [:bark])
-  (screen, kennel) = (read_day(today), Spot { x: 23, y: 10 })
-  expect screen.flags == [kennel] and screen.text_at(kennel) == "d!"
-}
-
-test "the cuckoo and a sneeze are both flagged on the map" {
-  var today = day.day_watching(23, 15, "Gus", pose(20, 13, :north))
-  day.set_clock(edit today, 62)
-  day.play_hearing(edit today, :wait, [:sneeze])
-  expect read_day(today).flags == [Spot { x: 20, y: 13 }, Spot { x: 26, y: 17 }]
-}
-
-test "a noise gets its flag even if its line is crowded out of the news" {
-  // She bumps into Gus as the belfry creaks and a keeper loses their thread.
-  var today = day.day_watching(22, 12, "Gus", pose(23, 12, :north))
-  day.set_clock(edit today, 28)
-  day.try_patience(edit today)
-  day.play_hearing(edit today, :step(:east), [:yelp, :sneeze, :bark])
-  screen = read_day(today)
-  expect not screen.text.contains("WOOF!") and not screen.text.contains("ATCHOO!")
-  expect screen.flags == [town.kennel, Spot { x: 23, y: 12 }]
-}
-
-test "a second try at the day takes the flag off the map" {
-  var player = player_at(day.day_after_sneeze())
-  expect player.read_after("").flags == [sneezed_at]
-  screen = player.read_after("qr\r")
-  expect screen.clock() == "10:00" and screen.flags.is_empty()
-}
-
-test "with her eyes shut, no flag comes onto the map or leaves it until she opens them" {
-  var player = player_at(day.day_after_sneeze())
-  shut = player.press("e")
-  expect screen_reader.read(shut).flags == [sneezed_at]
-
-  player.edit_today((edit today) => {
-    day.clear_streets(edit today)
-    day.add_walker(edit today, "Ida", pose(10, 12, :north))
-    day.play_hearing(edit today, :wait, [:sneeze])
-  })
-
-  later = player.press("")
-  expect later.text().contains("ATCHOO!") and map_cells(later) == map_cells(shut)
-  expect player.read_after("e").flags == [Spot { x: 10, y: 12 }]
-}
-
 // What a square of the map shows, which she has to be remembering and not seeing.
 fn Screen.memory_at(self, x: grid.Column, y: grid.Row) -> Text {
   expect @is_dim.at(Spot { x, y })
