@@ -41,13 +41,6 @@ pub fn day_at_window(row: Row = 13) -> Day {
   today
 }
 
-// Her eyes are open, and Gus is straight ahead with his back to her.
-pub fn day_behind_gus(column: Column) -> Day {
-  var today = day_with_gus(pose(8, 12, :east), pose(column, 12, :east))
-  today.play(:toggle_eyes)
-  today
-}
-
 // She's on the mat, and Mrs Bloomer will look north, south, west, west, south, east and east.
 pub fn day_at_bakery(facing: Direction) -> Day {
   buns = Errand(:bakery, "buns", "One.\nTwo.\nThree.")
@@ -518,12 +511,6 @@ test "a call isn't listening, even with her gaze on the keeper" {
   expect today.errands[0].lines_heard == 1 and today.errands[0].silence == 1
 }
 
-// Sets Ida down, with whatever luck it takes for her to sneeze during the next call.
-pub fn let_ida_sneeze(edit today: Day, hers: Pose) {
-  add_walker(edit today, "Ida", hers)
-  today.find_luck(:call, tried => tried.news.has(:heard(Noise { sound: :sneeze, at: hers.at })))
-}
-
 test "she greets a walker in a window, and he answers every time but counts once" {
   var today = day_at_window()
   for beat in 1..=2 {
@@ -605,95 +592,8 @@ test "turning someone to stone takes back her hello to them, and no other" {
   expect today.victims == ["Ida"] and today.hellos() == ["Gus"]
 }
 
-// The walker at the end of her gaze, unless they're stone.
-pub fn walker_at_end_of_gaze(today: Day) -> Person? {
-  last = try today.gaze().last()
-  end = try last.at.next(last.facing)
-  today.crowd.first_where(person => person.pose.at == end and person.is_walking())
-}
-
-// Whether anyone out of earshot, or their mirror, has stepped into or out of her gaze.
-pub fn has_stranger_crossed_gaze(before: Day, after: Day) -> Bool {
-  path = before.gaze().filter_map(ray => ray.at.next(ray.facing))
-  for i, person in before.crowd {
-    if squares_apart(person.pose.at, before.basilisk.at) > 10
-        and after.crowd[i].pose.at != person.pose.at
-        and path.any(spot => person.takes_up(spot) or after.crowd[i].takes_up(spot)) {
-      return true
-    }
-  }
-
-  false
-}
-
-// Whether anyone out of earshot has a mirror where her gaze bends, or faces a free street in it.
-pub fn could_stranger_cross_gaze(today: Day) -> Bool {
-  gaze = today.gaze()
-  strangers = today.crowd.filter(person => {
-    person.shop is none
-      and not person.is_stone
-      and squares_apart(person.pose.at, today.basilisk.at) > 10
-  })
-
-  for i in 1..gaze.size {
-    at = gaze[i].at
-    is_bent = gaze[i].facing != gaze[i - 1].facing
-    is_free = today.tiles.at(at) is :street | :puddle(_)
-      and not today.crowd.any(person => person.takes_up(at))
-    for stranger in strangers {
-      if is_bent and stranger.mirror?.at == at { return true }
-      if is_free and stranger.pose.at.next(stranger.pose.facing) == at { return true }
-    }
-  }
-
-  false
-}
-
 test "coming home ends the day, however few hellos she has" {
   var today = quiet_day()
   today.play_all([:step(:north), :step(:south)])
   expect today.is_over and today.was_home_in_time and not today.has_enough_hellos()
-}
-
-// Her gaze goes east along the street to Agnes's mirror, and comes back to Gus by way of a puddle.
-pub fn day_with_porter(squares_to_agnes: Int) -> Day {
-  var today = day_with_gus(pose(16 - squares_to_agnes, 12, :east), pose(13, 11, :north))
-  mirror = Mirror { at: Spot { x: 15, y: 12 }, slant: :rising }
-  add_walker(edit today, "Agnes", pose(16, 12, :east), mirror)
-  today.tiles.set(Spot { x: 15, y: 11 }, :puddle(:falling))
-  today.play(:toggle_eyes)
-  today
-}
-
-// Her gaze goes out of earshot along the street, and two puddles bring it back to Gus.
-pub fn day_with_long_gaze() -> Day {
-  var today = day_with_gus(pose(5, 12, :east), pose(13, 11, :north))
-  today.tiles.set(Spot { x: 17, y: 12 }, :puddle(:rising))
-  today.tiles.set(Spot { x: 17, y: 11 }, :puddle(:falling))
-  today.play(:toggle_eyes)
-  today
-}
-
-// The same day, for each way that Ida could be walking near her gaze, with a mirror or without.
-pub fn with_passer_by(today: Day) -> List<Day> {
-  (gaze, taken) = (today.gaze(), today.taken_squares())
-  free = grid.spots.filter(spot => town.dry.at(spot).is_street() and not taken.has(spot))
-  var days = List<Day>()
-  for at in free.filter(spot => gaze.any(ray => ray.at.distance(spot) <= 1)) {
-    var mirrors: List<Mirror?> = [none]
-    for beside in free.filter(spot => spot.distance(at) == 1) {
-      for slant in grid.Slant.all { mirrors.push(Mirror { at: beside, slant }) }
-    }
-
-    for mirror in mirrors {
-      for facing in Direction.all {
-        var tried = Day { ..today, rng: random.new(days.size) }
-        tried.crowd.push(Person { name: "Ida", initial: 'I', pose: Pose { at, facing }, mirror })
-        tried.petrify()
-        days.push(tried)
-      }
-    }
-  }
-
-  days
 }

@@ -6,7 +6,7 @@ import ./memory { Memory }
 import ./shops { Shop }
 import ./story
 
-fn text_for(today: Day) -> Text {
+pub fn text_for(today: Day) -> Text {
   var session = ui.Session.new((22, grid.height))
   session.render((edit provider) => with ui.View = edit provider { show(today) }).text()
 }
@@ -58,73 +58,6 @@ test "on any mat, the sidebar warns her exactly when a wait would turn the keepe
   }
 
   expect warnings > 0
-}
-
-// Checks what the sidebar says of a call against what one does, and returns the words that it used.
-fn check_call(before: Day) -> Text? {
-  shown = text_for(before)
-  advice = ["too far to hear", "would meet your eye", "greeted today", "may cut in", "g will greet"]
-  said = advice.filter(words => shown.contains(words))
-  gazed_at = day.walker_at_end_of_gaze(before) else {
-    expect said.is_empty()
-    return none
-  }
-
-  name = gazed_at.name
-  expect shown.contains(name) and said.size == 1
-  var after = copy before
-  after.play(:call)
-  if gazed_at.pose.at.distance(before.basilisk.at) > 10 {
-    expect said[0] == "too far to hear" and not after.news.has(:greeted(name))
-  } else if day.has_stranger_crossed_gaze(before, after) {
-    expect said[0] != "too far to hear" and said[0] != "g will greet"
-  } else if after.victims.has(name) {
-    expect said[0] == "would meet your eye" and after.news.has(:greeted_nobody)
-  } else {
-    offer = if day.could_stranger_cross_gaze(before) { "may cut in" } else { "g will greet" }
-    expect said[0] == if before.hellos().has(name) { "greeted today" } else { offer }
-    expect after.news.has(:greeted(name)) and after.hellos().has(name)
-    expect after.victims == before.victims
-  }
-
-  Text(said[0])
-}
-
-test "anywhere in a crowd, the sidebar names the walker in her gaze and says what a call will do" {
-  var rng = random.new(each(0..3)), kinds_seen = Set<Text>()
-  for _ in 0..400 {
-    (seed, place, beat) = (u64(rng.below(1000)), u16(rng.below(1000)), u8(rng.below(day.evening)))
-    var today = day.day_in_crowd(seed, place, Direction.all[rng.below(4)], beat)
-    for _ in 0..2 {
-      if today.is_over { break }
-      kinds_seen.add(check_call(today) else break)
-      today.play(:call)
-    }
-  }
-
-  expect kinds_seen.size == 4
-}
-
-test "whoever else is about, a hello that the sidebar promises comes, and nobody turns to stone" {
-  days = day.with_passer_by(each(day.day_with_long_gaze(), day.day_with_porter(10)))
-  said = days.filter_map(check_call)
-  expect said.has("g will greet") and said.has("may cut in")
-}
-
-test "the warning that someone may cut in looks like one, and leaves the other advice as it was" {
-  var today = day.day_with_porter(11), session = ui.Session.new((22, grid.height))
-  frame = session.render((edit provider) => with ui.View = edit provider { show(today) })
-  expect frame.runs().any(row => row.any(run => run.text.contains("cut in") and run.style == alarm))
-
-  // It takes two rows even with the longest name, as the other advice does.
-  day.edit_walker(edit today, "Gus", (edit gus) => gus.name = "Lottie")
-  expect text_for(today).lines().last_items(2).map(line => Text(line.trim()))
-    == ["You see Lottie, but", "someone may cut in."]
-
-  day.set_record(edit today, ["Lottie"], [])
-  expect text_for(today).contains("greeted today")
-  day.set_basilisk(edit today, pose(3, 12, :east))
-  expect text_for(today).contains("too far to hear")
 }
 
 test "the count may pass what's wanted, and she's sent home only with enough and nothing to get" {

@@ -403,8 +403,8 @@ test "a keeper's patience runs down while she calls out" {
   expect after.contains("Chat      ●○○○") and after.contains("Patience  ●●●○")
 }
 
-const gus_answers = "Gus: \"Afternoon! Or morning. I never look at anything, me.\""
-const nobody_answers = "Nobody answers your hello."
+pub const gus_answers = "Gus: \"Afternoon! Or morning. I never look at anything, me.\""
+pub const nobody_answers = "Nobody answers your hello."
 
 test "every walker has an answer of their own, and it fits on the screen" {
   var rng = random.new(1)
@@ -436,41 +436,6 @@ test "nothing that a call brings pushes its outcome, an alarm or the bell's warn
   expect shown.contains("You meet Gus's eye") == (row == 14)
   expect shown.contains("You weren't attending") == loses_thread
   expect shown.contains(bell_warning) == (beat == 28)
-}
-
-test "the sidebar says that g will greet Gus in the window, and it does, whatever else he hears" {
-  var today = day.day_at_window()
-  if each(false, true) { day.set_clock(edit today, 29) }
-  if each(false, true) { day.let_ida_sneeze(edit today, pose(8, 13, :west)) }
-  var player = player_at(today)
-  before = player.press("").text()
-  expect before.contains("You see Gus.") and before.contains("g will greet them.")
-  expect before.contains("Hellos 0 of 1")
-
-  for calls in 1..=2 {
-    after = player.read_after("g")
-    expect after.clock() == day.clock_time(today.beat + calls)
-    expect after.marks.at(Spot { x: 9, y: 13 }) == :figure('G', :person(:east))
-    expect news_lines(after.text).has(gus_answers) and after.text.contains("Hellos 1 of 1")
-    expect after.text.contains("Gus has been") and after.text.contains("greeted today.")
-  }
-}
-
-test "it warns her if a call would turn him to face the window, or straight back at her" {
-  var player = player_at(each(day.day_at_window(14), day.day_behind_gus(18)))
-  before = player.press("").text()
-  expect before.contains("Don't call! Gus") and before.contains("would meet your eye.")
-  after = player.press("g").text()
-  expect after.contains("You meet Gus's eye") and not after.contains("Don't call!")
-  expect player.today().victims == ["Gus"] and after.contains("Hellos 0 of 1")
-}
-
-test "it says that he's too far to hear at eleven squares, and he is" {
-  var player = player_at(day.day_behind_gus(19))
-  before = player.press("").text()
-  expect before.contains("Gus is") and before.contains("too far to hear.")
-  expect news_lines(player.press("g").text()).has(nobody_answers)
-  expect player.today().victims.is_empty()
 }
 
 test "the morning's page and the sidebar say how many hellos are wanted" {
@@ -623,41 +588,6 @@ test "she remembers Mr Penny as she last saw him, night after night" {
     morning = player.read_after("\r\r")
     expect morning.text.contains("{weekday.title} 10:00") and morning.memory_at(3, 17) == "P→"
   }
-}
-
-test "the sidebar doesn't promise Dora a hello while Jonah, out of earshot, faces her gaze" {
-  var player = Player(:wednesday, 1340)
-  screen = player.read_after(" ")
-  expect screen.marks.at(Spot { x: 20, y: 6 }) == :figure('J', :person(:west))
-  expect screen.sidebar_text().contains("You see Dora, but someone may cut in.")
-  expect not screen.text.contains("g will greet")
-
-  // The call itself goes as it always did.
-  expect player.press("g").text().contains("You meet Jonah's eye")
-}
-
-test "it does if he faces away or is stone, and then g greets her and harms nobody" {
-  var player = Player(:wednesday, 1340)
-  _ = player.press(" ")
-  is_stone = each(false, true)
-  player.edit_today((edit today) => {
-    day.edit_walker(edit today, "Jonah", (edit jonah) => {
-      if is_stone { jonah.is_stone = true } else { jonah.pose.facing = :east }
-    })
-  })
-
-  expect player.read_after("").sidebar_text().contains("You see Dora. g will greet them.")
-  _ = player.press("g")
-  expect player.today().hellos() == ["Dora"] and player.today().victims.is_empty()
-}
-
-test "it promises a hello in Agnes's mirror if she's ten squares away, but not eleven" {
-  (squares, advice) = each<(Int, Str)>(
-    (10, "You see Gus. g will greet them."),
-    (11, "You see Gus, but someone may cut in."),
-  )
-
-  expect read_day(day.day_with_porter(squares)).sidebar_text().contains(advice)
 }
 
 test "a shop's floor that she sees, one that she remembers and an unseen one all look different" {
