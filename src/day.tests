@@ -473,123 +473,10 @@ test "knowing a keeper's next glance is enough to hear them out, whenever she ar
   }
 }
 
-test "a call turns every walker within ten squares to her, and no keeper or statue" (
-  seed: u64,
-  place: u16,
-  facing: Direction,
-  beat: u8,
-) {
-  var before = day_in_crowd(seed, place, facing, beat)
-  before.play(:toggle_eyes)
-  var called = copy before, waited = copy before
-  called.play(:call)
-  waited.play(:wait)
-  expect called.beat == before.beat + 1 and called.basilisk == before.basilisk
-  for i, person in before.crowd {
-    if not person.is_walking() {
-      expect called.crowd[i] == waited.crowd[i]
-    } else if squares_apart(person.pose.at, before.basilisk.at) <= 10 {
-      toward_her = Pose { ..person.pose, facing: person.pose.at.direction_to(before.basilisk.at) }
-      expect called.crowd[i] == Person { ..person, pose: toward_her, pause: 1 }
-    }
-  }
-}
-
-test "a walker who's too far to hear a call does just as he would for a wait" {
-  var called = day_with_gus(pose(8, 12, :east), pose(18, 13, each(Direction.all)))
-  (called.rng, called.beat) = (random.new(each(0..10)), each(0, beats_per_hour - 1))
-  called.named("Gus").pause = 0
-  var waited = copy called
-  called.play(:call)
-  waited.play(:wait)
-  expect called.crowd == waited.crowd
-}
-
 test "a call isn't listening, even with her gaze on the keeper" {
   var today = day_at_bakery(:north)
   today.play_all([:wait, :face(:west), :call])
   expect today.errands[0].lines_heard == 1 and today.errands[0].silence == 1
-}
-
-test "she greets a walker in a window, and he answers every time but counts once" {
-  var today = day_at_window()
-  for beat in 1..=2 {
-    today.play(:call)
-    expect today.beat == beat and today.named("Gus").pose == pose(9, 13, :east)
-    expect today.news.has(:greeted("Gus")) and not today.news.has(:greeted_nobody)
-    expect today.hellos() == ["Gus"]
-  }
-}
-
-test "one square further off, the call turns him to the window, and to stone" {
-  var today = day_at_window(14)
-  today.play(:call)
-  expect today.named("Gus").pose == pose(9, 14, :north) and today.named("Gus").is_stone
-  expect today.greeted.is_empty()
-}
-
-test "only a call greets him" {
-  var today = day_at_window()
-  today.play_all([:wait, :step(:west), :toggle_eyes, :toggle_eyes, :face(:west)])
-  expect today.hellos().is_empty() and not today.news.has(:greeted_nobody)
-}
-
-test "a call that ends at six still greets him, unless it turns him to stone" {
-  row = each<Row>(13, 14)
-  var today = day_at_window(row)
-  today.beat = evening - 1
-  today.play(:call)
-  expect today.is_over and today.hellos().size == if row == 13 { 1 } else { 0 }
-  expect today.news.has(:greeted_nobody) == (row == 14)
-  expect today.walker_in_gaze() is none
-}
-
-test "someone who strolls into earshot during a call didn't hear it" {
-  var arrivals = 0
-  for seed in 0..10 {
-    // He's eleven squares off, and about to step into her gaze.
-    var today = day_with_gus(pose(8, 12, :east), pose(18, 13, :north))
-    today.rng = random.new(seed)
-    today.named("Gus").pause = 0
-    today.play_all([:toggle_eyes, :call])
-    if today.named("Gus").pose == pose(18, 12, :north) { arrivals += 1 }
-    expect today.hellos().is_empty() and today.news.has(:greeted_nobody)
-  }
-
-  expect arrivals > 0
-}
-
-test "a carried mirror isn't its porter, but she can greet someone in it" {
-  var today = day_with_gus(pose(5, 12, :east), pose(each<Column>(10, 11), 11, :north))
-  is_in_mirror = today.named("Gus").pose.at.x == 10
-  mirror = Mirror { at: Spot { x: 10, y: 12 }, slant: :rising }
-  add_walker(edit today, "Ida", pose(10, 13, :south), mirror)
-  today.play_all([:toggle_eyes, :call])
-  expect today.hellos().has("Gus") == is_in_mirror and not today.hellos().has("Ida")
-}
-
-test "she can't greet a keeper or a statue" {
-  var at_bakery = day_at_bakery(:north)
-  at_bakery.play(:call)
-  expect at_bakery.hellos().is_empty() and at_bakery.news.has(:greeted_nobody)
-
-  var today = day_at_window()
-  today.named("Gus").is_stone = true
-  today.play(:call)
-  expect today.greeted.is_empty() and today.news.has(:greeted_nobody)
-}
-
-test "turning someone to stone takes back her hello to them, and no other" {
-  var today = day_at_window()
-  for name in ["Ida", "Gus"] {
-    show_in_window(edit today, name)
-    today.play(:call)
-  }
-
-  expect today.hellos() == ["Ida", "Gus"]
-  stand_beside_her(edit today, "Ida")
-  today.play(:face(:south))
-  expect today.victims == ["Ida"] and today.hellos() == ["Gus"]
 }
 
 test "coming home ends the day, however few hellos she has" {

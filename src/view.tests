@@ -9,7 +9,6 @@ import ./people
 import ./screen_player { ScreenPlayer }
 import ./screen_reader { Mark, Screen, map_cells }
 import ./shops
-import ./town
 import ./wording
 
 // A Session runs the view with no terminal.
@@ -79,6 +78,11 @@ pub fn read_day(today: Day) -> Screen {
   var player = player_at(today)
   player.read_after("")
 }
+
+// Lines of the news that tests of several subjects look for.
+pub const bell_warning = "The belfry creaks. Everyone is about to look at it!"
+pub const gus_answers = "Gus: \"Afternoon! Or morning. I never look at anything, me.\""
+pub const nobody_answers = "Nobody answers your hello."
 
 pub fn news_lines(screen: Str) -> List<Text> {
   screen.lines()[grid.height + 1..grid.height + 1 + news.rows].map(line => Text(line.trim()))
@@ -212,8 +216,6 @@ test "nobody shares a mark with anyone else" {
   expect Set.of(crowd.map(person => person.initial)).size == crowd.size
   expect Set.of(crowd.map(person => person.name)).size == crowd.size
 }
-
-const bell_warning = "The belfry creaks. Everyone is about to look at it!"
 
 test "every line of the story fits on the screen" {
   for errand in story.plan(each(Weekday.all)).errands {
@@ -401,41 +403,6 @@ test "a keeper's patience runs down while she calls out" {
   expect before.contains("Chat      ●○○○") and before.contains("Patience  ●●●●")
   after = player.press("g").text()
   expect after.contains("Chat      ●○○○") and after.contains("Patience  ●●●○")
-}
-
-pub const gus_answers = "Gus: \"Afternoon! Or morning. I never look at anything, me.\""
-pub const nobody_answers = "Nobody answers your hello."
-
-test "every walker has an answer of their own, and it fits on the screen" {
-  var rng = random.new(1)
-  names = people.scatter(18, 0, [], edit rng).map(person => person.name)
-  expect Set.of(names.map(name => Text(story.answer(name)))).size == names.size
-  expect names.all(name => wording.event_text(:greeted(name), town.home).size <= min_columns)
-}
-
-test "with her eyes shut, a call greets nobody and leaves the map as it was" {
-  var player = player_at(day.day_at_window())
-  before = player.press("e")
-  after = player.press("g")
-  expect map_cells(after) == map_cells(before)
-  expect not before.text().contains("Gus") and not after.text().contains("Gus")
-  expect news_lines(after.text()).has(nobody_answers) and player.today().hellos().is_empty()
-  expect player.read_after("e").marks.at(Spot { x: 9, y: 13 }) == :figure('G', :person(:east))
-}
-
-test "nothing that a call brings pushes its outcome, an alarm or the bell's warning off the screen" {
-  // Gus answers from one row, and turns to stone on the next. The call ends at 10:58 or 11:00.
-  (row, beat, loses_thread) = (each<grid.Row>(13, 14), each(28, 29), each(false, true))
-  var today = day.day_at_window(row)
-  day.set_clock(edit today, beat)
-  if loses_thread { day.try_patience(edit today) }
-  day.play_hearing(edit today, :call, [:sneeze])
-  shown = news_lines(screen_of(today)).join(" ")
-  expect shown.contains(gus_answers) == (row == 13)
-  expect shown.count(nobody_answers) == if row == 14 { 1 } else { 0 }
-  expect shown.contains("You meet Gus's eye") == (row == 14)
-  expect shown.contains("You weren't attending") == loses_thread
-  expect shown.contains(bell_warning) == (beat == 28)
 }
 
 test "the morning's page and the sidebar say how many hellos are wanted" {

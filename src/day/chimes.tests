@@ -1,8 +1,7 @@
 import ../grid { pose }
 import ../noise { Sound }
-import ../view { Player, news_lines, screen_of }
+import ../view { Player, bell_warning, news_lines, screen_of }
 
-const bell_warning = "The belfry creaks. Everyone is about to look at it!"
 const bell_rings = "BONG! The whole town turns to the belfry."
 
 test "the bell creaks, and a beat later the whole town turns to it" {
