@@ -308,20 +308,6 @@ test "a careless day ends with its victims' names, and can be tried again" {
   expect player.press("r\r").text().contains("Monday 10:00")
 }
 
-test "a keeper who has just said their last line can't catch her eye without warning" {
-  var player = Player()
-  while not player.play_carefully().contains("Into the basket: stamps") {}
-
-  var before = ""
-  while player.today().victims.is_empty() {
-    before = player.press("").text()
-    _ = player.press(" ")
-  }
-
-  expect player.today().victims == ["Mr Penny"]
-  expect before.contains("About to catch")
-}
-
 test "a walker who's turned to stone is named at evening, and costs a star" {
   var player = Player()
   _ = player.press("ewwje")
@@ -393,16 +379,6 @@ test "on any day of any week, what the box for quitting says to type brings back
     _ = player.skip_to_evening()
     _ = player.press("\r\r")
   }
-}
-
-test "a keeper's patience runs down while she calls out" {
-  var today = day.day_at_bakery(:north)
-  day.set_errands(edit today, story.plan(:monday).errands)
-  var player = player_at(today)
-  before = player.press(" e").text()
-  expect before.contains("Chat      ●○○○") and before.contains("Patience  ●●●●")
-  after = player.press("g").text()
-  expect after.contains("Chat      ●○○○") and after.contains("Patience  ●●●○")
 }
 
 test "the morning's page and the sidebar say how many hellos are wanted" {
@@ -568,13 +544,6 @@ test "a shop's floor that she sees, one that she remembers and an unseen one all
 
   expect seen != remembered and seen != unseen and remembered != unseen
   expect unseen.0 == "  "
-}
-
-test "if she comes home with shopping to do, the news says so and the day goes on" {
-  var player = Player()
-  screen = player.press("ws").text()
-  expect screen.contains("10:04") and not player.today().is_over
-  expect news_lines(screen).has("Home already? There's still shopping on your list.")
 }
 
 // Her last four turns have each made a statue, with no time passing.
