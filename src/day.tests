@@ -1,3 +1,5 @@
+// Helpers that set up a day for a test, from any file. They're here because they need the day's
+// private fields. The tests themselves are in day/, each beside the code that it's about.
 import ./grid { Column, Row, pose, squares_apart }
 import ./memory { Figure }
 import ./noise { Sound }
@@ -169,164 +171,4 @@ pub fn describe(today: Day) -> Text {
 
   lines_heard = today.errands.map(errand => errand.lines_heard)
   "{today.beat} {today.basilisk} {crowd} {today.news} {today.memory.figures} {lines_heard}\n"
-}
-
-test "walkers keep to the streets unless she moves them, and no two things share a square" (
-  seed: u64,
-  actions: List<Action>,
-) {
-  var today = busy_day(seed), passed = Set<Text>()
-  for action in actions {
-    today.play(action)
-    taken = today.taken_squares()
-    expect Set.of(taken).size == taken.size
-
-    // She can shuffle a statue into a doorway, or leave someone there who has let her by.
-    for person in today.crowd {
-      if not person.is_walking() or today.victims.has(person.name) { continue }
-      if today.news.has(:gave_way(person.name)) { passed.add(person.name) }
-      for spot in taken.filter(spot => person.takes_up(spot)) {
-        tile = today.tiles.at(spot)
-        expect tile.is_street() or (passed.has(person.name) and tile is :door | :home)
-      }
-    }
-  }
-}
-
-test "the townspeople go on moving while her eyes are shut, and her memory doesn't" {
-  var today = busy_day(each(0..10))
-  (before, last_seen) = (today.crowd, today.memory)
-  var moved = Set<Char>()
-  for _ in 0..20 {
-    today.play(:wait)
-    for i, person in today.crowd {
-      if person.pose.at != before[i].pose.at { moved.add(person.initial) }
-    }
-  }
-
-  expect today.crowd.all(person => moved.has(person.initial) == (person.shop is none))
-  expect today.memory == last_seen
-}
-
-test "the town does just the same whether her eyes are shut or open" (
-  seed: u64,
-  moves: [Direction?; 20],
-) {
-  var blind = busy_day(seed)
-  for step in moves {
-    // Her twin has open eyes that turn nobody to stone, and marks time while a blind step drags on.
-    var twin = Day { ..blind, has_eyes_open: true }
-    action: Action = if step is some(way) { :step(way) } else { :wait }
-    blind.play(action)
-    twin.act(action)
-    if twin.beat < blind.beat { twin.pass_beat(:stepping) }
-    expect blind.crowd == twin.crowd and blind.basilisk == twin.basilisk
-  }
-}
-
-test "the news names each new victim, and says whether it was by reflection" {
-  var rng = random.new(1), kinds_seen = Set<Bool>()
-  for seed in 0..5 {
-    var today = busy_day(seed)
-    today.play(:toggle_eyes)
-    while not today.is_over {
-      way = Direction.all[rng.below(4)]
-      today.news.clear()
-      earlier = today.victims.size
-      today.play(if rng.below(2) == 0 { :face(way) } else { :step(way) })
-
-      is_bent = today.gaze().any(ray => today.scene().optic(ray.at) is :reflecting(_))
-      expect today.news.filter(event => event is :petrified(_, _))
-        == today.victims[earlier..].map(name => Event.petrified(name, is_bent))
-
-      if today.victims.size > earlier { kinds_seen.add(is_bent) }
-    }
-  }
-
-  expect kinds_seen.size == 2
-}
-
-test "eyes that meet in a window turn him to stone, whichever end she's at" {
-  ends = [pose(1, 9, :north), pose(7, 5, :west)]
-  hers = each(0, 1)
-  var today = day_with_gus(ends[hers], ends[1 - hers])
-  today.play(:wait)
-  expect not today.named("Gus").is_stone
-  today.play(:toggle_eyes)
-  expect today.named("Gus").is_stone and today.news == [:petrified("Gus", true)]
-  expect today.victims == ["Gus"]
-}
-
-test "she can look at him, or he at her, so long as they don't both" {
-  (hers, his) = (each(Direction.all), each(Direction.all))
-  var today = day_with_gus(pose(5, 12, hers), pose(9, 12, his))
-  today.play(:toggle_eyes)
-  expect today.named("Gus").is_stone == (hers is :east and his is :west)
-}
-
-test "a mirror that's being carried past can catch a bystander" {
-  var today = day_with_gus(pose(5, 12, :east), pose(10, 8, :south))
-  mirror = sight.Mirror { at: Spot { x: 10, y: 12 }, slant: :rising }
-  add_walker(edit today, "Ida", pose(10, 13, :west), mirror)
-  today.play(:toggle_eyes)
-  expect today.news == [:petrified("Gus", true)]
-}
-
-test "a statue stands until evening, and then wakes" {
-  var today = day_with_gus(pose(5, 12, :east), pose(9, 12, :west))
-  today.named("Gus").pause = 0
-  today.play_all([:toggle_eyes, :face(:south)])
-  while not today.is_over {
-    expect today.named("Gus").is_stone and today.named("Gus").pose == pose(9, 12, :west)
-    today.play(:wait)
-  }
-
-  expect today.beat == evening and not today.named("Gus").is_stone and today.victims == ["Gus"]
-}
-
-test "she sees what a turn brings into view, with no time passing" {
-  var today = day_with_gus(pose(9, 12, :north), pose(9, 13, :east))
-  today.play(:toggle_eyes)
-  expect not today.memory.figures.any(figure => figure.initial == 'G')
-  today.play(:face(:east))
-  expect today.memory.figures.has(Figure {
-    initial: 'G',
-    at: today.named("Gus").pose.at,
-    shape: :person(:east),
-  })
-}
-
-test "if she's watching a statue at evening, she sees it wake" {
-  var today = day_with_gus(pose(5, 12, :east), pose(9, 12, :west))
-  today.play(:toggle_eyes)
-  expect today.memory.figures.any(figure => figure.shape is :statue)
-  while not today.is_over { today.play(:wait) }
-  expect today.memory.figures.has(Figure {
-    initial: 'G',
-    at: today.named("Gus").pose.at,
-    shape: :person(:west),
-  })
-}
-
-test "meeting a statue's eye again doesn't make another victim" {
-  var today = day_with_gus(pose(5, 12, :east), pose(9, 12, :west))
-  today.play_all([:toggle_eyes, :wait, :face(:north), :face(:east)])
-  expect today.victims == ["Gus"] and not today.news.any(event => event is :petrified(_, _))
-}
-
-test "a splash turns him round, into her gaze" {
-  var today = day_with_gus(pose(5, 12, :east), pose(9, 12, :east))
-  today.tiles.set(Spot { x: 7, y: 12 }, :puddle(:rising))
-  today.play_all([:toggle_eyes, :step(:east)])
-  expect not today.named("Gus").is_stone
-  today.play(:step(:east))
-  expect today.named("Gus").is_stone and today.news.has(:petrified("Gus", false))
-}
-
-test "the news stays up while she turns, and goes when time passes" {
-  var today = day_at_bakery(:north)
-  today.play_all([:wait, :face(:south), :toggle_eyes])
-  expect today.news == [:said(:bakery, "One.")]
-  today.play(:wait)
-  expect today.news.is_empty()
 }

@@ -11,7 +11,7 @@ import ./story { Weekday }
 import ./styles { good, heading, plain, quiet }
 import ./week { Week }
 
-pub const min_columns = 80
+const min_columns = 80
 const min_rows = 24
 
 // One hand walks and the other looks.

@@ -79,6 +79,8 @@ pub fn read_day(today: Day) -> Screen {
   player.read_after("")
 }
 
+pub fn fits_on_a_row(line: Str) -> Bool { line.size <= min_columns }
+
 // Lines of the news that tests of several subjects look for.
 pub const bell_warning = "The belfry creaks. Everyone is about to look at it!"
 pub const gus_answers = "Gus: \"Afternoon! Or morning. I never look at anything, me.\""
@@ -208,21 +210,6 @@ test "the map says beforehand whether a quarter turn will turn anyone to stone" 
   }
 
   expect statues > 0
-}
-
-test "nobody shares a mark with anyone else" {
-  var rng = random.new(1)
-  crowd = shops.Shop.all.map(people.keeper_of) + people.scatter(18, 0, [], edit rng)
-  expect Set.of(crowd.map(person => person.initial)).size == crowd.size
-  expect Set.of(crowd.map(person => person.name)).size == crowd.size
-}
-
-test "every line of the story fits on the screen" {
-  for errand in story.plan(each(Weekday.all)).errands {
-    expect errand.lines.all(line => {
-      wording.event_text(:said(errand.shop, line), errand.shop.mat).size <= min_columns
-    })
-  }
 }
 
 test "in a terminal that's too small, the game says so and waits" {
@@ -544,25 +531,6 @@ test "a shop's floor that she sees, one that she remembers and an unseen one all
 
   expect seen != remembered and seen != unseen and remembered != unseen
   expect unseen.0 == "  "
-}
-
-// Her last four turns have each made a statue, with no time passing.
-fn player_among_statues() -> Player {
-  var player = Player(:thursday, 1)
-  _ = player.press("ewwagelkj")
-  player
-}
-
-test "the news names the first three statues of the same two minutes, and the sidebar counts all" {
-  var player = player_among_statues()
-  screen = player.press("").text()
-  expect screen.contains("10:14") and screen.contains("Turned to stone: 4")
-  expect player.today().victims == ["Dora", "Otto", "Fern", "Agnes"]
-  for row, name in ["Dora", "Otto", "Fern"] {
-    expect news_lines(screen)[row].contains("You meet {name}'s eye")
-  }
-
-  expect not screen.contains("Agnes")
 }
 
 test "a gaze that crosses itself is drawn as a gold cross" {

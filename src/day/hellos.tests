@@ -146,5 +146,5 @@ test "every walker has an answer of their own, and it fits on the screen" {
   var rng = random.new(1)
   names = people.scatter(18, 0, [], edit rng).map(person => person.name)
   expect Set.of(names.map(name => Text(story.answer(name)))).size == names.size
-  expect names.all(name => wording.event_text(:greeted(name), town.home).size <= view.min_columns)
+  expect names.all(name => view.fits_on_a_row(wording.event_text(:greeted(name), town.home)))
 }
