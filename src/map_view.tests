@@ -1,5 +1,7 @@
 import colors { ColorSupport }
+import ./screen_reader { Mark, Screen, map_cells }
 import ./town
+import ./view { Player, key_for }
 
 // What a terminal with these colors is told to show.
 fn style_on(terminal: ColorSupport, run: Run) -> Style {
@@ -10,7 +12,7 @@ fn style_on(terminal: ColorSupport, run: Run) -> Style {
 
 // What a player sees there. A blank shows only its background, whatever its ink and however bold,
 // and so does a mark in the background's own color.
-pub fn look_on(terminal: ColorSupport, run: Run) -> (Text, Style) {
+fn look_on(terminal: ColorSupport, run: Run) -> (Text, Style) {
   style = style_on(terminal, Run { ..run, text: "xx" })  // A pane drops plain blanks.
   is_blank = run.text.is_blank() or (terminal is not :no_color and style.color == style.background)
   if is_blank { ("  ", Style { background: fill(style) }) } else { (run.text, style) }
@@ -100,4 +102,125 @@ test "on any terminal, a flag looks like nothing else, and shows whether its squ
       expect not unflagged.any(other => fill(other) == fill(style))
     }
   }
+}
+
+// A Friday some minutes old, with her out among the crowd and her eyes open.
+fn player_in_crowd(seed: u32) -> Player {
+  var player = Player(:friday, seed)
+  _ = player.press("ewwaaawwwe")
+  player
+}
+
+fn remembered_mark(memory: Memory, spot: Spot) -> Mark {
+  if memory.figures.first_where(figure => figure.at == spot) is some(figure) {
+    return match figure.shape {
+      :mirror(slant) => :carried(slant)
+      else => :figure(figure.initial, figure.shape)
+    }
+  }
+
+  :ground(memory.tiles.at(spot) else return :unseen)
+}
+
+test "each square of the map reads back as what she remembers there" (
+  seed: u32,
+  choices: [u8; 12],
+) {
+  var player = player_in_crowd(seed)
+  for choice in choices {
+    screen = player.read_after(key_for(choice))
+    today = player.today()
+    expect screen.basilisk == today.basilisk
+    for spot in grid.spots.filter(spot => spot != today.basilisk.at) {
+      expect screen.flags.has(spot) == today.flags.has(spot)
+      expect screen.is_dim.at(spot) != today.memory.in_view.at(spot)
+      remembered = remembered_mark(today.memory, spot)
+      if screen.marks.at(spot) is :gaze {
+        expect today.has_eyes_open and remembered.passes(:north) == :north
+      } else {
+        expect screen.marks.at(spot) == remembered
+      }
+    }
+  }
+}
+
+test "with her eyes shut, each cell of the map is as she last saw it" (
+  seed: u32,
+  choices: [u8; 30],
+) {
+  var player = Player(:friday, seed)
+  keys = choices.map(choice => "{"wwasdijkl ".char_list()[choice % 10]}")
+  last_seen = map_cells(player.press("ww" + keys[..15].join("")))
+  gaze = player.today().gaze().map(ray => ray.at)
+  just_shut = map_cells(player.press("e"))
+  expect grid.spots.all(spot => gaze.has(spot) or just_shut.at(spot) == last_seen.at(spot))
+
+  for key in keys[15..] {
+    shown = map_cells(player.press(key))
+    her_squares = [gaze[0], player.today().basilisk.at]
+    expect grid.spots.all(spot => her_squares.has(spot) or shown.at(spot) == just_shut.at(spot))
+  }
+}
+
+test "a shop's floor that she sees, one that she remembers and an unseen one all look different" {
+  var player = Player(:monday, 2)
+  cells = map_cells(player.press("wwaaaaaaaaqr\rewwaaaaaaaaa  e"))
+  terminal = each<ColorSupport>(:ansi256, :ansi16, :no_color)
+  [seen, remembered, unseen] = [(7, 10), (5, 8), (2, 1)].map(((x, y)) => {
+    [left, right] = cells.at(Spot { x, y })
+    look_on(terminal, Run { text: "{left.0}{right.0}", style: left.1 })
+  }) else panic("there are three")
+
+  expect seen != remembered and seen != unseen and remembered != unseen
+  expect unseen.0 == "  "
+}
+
+test "the gold line goes where the marks say that her gaze would" (seed: u32, choices: [u8; 12]) {
+  var player = player_in_crowd(seed)
+  for choice in choices {
+    screen = player.read_after(key_for(choice))
+    if screen.text.contains("EYES SHUT") { continue }
+
+    path = screen_reader.follow(screen.marks, screen.basilisk)
+    expect path.size == player.today().gaze().size
+    var crossed = Set<Spot>()
+    for i in 1..path.size {
+      if path[i].facing == path[i - 1].facing { crossed.add(path[i - 1].at) }
+    }
+
+    expect Set.of(grid.spots.filter(spot => screen.marks.at(spot) is :gaze)) == crossed
+  }
+}
+
+test "a gaze that crosses itself is drawn as a gold cross" {
+  var player = Player(:friday, 31)
+  [left, right] = map_cells(player.press("ww")).at(Spot { x: 14, y: 3 })
+  expect (left.0, right.0) == ('┼', '─')
+  expect left.1.color == :numbered(220) and right.1.color == :numbered(220)
+}
+
+// Returns whoever would meet her eye if she faced this way, going by the map alone.
+fn Screen.facing_her(self, facing: Direction) -> Spot? {
+  last = try screen_reader.follow(@marks, Pose { at: @basilisk.at, facing }).last()
+  :figure(_, :person(theirs)) = @marks.at(last.at) else return none
+  if theirs == last.facing.opposite() { last.at } else { none }
+}
+
+test "the map says beforehand whether a quarter turn will turn anyone to stone" {
+  var player = player_in_crowd(u32(each(0..4))), statues = 0
+  for key in "l k j i ".repeat(15).chars {
+    before = player.read_after("")
+    victims = player.today().victims.size
+    after = player.read_after("{key}")
+    if key == ' ' { continue }
+
+    caught = before.facing_her(after.basilisk.facing)
+    expect player.today().victims.size == victims + if caught is none { 0 } else { 1 }
+    if caught is some(spot) {
+      expect after.marks.at(spot) is :figure(_, :statue)
+      statues += 1
+    }
+  }
+
+  expect statues > 0
 }
