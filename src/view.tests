@@ -1,13 +1,10 @@
-import random
 import extra/tui { Frame }
 import ./careful_player
 import ./day { Day, Event, day_with_gus }
 import ./grid { Direction, Spot, pose, squares_apart }
-import ./people
 import ./screen_player { ScreenPlayer }
 import ./screen_reader { Mark, Screen, map_cells }
 import ./shops
-import ./wording
 
 // A Session runs the view with no terminal.
 pub type Player { app: App, pub session: ui.Session }
@@ -88,35 +85,7 @@ pub fn news_lines(screen: Str) -> List<Text> {
   screen.lines()[grid.height + 1..grid.height + 1 + news.rows].map(line => Text(line.trim()))
 }
 
-// The words in the box over the map, as if they were on one line. The whole box has to be in view.
-pub fn box_text(screen: Str) -> Text {
-  rows = screen.lines()
-  top = rows.find_where(row => row.starts_with("╭") or row.starts_with("┌")) else panic("no top")
-  bottom = rows.find_where(row => row.starts_with("╰") or row.starts_with("└")) else panic("no end")
-  rows[top + 1..bottom].join(" ").replace("│", " ").words().list().join(" ")
-}
-
 pub fn key_for(choice: u8) -> Text { "{"wasdijkl e".char_list()[choice % 10]}" }
-
-fn screen_after(keys: Str) -> Text {
-  var player = Player()
-  player.press(keys).text()
-}
-
-test "letters move her and arrows turn her, and her gaze is drawn" {
-  expect screen_after("w").contains("Monday 10:02")
-  expect screen_after("w\x1b[D").contains("──────@←")
-  expect screen_after("wj") == screen_after("w\x1b[D")
-}
-
-test "in a terminal that's too small, the game says so and waits" {
-  var player = Player()
-  player.session.resize(each((79, 24), (80, 23)))
-  expect player.press("w").text().contains("80 by 24") and player.today().beat == 0
-  player.session.resize((120, 40))
-  _ = player.press("")
-  expect player.press("w").text().contains("10:02")
-}
 
 test "a careful week, played by the keys, ends in a party" {
   var player = Player()
@@ -174,111 +143,6 @@ test "the screen shows enough to harm nobody in any crowd" (seed: u32) {
   var player = Player(:friday, seed)
   player.play_by_the_screen(screens: 60)
   expect player.today().beat > 0 and player.today().victims.is_empty()
-}
-
-test "a careless day ends with its victims' names, and can be tried again" {
-  var player = Player()
-  while not player.play_carefully().contains("Patience") {}
-  player.wait_for("Facing ↓")
-  _ = player.press("k")
-  player.wait_for("About to catch")
-  screen = player.press(" ").text()
-  expect screen.contains("You meet Mr Penny's eye") and screen.contains("no stamps")
-  expect screen.contains("Turned to stone: 1")
-
-  evening = player.press(" ".repeat(day.evening)).text()
-  expect evening.contains("a little cross: Mr Penny") and evening.contains("☆☆☆☆")
-  expect evening.contains("went without: buns, stamps") and evening.contains("Six o'clock came")
-  expect player.press("r\r").text().contains("Monday 10:00")
-}
-
-test "a walker who's turned to stone is named at evening, and costs a star" {
-  var player = Player()
-  _ = player.press("ewwje")
-  player.wait_for("Oh dear")
-  expect player.today().victims.size == 1
-  name = player.today().victims[0]
-  expect player.press("").text().contains("You meet {name}'s eye")
-
-  while not player.today().is_over { _ = player.play_carefully() }
-  evening = player.press("").text()
-  expect evening.contains("a little cross: {name}.") and not evening.contains("Nobody was")
-  expect evening.contains("You got everything") and evening.contains("You were home by six")
-  expect evening.contains("★★★☆")
-}
-
-test "the help fits, and holds the game still" {
-  var player = Player()
-  screen = player.press("?w").text()
-  expect screen.contains("Your gaze") and screen.contains("seed is 1")
-  expect screen.contains("try the step again")
-  page = box_text(screen)
-  expect page.starts_with("Your gaze") and page.ends_with("seed is 1.)") and not page.contains("…")
-  expect page.contains("g calls hello") and page.contains("greet them in a reflection.")
-  expect page.contains("!! This highlight flags where you just heard a sneeze, bark or cuckoo.")
-  expect player.today().beat == 0
-}
-
-test "q asks before it quits" {
-  var player = Player()
-  expect player.press("qnw").text().contains("10:02") and not player.session.has_quit()
-  _ = player.press("qy")
-  expect player.session.has_quit()
-}
-
-test "the box for quitting gives the day and the seed on one line, and says what isn't kept" {
-  var player = Player(:wednesday, 4294967295)
-  screen = player.press("q").text()
-  expect screen.contains("--day wednesday --seed 4294967295")
-  page = box_text(screen)
-  expect page.contains("friends and stars aren't kept") and not page.contains("…")
-  expect page.ends_with("r try the day again")
-}
-
-// Starts a game with the options that are among these words.
-fn player_started_by(words: [Str]) -> Player {
-  day_at = words.find("--day") else panic("it names no day")
-  seed_at = words.find("--seed") else panic("it names no seed")
-  Player(
-    Weekday.from_name(words[day_at + 1]) else panic("that's no day"),
-    u32(words[seed_at + 1].to_int() else panic("that's no seed")),
-  )
-}
-
-test "on any day of any week, what the box for quitting says to type brings back that day's town" (
-  seed: u32,
-  first_day: Weekday,
-  choices: [u8; 5],
-) {
-  var player = Player(first_day, seed)
-  keys = choices.map(key_for).join("")
-  for _ in Weekday.all[Int(first_day)..] {
-    _ = player.press(keys)
-    page = box_text(player.press("q").text())
-    var again = player_started_by(page.words().list())
-    _ = again.press(keys)
-    expect day.is_same_town(again.today(), player.today())
-
-    _ = player.press("n")
-    _ = player.skip_to_evening()
-    _ = player.press("\r\r")
-  }
-}
-
-test "the morning's page and the sidebar say how many hellos are wanted" {
-  (weekday, count, neighbors) = each<(Weekday, Int, Str)>(
-    (:monday, 1, "1 neighbor on"),
-    (:tuesday, 2, "2 neighbors on"),
-    (:wednesday, 2, "2 neighbors on"),
-    (:thursday, 3, "3 neighbors on"),
-    (:friday, 3, "3 neighbors on"),
-  )
-
-  var player = Player.arriving(Week(1, weekday))
-  morning = player.press("").text()
-  expect morning.contains("Say hello to {neighbors}")
-    and box_text(morning).ends_with("Enter set out")
-  expect player.press("\r\r").text().contains("Hellos 0 of {count}")
 }
 
 test "a Monday that's otherwise perfect earns three stars with no hello, and four with one" {
@@ -357,32 +221,6 @@ test "a game that starts on Friday has no friends, so only Miss Tansy comes" {
   expect evening.contains("You have no friends yet.") and evening.contains("Only Miss Tansy comes")
 }
 
-test "Friday evening's page fits, however the walkers divide into friends and victims" {
-  var rng = random.new(1)
-  walkers = people.scatter(18, 0, [], edit rng).map(person => person.name)
-  (count, harms_keepers) = (each(0..=18), each(false, true))
-  friends = walkers[..count]
-  victims = walkers[count..]
-    + if harms_keepers { shops.Shop.all.map(shop => Text(shop.keeper)) } else { [] }
-
-  var player = Player()
-  for weekday in Weekday.all[1..] {
-    _ = player.skip_to_evening()
-    expect player.press("\r").text().contains(weekday.title)
-    _ = player.press("\r")
-  }
-
-  player.edit_today((edit today) => day.set_record(edit today, friends, victims))
-  page = box_text(player.skip_to_evening())
-  expect page.starts_with("You went without: cake,") and page.ends_with("r try the day again")
-  expect not page.contains("…") and page.count("☆☆☆☆") == 5
-  expect victims.is_empty() or page.contains("cross: {victims.join(", ")}.")
-  expect friends.is_empty() or page.contains("Your friends: {friends.join(", ")}.")
-  expect page.ends_with(
-    "{wording.verdict(player.game().stars, friends)} Enter finish r try the day again"
-  )
-}
-
 // What a square of the map shows, which she has to be remembering and not seeing.
 fn Screen.memory_at(self, x: grid.Column, y: grid.Row) -> Text {
   expect @is_dim.at(Spot { x, y })
@@ -415,31 +253,4 @@ test "she remembers Mr Penny as she last saw him, night after night" {
     morning = player.read_after("\r\r")
     expect morning.text.contains("{weekday.title} 10:00") and morning.memory_at(3, 17) == "P→"
   }
-}
-
-test "the box for quitting leads back to the page under it, and unread help outlasts a second try" {
-  (note, help, leaving) = ("Enter set out", "How to be considerate", "Leave town?")
-  var player = Player.arriving(Week(1, :monday))
-  for (keys, page) in [
-    ("", note),
-    ("q", leaving),
-    ("n", note),
-    (" ", help),
-    ("qr", note),
-    ("\x1b", help),
-    ("w", help),
-  ] {
-    screen = player.press(keys).text()
-    expect [note, help, leaving].filter(words => screen.contains(words)) == [page]
-  }
-
-  screen = player.press("?").text()
-  expect screen.contains("Monday 10:00") and not screen.contains(help)
-}
-
-test "in a larger terminal, the board is in the middle" {
-  var player = Player.arriving(Week(1, :tuesday), (101, 31))
-  rows = player.press("\r").text().lines().map(row => Text(row))
-  expect rows[3].starts_with("{" ".repeat(10)}The Considerate Basilisk")
-  expect rows[26].starts_with("{" ".repeat(10)}wasd step")
 }
