@@ -1,8 +1,10 @@
 import crc
 import ./careful_player
-import ./grid { Direction }
+import ./grid { Column, Direction, Row, Spot, pose }
+import ./screen_reader { Screen }
 import ./shops
 import ./town
+import ./view { Player }
 
 // A game that's in the middle of this day.
 pub fn week_at(take today: Day) -> Week { Week { seed: 1, weekday: :monday, today } }
@@ -119,6 +121,40 @@ test "whatever she does, a keeper's square that she has seen never looks empty" 
   }
 }
 
+// What a square of the map shows, which she has to be remembering and not seeing.
+fn Screen.memory_at(self, x: Column, y: Row) -> Text {
+  expect @is_dim.at(Spot { x, y })
+  @text_at(Spot { x, y })
+}
+
+test "at a second try she remembers Miss Tansy, but not Ida, or a keeper that she has never seen" {
+  var player = Player(:monday, 2)
+  expect player.read_after("wwaaaaaaaa").marks.at(Spot { x: 3, y: 12 }) is :figure('I', _)
+  morning = player.read_after("qr\r")
+  expect morning.memory_at(4, 8) == "T↑" and morning.text_at(Spot { x: 3, y: 12 }) == "· "
+  expect morning.marks.at(shops.Shop.bakery.keeper_at) is :unseen
+  expect player.read_after("ewwaaaaaaaaa  e").memory_at(4, 8) == "T↑"
+}
+
+test "a keeper that she last saw as a statue is remembered awake, and facing as they do at ten" {
+  var player = Player(:monday, 2)
+  statue = player.read_after("wwaaaaaaaaqr\rewwaaaaaaaaa  ed")
+  expect statue.marks.at(Spot { x: 4, y: 8 }) == :figure('T', :statue)
+  expect player.read_after("qr\r").memory_at(4, 8) == "T←"
+}
+
+test "she remembers Mr Penny as she last saw him, night after night" {
+  var player = Player()
+  player.edit_today((edit today) => { day.set_basilisk(edit today, pose(3, 15, :east)) })
+
+  expect player.read_after("  ").text_at(Spot { x: 3, y: 17 }) == "P→"
+  for weekday in [Weekday.tuesday, :wednesday] {
+    _ = player.skip_to_evening()
+    morning = player.read_after("\r\r")
+    expect morning.text.contains("{weekday.title} 10:00") and morning.memory_at(3, 17) == "P→"
+  }
+}
+
 test "a hello that's taken back earns no star" {
   var week = Week(1, :monday)
   while not week.today.errands.any(errand => errand.is_done()) {
@@ -152,7 +188,7 @@ fn course_of_day(seed: u32, weekday: Weekday) -> u32 {
   crc.crc32(0, course)
 }
 
-// These were recorded before there were flags. Only a change to the town's rules may alter them.
+// Only a change to the town's rules may alter these checksums.
 test "the same seed and the same moves give the same day as they always have" {
   expect Weekday.all.map(weekday => course_of_day(7, weekday))
     == [3172070997, 4058000237, 282807671, 2085271416, 123340303]
