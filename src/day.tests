@@ -1,7 +1,6 @@
-// Helpers that set up a day for a test, from any file. They're here because they need the day's
-// private fields. The tests themselves are in day/, each beside the code that it's about.
-import ./grid { Column, Row, pose, squares_apart }
-import ./memory { Figure }
+// Helpers that set up a day for a test. They're here because they need the day's private fields.
+// The tests in day/ can use them all, and tests elsewhere those that are `pub`.
+import ./grid { Column, Row, pose }
 import ./noise { Sound }
 
 // A dry day with nobody in the streets.
@@ -17,7 +16,7 @@ fn busy_day(seed: i128) -> Day {
 }
 
 // A crowded day, with her on some street at some time, and with any statues that her arrival made.
-pub fn day_in_crowd(seed: u64, place: u16, facing: Direction, beat: u8) -> Day {
+fn day_in_crowd(seed: u64, place: u16, facing: Direction, beat: u8) -> Day {
   var today = busy_day(seed)
   taken = today.taken_squares()
   free = grid.spots.filter(spot => town.dry.at(spot).is_street() and not taken.has(spot))
@@ -28,7 +27,7 @@ pub fn day_in_crowd(seed: u64, place: u16, facing: Direction, beat: u8) -> Day {
 }
 
 // She has her eyes shut, and Gus is standing still.
-pub fn day_with_gus(hers: Pose, his: Pose) -> Day {
+fn day_with_gus(hers: Pose, his: Pose) -> Day {
   var today = quiet_day()
   today.play(:toggle_eyes)
   today.basilisk = hers
@@ -52,7 +51,7 @@ pub fn day_at_bakery(facing: Direction) -> Day {
 }
 
 // She's facing north with open eyes, and this walker is standing still.
-pub fn day_watching(x: Column, y: Row, name: Str, theirs: Pose) -> Day {
+fn day_watching(x: Column, y: Row, name: Str, theirs: Pose) -> Day {
   var today = quiet_day()
   today.basilisk = pose(x, y, :north)
   add_walker(edit today, name, theirs)
@@ -81,11 +80,7 @@ fn Day.named(self, name: Str) -> edit Person {
   @crowd.first_where(person => person.name == name) else panic("nobody has that name")
 }
 
-pub fn edit_walker(edit today: Day, name: Str, change: fn(edit Person)) {
-  change(edit today.named(name))
-}
-
-pub fn add_walker(edit today: Day, name: Str, at: Pose, mirror: Mirror? = none) {
+fn add_walker(edit today: Day, name: Str, at: Pose, mirror: Mirror? = none) {
   today.crowd.push(Person { name, initial: Char(name[0]), pose: at, mirror, pause: evening })
 }
 
@@ -109,10 +104,10 @@ pub fn clear_streets(edit today: Day) {
   today.tiles = town.dry
 }
 
-pub fn add_puddle(edit today: Day, at: Spot) { today.tiles.set(at, :puddle(:rising)) }
+fn add_puddle(edit today: Day, at: Spot) { today.tiles.set(at, :puddle(:rising)) }
 
 // She has left a keeper waiting for as long as they will.
-pub fn try_patience(edit today: Day) {
+fn try_patience(edit today: Day) {
   var errand = Errand(:bakery, "buns", "One.\nTwo.")
   _ = errand.hear_line()
   _ = errand.neglect(errands.patience)
@@ -120,10 +115,6 @@ pub fn try_patience(edit today: Day) {
 }
 
 pub fn set_clock(edit today: Day, beat: Size) { today.beat = beat }
-
-pub fn set_luck(edit today: Day, seed: u64) { today.rng = random.new(seed) }
-
-pub fn set_news(edit today: Day, news: [Event]) { today.news = copy news }
 
 pub fn set_errands(edit today: Day, list: [Errand]) { today.errands = copy list }
 
@@ -154,7 +145,7 @@ fn Day.has_heard(self, sound: Sound) -> Bool {
 }
 
 // Plays a move in which she hears all of these sounds.
-pub fn play_hearing(edit today: Day, action: Action, sounds: [Sound]) {
+fn play_hearing(edit today: Day, action: Action, sounds: [Sound]) {
   today.find_luck(action, tried => sounds.all(sound => tried.has_heard(sound)))
   today.play(action)
 }

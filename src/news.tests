@@ -12,7 +12,7 @@ test "the news stays up while she turns, and goes when time passes" {
 
 test "the news names the first three statues of the same two minutes, and the sidebar counts all" {
   var player = Player(:thursday, 1)
-  screen = player.press("ewwagelkj").text()  // Each of the four turns makes a statue.
+  screen = player.press("ewwagelkj").text()  // Each of her four looks makes a statue.
   expect screen.contains("10:14") and screen.contains("Turned to stone: 4")
   expect player.today().victims == ["Dora", "Otto", "Fern", "Agnes"]
   for row, name in ["Dora", "Otto", "Fern"] {

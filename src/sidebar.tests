@@ -60,7 +60,7 @@ test "on any mat, the sidebar warns her exactly when a wait would turn the keepe
   expect warnings > 0
 }
 
-test "the count may pass what's wanted, and she's sent home only with enough and nothing to get" {
+test "the count of hellos may pass what's wanted, and she's sent home only once she's all done" {
   has_shopping = each(false, true)
   var today = day.day_at_window()
   if has_shopping { day.set_errands(edit today, story.plan(:monday).errands) }

@@ -2,9 +2,8 @@
 // names. The tests themselves are filed by subject.
 import extra/tui { Frame }
 import ./careful_player
-import ./day { Day, Event, day_with_gus }
-import ./grid { Direction, Spot, pose, squares_apart }
-import ./screen_reader { Mark, Screen, map_cells }
+import ./day { Day }
+import ./screen_reader { Screen }
 
 // A Session runs the view with no terminal.
 pub type Player { app: App, pub session: ui.Session }
@@ -64,9 +63,9 @@ pub fn Player.skip_to_evening(edit self) -> Text {
   @press("e ").text()
 }
 
-pub fn screen_of(today: Day, keys: Str = "") -> Text {
+pub fn screen_of(today: Day) -> Text {
   var player = player_at(today)
-  player.press(keys).text()
+  player.press("").text()
 }
 
 pub fn read_day(today: Day) -> Screen {

@@ -87,9 +87,8 @@ test "the sidebar promises Dora a hello if Jonah faces away or is stone, and g h
   _ = player.press(" ")
   is_stone = each(false, true)
   player.edit_today((edit today) => {
-    edit_walker(edit today, "Jonah", (edit jonah) => {
-      if is_stone { jonah.is_stone = true } else { jonah.pose.facing = :east }
-    })
+    edit jonah = today.named("Jonah")
+    if is_stone { jonah.is_stone = true } else { jonah.pose.facing = :east }
   })
 
   expect player.read_after("").sidebar_text().contains("You see Dora. g will greet them.")
@@ -112,7 +111,7 @@ test "the warning that someone may cut in looks like one, and leaves the other a
   expect frame.runs().any(row => row.any(run => run.text.contains("cut in") and run.style == alarm))
 
   // It takes two rows even with the longest name, as the other advice does.
-  edit_walker(edit today, "Gus", (edit gus) => gus.name = "Lottie")
+  today.named("Gus").name = "Lottie"
   expect sidebar.text_for(today).lines().last_items(2).map(line => Text(line.trim()))
     == ["You see Lottie, but", "someone may cut in."]
 

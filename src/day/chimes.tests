@@ -56,10 +56,7 @@ test "however many noises come before the bell or after it, its line is on the s
   bell = Noise { sound: :bell, at: town.belfry }
   others = [Event.bumped("Gus"), :lost_thread(:bakery)]
   var today = day_with_gus(pose(24, 12, :north), pose(20, 12, :north))
-  set_news(
-    edit today,
-    others[..each(0..=2)] + (before + [bell] + after).map(made => Event.heard(made)),
-  )
+  today.news = others[..each(0..=2)] + (before + [bell] + after).map(made => Event.heard(made))
   expect news_lines(screen_of(today)).has(bell_rings)
 }
 

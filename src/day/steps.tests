@@ -42,7 +42,7 @@ test "a statue on a doorstep doesn't shut her in" {
 
 test "a step into a statue shuffles it onto the square that she leaves" {
   var player = Player(:thursday, 1)
-  _ = player.press("ewwagelkj")  // This leaves a statue on each side of her.
+  _ = player.press("ewwagelkj")  // This turns Fern, who's just south of her, to stone.
   screen = player.read_after("s")
   expect news_lines(screen.text).has("You shuffle Fern aside, minding the paintwork.")
   expect screen.basilisk.at == Spot { x: 13, y: 13 }
