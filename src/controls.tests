@@ -55,3 +55,14 @@ test "in a larger terminal, the board is in the middle" {
   expect rows[3].starts_with("{" ".repeat(10)}The Considerate Basilisk")
   expect rows[26].starts_with("{" ".repeat(10)}wasd step")
 }
+
+const readme: [u8] = embed "../README.md"
+
+test "the example in README.md runs as shown" {
+  var player = Player(:monday, 10)
+  rows = player.press("wj").text().lines().map(row => Text(row.trim_end()))
+  expect readme.contains("```text\n{rows.join("\n")}\n```")
+  after = player.press("g").text()
+  expect after.contains("Edwin: \"Good day! I shall raise my hat to your reflection.\"")
+  expect after.contains("Hellos 1 of 1")
+}
