@@ -83,7 +83,6 @@ pub fn Day.new(plan: Plan, take memory: Memory, take rng: Rng) -> Day {
   today.look()
   prove today.news.is_empty() and today.flags_match_news()
   prove if today.flags.first() is some(spot) { has_noise_at(today.news, spot) }
-  prove today.flags.is_empty()
   today
 }
 

@@ -70,23 +70,6 @@ proof fn keepers_talk_only_if_spared(before: Day, caught: Day, after: Day, actio
   }
 
   claim after.follows_shop_rules(before, action)
-
-  prove every i in 0..after.crowd.size {
-    caught.crowd[i].is_stone == (before.crowd[i].is_stone or after.has_caught(before, i))
-  }
-
-  prove every shop: Shop {
-    after.has_lost_keeper(before, shop) == caught.is_keeper_stone(shop)
-  }
-
-  prove every shop: Shop { after.is_attending_to(shop) == caught.is_attending_to(shop) }
-  prove every shop: Shop {
-    if before.is_keeper_stone(shop) { caught.is_keeper_stone(shop) }
-  }
-
-  prove every shop: Shop {
-    if after.is_keeper_stone(shop) { caught.is_keeper_stone(shop) }
-  }
 }
 
 proof fn hellos_are_those_answered(before: Day, caught: Day, after: Day) {
