@@ -69,15 +69,15 @@ You're the `@`, and four windows bend your gaze onto Edwin, the `E`. Press `g` t
 
 ## What's proved
 
-`stet prove --thorough` proves these rules for every seed and every move. They're about the town and what you remember of it, and stop short of the keys and the screen.
+`stet prove --thorough` proves these rules for every seed and every move. They're about the town and what you remember of it, and stop short of the keys and the screen. They also rest on a few facts that are only tested, which come first in the next list.
 
-- **Stone.** While the day lasts, a move turns to stone exactly those who then face your open eyes along one path of sight. They stay stone until the day ends, and they alone are listed as its victims.
+- **Stone.** While the day lasts, a move turns to stone exactly those who then face your open eyes along one path of sight. A statue stays stone until the day ends, and the day's victims are just those who met your eye. Nobody starts the day in your gaze, since that's checked every morning.
 - **Reflections.** Eye contact is mutual, and the two gazes pass over the same squares.
 - **Memory.** While your eyes are shut, your memory doesn't change. While they're open, each move notes exactly what's in your field of view. A new morning keeps the keepers that you've seen, and nobody else who's out of view.
 - **Time.** The day ends just when its time is up, or as you come home with every errand done or spoiled. Then everybody wakes.
-- **Errands.** An errand advances just when you listen on the shop's mat with your gaze on a keeper who isn't stone. Once it's done, it stays done.
+- **Errands.** An unfinished errand advances just when you listen on the shop's mat with your gaze on the keeper, and they aren't stone after it. Once it's done, it stays done.
 - **The crowd.** Two tries in a row at a square that you could stand on get you there, unless the day ends first. No move loses a person or a mirror, or leaves two things on one square.
-- **Noises.** You hear footsteps just where a walker is near. While your eyes are open, the flags mark just the sneezes, barks and cuckoos in the news.
+- **Noises.** You hear footsteps just from walkers within four squares who aren't stone, and from the right direction. While your eyes are open, the flags mark just the sneezes, barks and cuckoos in the news.
 - **Hellos.** A call greets exactly the walkers who hear it, and on whom your gaze then rests without meeting their eye. When the advice is that `g` will greet someone, it does, and nobody turns to stone. No other advice makes a call safe.
 - **Stars and friends.** A finished day's stars follow from its errands, victims, hellos and homecoming. Your friends are that morning's and those whom you've greeted today, less today's victims.
 
